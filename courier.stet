@@ -1,0 +1,1 @@
+// Decides which field reports to hand over when two patrol vehicles meet.
