@@ -1,0 +1,163 @@
+// The reports in one vehicle, and which of them give way when space runs out.
+
+import ./reports { Allowance, Report, ReportId, StationId }
+
+// A vehicle's copy of a report.
+pub data Held { report: Report, allowance: Allowance }
+
+// The largest report of each urgency that a vehicle could take on, in bytes.
+pub data Room { routine: Size, urgent: Size }
+
+pub fn Room.fits(self, report: Report) -> Bool {
+  match report.urgency {
+    :routine => report.size <= @routine
+    :urgent => report.size <= @urgent
+  }
+}
+
+// A report only displaces those of a lower rank. Swapping equals would destroy the allowance of the
+// one that's dropped, and gain nothing. The owner's rank highest, since the others are safe with
+// their authors.
+type Rank = carried_routine | carried_urgent | own
+
+fn rank_of(report: Report, owner: StationId) -> Rank {
+  if report.id.author == owner { return :own }
+  match report.urgency {
+    :routine => :carried_routine
+    :urgent => :carried_urgent
+  }
+}
+
+// The bytes that each rank takes.
+data Usage { routine: Size = 0, urgent: Size = 0, own: Size = 0 }
+
+fn Usage.of(self, rank: Rank) -> edit Size {
+  match rank {
+    :carried_routine => @routine
+    :carried_urgent => @urgent
+    :own => @own
+  }
+}
+
+pub type Inventory {
+  pub readonly owner: StationId,
+  pub readonly capacity: Size,
+  pub readonly copies: Map<ReportId, Held> = Map(),
+  usage: Usage = Usage {},
+}
+  claim @copies.values().sum(held => held.report.size) <= @capacity
+  claim @copies.values().sum(held => held.report.size)
+    == @usage.routine + @usage.urgent + @usage.own
+  claim @usage.routine == @copies.values().sum(held => size_in(:carried_routine, held, @owner))
+  claim @usage.urgent == @copies.values().sum(held => size_in(:carried_urgent, held, @owner))
+  claim @usage.own == @copies.values().sum(held => size_in(:own, held, @owner))
+  claim every id, held in @copies { held.report.id == id }
+  claim every method { @owner == old @owner and @capacity == old @capacity }
+
+fn size_in(rank: Rank, held: Held, owner: StationId) -> Size {
+  if rank_of(held.report, owner) == rank { held.report.size } else { 0 }
+}
+
+pub fn Inventory.new(owner: StationId, capacity: Size) -> Inventory {
+  Inventory { owner, capacity }
+}
+
+fn Inventory.free(self) -> Size { @capacity - @usage.routine - @usage.urgent - @usage.own }
+
+// Returns the room that there is for other vehicles' reports.
+pub fn Inventory.room(self) -> Room { Room { routine: @free(), urgent: @free() + @usage.routine } }
+
+pub fn Inventory.has_room_for(self, report: Report) -> Bool {
+  if report.id.author != @owner { return @room().fits(report) }
+  report.size <= @capacity - @usage.own
+}
+
+// The rules for what may be dropped from an inventory to make room for a newcomer.
+pub spec fn dropped_fairly(before: Inventory, newcomer: Report, dropped: [ReportId]) -> Bool {
+  had_room = before.copies.values().sum(held => held.report.size) + newcomer.size <= before.capacity
+  no_routine_is_left = every id, held in before.copies {
+    id.author == before.owner or held.report.urgency == :urgent or dropped.has(id)
+  }
+
+  every id in dropped {
+    not had_room
+      and id.author != before.owner
+      and before.copies.get(id) is some(lost)
+      and if lost.report.urgency == :urgent {
+        no_routine_is_left and newcomer.id.author == before.owner
+      }
+  }
+}
+
+// Stores a copy, and returns the reports that were dropped to make room for it.
+pub fn Inventory.add(edit self, held: Held) -> List<ReportId> {
+  require not @copies.has(held.report.id) and @has_room_for(held.report)
+
+  claim @copies.get(held.report.id) == held
+  claim every id: ReportId {
+    id == held.report.id
+      or @copies.get(id) == if result.has(id) { none } else { (old @copies).get(id) }
+  }
+
+  claim dropped_fairly(old self, held.report, result)
+
+  report = held.report
+  var dropped = @drop_oldest(:carried_routine, report.size)
+  dropped.append(@drop_oldest(:carried_urgent, report.size))
+  @copies[report.id] = held
+  @usage.of(rank_of(report, @owner)) += report.size
+  dropped
+}
+
+// Drops reports of one rank until `needed` bytes are free or none is left. The oldest go first,
+// since they've had the longest to reach base by another way.
+fn Inventory.drop_oldest(edit self, rank: Rank, needed: Size) -> List<ReportId> {
+  claim has_lost_only(old self, self, rank, result)
+  claim if (old self).free() >= needed { result.is_empty() and @usage == old @usage }
+  claim @free() >= needed or every _, held in @copies { rank_of(held.report, @owner) != rank }
+  claim @free() >= needed or @usage.of(rank) == 0
+
+  var dropped = List<ReportId>()
+  if @free() >= needed { return dropped }
+
+  oldest_first = @copies.values().sorted_by(held => (held.report.written, held.report.id))
+  for at, held in oldest_first {
+    invariant @owner == old @owner and @capacity == old @capacity
+    invariant has_lost_only(old self, self, rank, dropped)
+    invariant @free() >= needed or every seen in oldest_first[..at] {
+      rank_of(seen.report, @owner) != rank or dropped.has(seen.report.id)
+    }
+
+    if @free() < needed and rank_of(held.report, @owner) == rank {
+      @remove(held.report.id)
+      dropped.push(held.report.id)
+    }
+  }
+
+  dropped
+}
+
+// Says that the two differ only by the dropped reports, and that those were all of one rank.
+spec fn has_lost_only(
+  before: Inventory,
+  after: Inventory,
+  rank: Rank,
+  dropped: [ReportId],
+) -> Bool {
+  (every id: ReportId {
+    after.copies.get(id) == if dropped.has(id) { none } else { before.copies.get(id) }
+  })
+    and (every id in dropped {
+      before.copies.get(id) is some(lost) and rank_of(lost.report, before.owner) == rank
+    })
+    and every other: Rank {
+      other == rank or after.usage.of(other) == before.usage.of(other)
+    }
+}
+
+// Removes a report, if it's here.
+pub fn Inventory.remove(edit self, id: ReportId) {
+  if @copies.swap_remove(id) is some(held) {
+    @usage.of(rank_of(held.report, @owner)) -= held.report.size
+  }
+}
