@@ -4,7 +4,7 @@
 pub type StationId = u32
 
 // Each author numbers its reports from 1, with no gaps.
-pub type ReportNumber = Int where it >= 1
+pub type ReportNumber = Size where it >= 1
 
 // Names a report throughout the fleet.
 pub data ReportId { author: StationId, number: ReportNumber }
