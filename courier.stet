@@ -3,7 +3,10 @@
 // A panic would cost the daemon its handle.
 must only panic explicitly
 
+import ./core/habits { Habits, Standing }
 import ./core/inventory { Held, Inventory }
+import ./core/messages { Summary }
+import ./core/receipts { Receipts }
 import ./core/reports { Allowance, Report, ReportId, ReportNumber, ReportSize, StationId, Urgency }
 
 pub data Settings {
@@ -19,36 +22,81 @@ pub data Settings {
 pub type Problem =
   // The vehicle's own reports leave too little room for another.
   | storage_full
+  // Only vehicles write reports.
+  | written_at_base
+  // The message was meant for another station.
+  | misaddressed
+  // Another station has this one's id, or this one has lost some of its saved state. Going on could
+  // clear a new report with an old one's receipt, so the station needs a new id.
+  | id_reused
 
 Problem is Shown {
   fn text(self) -> Text {
     match self {
       :storage_full => "this vehicle's own reports leave too little room for another"
+      :written_at_base => "a base doesn't write reports"
+      :misaddressed => "the message is for another station"
+      :id_reused => "this station's id has been used by another, or its saved state is out of date"
     }
   }
 }
 
 // All that one station knows.
 pub type Courier {
+  is_base: Bool,
   inventory: Inventory,
   routine_allowance: Allowance,
   urgent_allowance: Allowance,
   reports_written: Size = 0,
+  receipts: Receipts = Receipts {},
+  habits: Habits = Habits {},
 }
   claim every id, _ in @inventory.copies {
     id.author != @inventory.owner or id.number <= @reports_written
   }
+  claim every method { keeps_promises(old self, self) }
+
+// An author keeps its report until it has a receipt, and no receipt is ever forgotten.
+spec fn keeps_promises(before: Courier, after: Courier) -> Bool {
+  after.id() == before.id() and after.is_base == before.is_base and every id: ReportId {
+    (if before.has_receipt(id) { after.has_receipt(id) })
+      and if id.author == before.id() and before.holds(id) {
+        after.holds(id) or after.has_receipt(id)
+      }
+  }
+}
 
 // Starts a vehicle that has never run before.
 export fn Courier.vehicle(id: StationId, settings: Settings) -> Courier {
   Courier {
+    is_base: false,
     inventory: Inventory.new(id, settings.capacity),
     routine_allowance: settings.routine_allowance,
     urgent_allowance: settings.urgent_allowance,
   }
 }
 
+// Starts a base that has never run before. It takes every report, and hands out only receipts.
+export fn Courier.base(id: StationId) -> Courier {
+  Courier {
+    is_base: true,
+    inventory: Inventory.new(id, 0),
+    routine_allowance: 0,
+    urgent_allowance: 0,
+  }
+}
+
 export fn Courier.id(self) -> StationId { @inventory.owner }
+
+export fn Courier.holds(self, id: ReportId) -> Bool { @inventory.copies.has(id) }
+
+// Says whether this station knows that the report has reached base.
+export fn Courier.has_receipt(self, id: ReportId) -> Bool { @receipts.has(id) }
+
+// Returns what this station has learned about its way to base.
+export fn Courier.standing(self, now: Moment) -> Standing {
+  if @is_base { :base } else { :vehicle(@habits.reach(now)) }
+}
 
 // Lists the reports whose bodies the daemon has to keep, in order of their ids.
 export fn Courier.held(self) -> List<Held> {
@@ -67,6 +115,8 @@ export fn Courier.write(edit self, urgency: Urgency, size: ReportSize, now: Mome
     fails Problem {
   claim if fails { identical(self, old self) }
 
+  if @is_base { fail Problem.written_at_base }
+
   number = ReportNumber.of(@reports_written + 1) else panic("no vehicle writes 2^56 reports")
   id = ReportId { author: @id(), number }
   allowance = match urgency {
@@ -79,4 +129,47 @@ export fn Courier.write(edit self, urgency: Urgency, size: ReportSize, now: Mome
 
   @reports_written = number
   Written { id, dropped: @inventory.add(Held { report, allowance }) }
+}
+
+// Reports that another station has come into range. Returns the summary to send to it.
+export fn Courier.encounter(edit self, peer: StationId, now: Moment) -> Summary fails Problem {
+  claim if fails { identical(self, old self) }
+
+  if peer == @id() { fail Problem.id_reused }
+
+  Summary {
+    from: @id(),
+    to: peer,
+    standing: @standing(now),
+    room: @inventory.room(),
+    holds: Set.of(@inventory.copies.keys()),
+    receipts: @receipts,
+  }
+}
+
+// Takes in a peer's summary. Returns the reports that its receipts cleared. Delete their bodies.
+export fn Courier.hear_summary(edit self, summary: Summary, now: Moment) -> List<ReportId>
+    fails Problem {
+  claim if fails { identical(self, old self) }
+
+  @check_address(summary.from, summary.to)
+  if summary.receipts.run_of(@id()) > @reports_written
+      or summary.receipts.singles.any(id => @is_forgotten(id))
+      or summary.holds.any(id => @is_forgotten(id)) {
+    fail Problem.id_reused
+  }
+
+  @habits.record(summary.from, summary.standing, now)
+  @receipts.add_all(summary.receipts)
+  @inventory.clear_delivered(summary.receipts)
+}
+
+fn Courier.check_address(self, from: StationId, to: StationId) fails Problem {
+  if to != @id() { fail Problem.misaddressed }
+  if from == @id() { fail Problem.id_reused }
+}
+
+// Says whether a report has this station as its author, though it doesn't recall writing it.
+fn Courier.is_forgotten(self, id: ReportId) -> Bool {
+  id.author == @id() and id.number > @reports_written
 }

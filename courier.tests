@@ -15,3 +15,56 @@ test "a vehicle that's full of its own reports refuses another, and skips no num
   expect author.write(:urgent, 2, start) fails :storage_full
   expect author.write(:urgent, 1, start).id.number == 2
 }
+
+test "a base writes no reports" {
+  var base = Courier.base(0)
+  expect base.write(:urgent, 1, start) fails :written_at_base
+}
+
+// Has two stations swap their summaries.
+fn greet(edit first: Courier, edit second: Courier, now: Moment = start) {
+  for_second = first.encounter(second.id(), now)
+  for_first = second.encounter(first.id(), now)
+  _ = first.hear_summary(for_first, now)
+  _ = second.hear_summary(for_second, now)
+}
+
+test "a receipt spreads back through another vehicle, and clears just its own report" {
+  var author = vehicle(1), messenger = vehicle(2), base = Courier.base(0)
+  waiting = author.write(:routine, 50, start).id
+  delivered = author.write(:routine, 50, start).id
+  base.receipts.add(delivered)
+
+  greet(edit messenger, edit base)
+  expect author.hear_summary(messenger.encounter(1, start), start) == [delivered]
+  expect author.holds(waiting) and not author.holds(delivered) and author.has_receipt(delivered)
+  expect author.write(:routine, 50, start) succeeds
+}
+
+test "meetings teach a vehicle its way to base" {
+  var near = vehicle(1), far = vehicle(2), base = Courier.base(0)
+  greet(edit near, edit base)
+  greet(edit near, edit far)
+  expect base.standing(start) == :base
+  expect near.standing(start) == :vehicle(250_000)
+  expect far.standing(start) == :vehicle(31_250)
+}
+
+test "a summary for another station, or from a twin, is refused" {
+  var first = vehicle(1), second = vehicle(2)
+  expect second.hear_summary(first.encounter(3, start), start) fails :misaddressed
+  expect first.encounter(1, start) fails :id_reused
+  expect first.hear_summary(
+    Summary { ..second.encounter(1, start), from: 1 },
+    start,
+  ) fails :id_reused
+}
+
+test "a vehicle that lost its state doesn't let an old receipt clear a new report" {
+  var wiped = vehicle(1), base = Courier.base(0)
+  for number in [1, each(2, 3)] { base.receipts.add(ReportId { author: 1, number }) }
+
+  id = wiped.write(:urgent, 10, start).id
+  expect wiped.hear_summary(base.encounter(1, start), start) fails :id_reused
+  expect wiped.holds(id)
+}

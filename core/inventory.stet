@@ -1,5 +1,6 @@
 // The reports in one vehicle, and which of them give way when space runs out.
 
+import ./receipts { Receipts }
 import ./reports { Allowance, Report, ReportId, StationId }
 
 // A vehicle's copy of a report.
@@ -160,4 +161,27 @@ pub fn Inventory.remove(edit self, id: ReportId) {
   if @copies.swap_remove(id) is some(held) {
     @usage.of(rank_of(held.report, @owner)) -= held.report.size
   }
+}
+
+// Removes every report that has a receipt, and returns their ids.
+pub fn Inventory.clear_delivered(edit self, receipts: Receipts) -> List<ReportId> {
+  claim every id: ReportId {
+    @copies.get(id) == if receipts.has(id) { none } else { (old @copies).get(id) }
+  }
+
+  claim every id: ReportId {
+    result.has(id) == (receipts.has(id) and (old @copies).has(id))
+  }
+
+  delivered = @copies.keys().filter(id => receipts.has(id))
+  for at, id in delivered {
+    invariant @owner == old @owner and @capacity == old @capacity
+    invariant every each: ReportId {
+      @copies.get(each) == if delivered[..at].has(each) { none } else { (old @copies).get(each) }
+    }
+
+    @remove(id)
+  }
+
+  delivered
 }
