@@ -8,6 +8,7 @@ import ./core/inventory { Held, Inventory }
 import ./core/messages { Summary }
 import ./core/receipts { Receipts }
 import ./core/reports { Allowance, Report, ReportId, ReportNumber, ReportSize, StationId, Urgency }
+import ./core/routing { Meeting, Offer, is_urgent_first }
 
 pub data Settings {
   // How many bytes of reports the vehicle can store.
@@ -50,6 +51,8 @@ pub type Courier {
   reports_written: Size = 0,
   receipts: Receipts = Receipts {},
   habits: Habits = Habits {},
+  // The peers that are in range, and whose summaries have been heard.
+  meetings: Map<StationId, Meeting> = Map(),
 }
   claim every id, _ in @inventory.copies {
     id.author != @inventory.owner or id.number <= @reports_written
@@ -159,10 +162,34 @@ export fn Courier.hear_summary(edit self, summary: Summary, now: Moment) -> List
     fail Problem.id_reused
   }
 
+  @meetings[summary.from] = Meeting {
+    own_reach: @habits.reach(now),
+    peer: summary.standing,
+    peer_room: summary.room,
+    peer_holds: summary.holds,
+  }
+
   @habits.record(summary.from, summary.standing, now)
   @receipts.add_all(summary.receipts)
   @inventory.clear_delivered(summary.receipts)
 }
+
+// Lists the reports to hand to a peer, with the most important first. It's empty until the peer's
+// summary has been heard.
+export fn Courier.offers(self, peer: StationId) -> List<Offer> {
+  claim is_urgent_first(result)
+  claim if @meetings.get(peer) is some(meeting) and meeting.peer == :base {
+    every _, held in @inventory.copies {
+      result.has(Offer { report: held.report, terms: :deliver })
+    }
+  }
+
+  meeting = @meetings.get(peer) else return []
+  meeting.offers(@inventory.copies.values())
+}
+
+// Reports that a peer has gone out of range.
+export fn Courier.end_meeting(edit self, peer: StationId) { @meetings.swap_remove(peer) }
 
 fn Courier.check_address(self, from: StationId, to: StationId) fails Problem {
   if to != @id() { fail Problem.misaddressed }

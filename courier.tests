@@ -68,3 +68,28 @@ test "a vehicle that lost its state doesn't let an old receipt clear a new repor
   expect wiped.hear_summary(base.encounter(1, start), start) fails :id_reused
   expect wiped.holds(id)
 }
+
+test "offers last from a peer's summary to the end of the meeting" {
+  var author = vehicle(1), peer = vehicle(2)
+  _ = author.write(:routine, 10, start)
+  _ = author.write(:urgent, 10, start)
+  expect author.offers(2) == []
+
+  greet(edit author, edit peer)
+  expect author.offers(2).map(offer => offer.terms) == [:carry(3), :carry(1)]
+  author.end_meeting(2)
+  expect author.offers(2) == []
+}
+
+test "routine reports flow toward the vehicle that has been to base, and urgent ones both ways" {
+  var near = vehicle(1), far = vehicle(2), base = Courier.base(0)
+  greet(edit near, edit base)
+  for urgency in Urgency.all {
+    _ = near.write(urgency, 10, start)
+    _ = far.write(urgency, 10, start)
+  }
+
+  greet(edit near, edit far)
+  expect near.offers(2).map(offer => offer.terms) == [:carry(1)]
+  expect far.offers(1).map(offer => offer.terms) == [:carry(5), :carry(2)]
+}

@@ -1,0 +1,85 @@
+// Which reports a peer is offered, in what order, and with how much allowance. This is Spray and
+// Wait, with the allowance split by what has been learned about the two vehicles.
+
+import ./habits { Score, Standing }
+import ./inventory { Held, Room }
+import ./reports { Allowance, Report, ReportId }
+
+// How a report is handed over.
+pub type Terms =
+  // To base, which needs no allowance.
+  | deliver
+  // To a vehicle, which may make this many further copies.
+  | carry(Allowance)
+
+// Returns what the sender's allowance pays: one for the new copy, and all that goes with it.
+pub fn Terms.cost(self) -> Size {
+  match self {
+    :deliver => 0
+    :carry(allowance) => 1 + Int(allowance)
+  }
+}
+
+pub data Offer { report: Report, terms: Terms }
+
+// What a vehicle knows about a peer that's in range.
+pub data Meeting {
+  // The vehicle's own score, from before this meeting, as the peer's is.
+  own_reach: Score,
+  peer: Standing,
+  peer_room: Room,
+  peer_holds: Set<ReportId>,
+}
+
+// Returns none if the peer shouldn't get this report.
+pub fn Meeting.terms_for(self, held: Held) -> Terms? {
+  claim (result == :deliver) == (@peer == :base)
+  claim if result is some(terms) { terms.cost() <= held.allowance }
+
+  :vehicle(peer_reach) = @peer else return :deliver
+  if @peer_holds.has(held.report.id) or not @peer_room.fits(held.report) { return none }
+  if not is_worth_a_copy(held, @own_reach, peer_reach) { return none }
+  :carry(peer_share(held.allowance - 1, @own_reach, peer_reach))
+}
+
+fn is_worth_a_copy(held: Held, own_reach: Score, peer_reach: Score) -> Bool {
+  match held.allowance {
+    0 => false
+    // Saving the last one keeps a convoy from using them all up before it meets the supply truck.
+    1 => peer_reach > own_reach
+    else => held.report.urgency == :urgent or peer_reach >= own_reach
+  }
+}
+
+// This is added to both scores, so that two vehicles with hardly any history split evenly.
+const benefit_of_doubt = 50_000
+
+// Splits an allowance in proportion to the scores. The peer's share is rounded to the nearest, and
+// a half stays with the sender.
+fn peer_share(spare: Allowance, own_reach: Score, peer_reach: Score) -> Allowance {
+  claim result <= spare
+
+  weight = peer_reach + benefit_of_doubt
+  total = own_reach + benefit_of_doubt + weight
+  Allowance((2 * Int(spare) * weight + total - 1) / (2 * total))
+}
+
+// Lists what the peer should get: urgent reports first, and within each urgency the oldest first.
+pub fn Meeting.offers(self, copies: [Held]) -> List<Offer> {
+  claim is_urgent_first(result)
+  claim if @peer == :base {
+    every held in copies { result.has(Offer { report: held.report, terms: :deliver }) }
+  }
+
+  copies
+    .sorted_by(held => (held.report.urgency != :urgent, held.report.written, held.report.id))
+    .filter_map(held => @terms_for(held).map(terms => Offer { report: held.report, terms }))
+}
+
+pub spec fn is_urgent_first(offers: [Offer]) -> Bool {
+  every later in 0..offers.size {
+    every earlier in 0..later {
+      offers[later].report.urgency == :routine or offers[earlier].report.urgency == :urgent
+    }
+  }
+}
