@@ -5,10 +5,11 @@ must only panic explicitly
 
 import ./core/habits { Habits, Standing }
 import ./core/inventory { Held, Inventory }
-import ./core/messages { Summary }
+import ./core/messages { Outcome, Parcel, Reply, Summary }
 import ./core/receipts { Receipts }
 import ./core/reports { Allowance, Report, ReportId, ReportNumber, ReportSize, StationId, Urgency }
 import ./core/routing { Meeting, Offer, is_urgent_first }
+import ./core/tickets { Escrow, Gate, Outbox }
 
 pub data Settings {
   // How many bytes of reports the vehicle can store.
@@ -30,6 +31,10 @@ pub type Problem =
   // Another station has this one's id, or this one has lost some of its saved state. Going on could
   // clear a new report with an old one's receipt, so the station needs a new id.
   | id_reused
+  // The report isn't among the peer's offers, or is no longer.
+  | not_offered
+  // The last parcel to this peer has had no reply. Send it again, or wait for the next meeting.
+  | transfer_open
 
 Problem is Shown {
   fn text(self) -> Text {
@@ -38,6 +43,8 @@ Problem is Shown {
       :written_at_base => "a base doesn't write reports"
       :misaddressed => "the message is for another station"
       :id_reused => "this station's id has been used by another, or its saved state is out of date"
+      :not_offered => "the report isn't on offer to this peer"
+      :transfer_open => "the last parcel to this peer has had no reply"
     }
   }
 }
@@ -51,6 +58,8 @@ pub type Courier {
   reports_written: Size = 0,
   receipts: Receipts = Receipts {},
   habits: Habits = Habits {},
+  gates: Map<StationId, Gate> = Map(),
+  outboxes: Map<StationId, Outbox> = Map(),
   // The peers that are in range, and whose summaries have been heard.
   meetings: Map<StationId, Meeting> = Map(),
 }
@@ -140,9 +149,13 @@ export fn Courier.encounter(edit self, peer: StationId, now: Moment) -> Summary 
 
   if peer == @id() { fail Problem.id_reused }
 
+  // A parcel from an earlier meeting can't arrive after this, so the peer may take its cost back.
+  @gates.get_or_insert(peer, Gate {}).renew()
+
   Summary {
     from: @id(),
     to: peer,
+    gate: @gate(peer),
     standing: @standing(now),
     room: @inventory.room(),
     holds: Set.of(@inventory.copies.keys()),
@@ -162,6 +175,7 @@ export fn Courier.hear_summary(edit self, summary: Summary, now: Moment) -> List
     fail Problem.id_reused
   }
 
+  @settle(summary.from, summary.gate)
   @meetings[summary.from] = Meeting {
     own_reach: @habits.reach(now),
     peer: summary.standing,
@@ -188,8 +202,102 @@ export fn Courier.offers(self, peer: StationId) -> List<Offer> {
   meeting.offers(@inventory.copies.values())
 }
 
-// Reports that a peer has gone out of range.
+// Starts to hand over one of the offers. Returns the parcel to send with the report's body. The
+// cost leaves the allowance now, and comes back only once the peer is known not to have taken the
+// copy.
+export fn Courier.start_transfer(edit self, peer: StationId, id: ReportId) -> Parcel fails Problem {
+  claim if fails { identical(self, old self) }
+
+  outbox = @outbox(peer)
+  if outbox.escrow is not none { fail Problem.transfer_open }
+
+  meeting = @meetings.get(peer) else fail Problem.not_offered
+  held = @inventory.copies.get(id) else fail Problem.not_offered
+  terms = meeting.terms_for(held) else fail Problem.not_offered
+  parcel = Parcel { from: @id(), to: peer, ticket: outbox.ticket, report: held.report, terms }
+
+  @inventory.spend(id, terms.cost())
+  @outboxes[peer] = Outbox { ticket: parcel.ticket, escrow: Escrow { id, cost: terms.cost() } }
+  parcel
+}
+
+pub data Arrival {
+  // Send this back. Keep the body if its outcome is `carried` or `delivered`.
+  reply: Reply,
+  // The carried reports that made way for the new one. Delete their bodies.
+  dropped: List<ReportId>,
+}
+
+// Takes in a parcel whose whole body has arrived.
+export fn Courier.receive(edit self, parcel: Parcel) -> Arrival fails Problem {
+  claim if fails { identical(self, old self) }
+
+  report = parcel.report
+  @check_address(parcel.from, parcel.to)
+  if parcel.terms == :deliver and not @is_base { fail Problem.misaddressed }
+  if @is_forgotten(report.id) { fail Problem.id_reused }
+
+  outcome = @outcome_for(parcel)
+  var gate = @gate(parcel.from), dropped = List<ReportId>()
+  if outcome == :carried and parcel.terms is :carry(allowance) {
+    dropped = @inventory.add(Held { report, allowance })
+    gate.admit()
+  } else if parcel.ticket == gate.ticket {
+    gate.renew()
+  }
+
+  if outcome == :delivered { @receipts.add(report.id) }
+  @gates[parcel.from] = gate
+
+  room = @inventory.room()
+  reply = Reply { from: @id(), to: parcel.from, gate, report: report.id, outcome, room }
+  Arrival { reply, dropped }
+}
+
+fn Courier.outcome_for(self, parcel: Parcel) -> Outcome {
+  if @has_receipt(parcel.report.id) { return :already_delivered }
+
+  // Base takes no allowance, so it has no reason to turn a late parcel away.
+  if @is_base { return :delivered }
+  if @holds(parcel.report.id) { return :already_held }
+  if parcel.ticket != @gate(parcel.from).ticket { return :expired }
+  if @inventory.has_room_for(parcel.report) { :carried } else { :no_room }
+}
+
+// Takes in the reply to a parcel. Returns the report if the reply was a receipt that cleared it.
+// Delete its body.
+export fn Courier.finish_transfer(edit self, reply: Reply) -> ReportId? fails Problem {
+  claim if fails { identical(self, old self) }
+
+  @check_address(reply.from, reply.to)
+  if @is_forgotten(reply.report) { fail Problem.id_reused }
+
+  @settle(reply.from, reply.gate)
+  if edit @meetings.get(reply.from) is some(meeting) {
+    meeting.peer_room = reply.room
+    if reply.outcome is :carried | :already_held { meeting.peer_holds.add(reply.report) }
+  }
+
+  if not reply.is_receipt() { return none }
+
+  was_held = @holds(reply.report)
+  @receipts.add(reply.report)
+  @inventory.remove(reply.report)
+  if was_held { reply.report } else { none }
+}
+
+// Reports that a peer has gone out of range. An open transfer is settled at the next meeting.
 export fn Courier.end_meeting(edit self, peer: StationId) { @meetings.swap_remove(peer) }
+
+fn Courier.gate(self, peer: StationId) -> Gate { @gates.get(peer) else Gate {} }
+
+fn Courier.outbox(self, peer: StationId) -> Outbox { @outboxes.get(peer) else Outbox {} }
+
+// Closes the open transfer to a peer, if the peer's gate shows how it ended.
+fn Courier.settle(edit self, peer: StationId, gate: Gate) {
+  refund = @outboxes.get_or_insert(peer, Outbox {}).settle(gate)
+  if refund is some(escrow) { @inventory.refund(escrow.id, escrow.cost) }
+}
 
 fn Courier.check_address(self, from: StationId, to: StationId) fails Problem {
   if to != @id() { fail Problem.misaddressed }

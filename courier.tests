@@ -93,3 +93,77 @@ test "routine reports flow toward the vehicle that has been to base, and urgent 
   expect near.offers(2).map(offer => offer.terms) == [:carry(1)]
   expect far.offers(1).map(offer => offer.terms) == [:carry(5), :carry(2)]
 }
+
+fn Courier.allowances(self) -> List<Allowance> { @held().map(held => held.allowance) }
+
+// Returns an author that has started to hand an urgent report to a peer, the peer, and the parcel.
+fn transfer_under_way() -> (Courier, Courier, Parcel) {
+  var author = vehicle(1), peer = vehicle(2)
+  id = author.write(:urgent, 60, start).id
+  greet(edit author, edit peer)
+  parcel = author.start_transfer(2, id)
+  (author, peer, parcel)
+}
+
+test "a transfer splits the allowance, and repeating its messages changes nothing" {
+  var (author, peer, parcel) = transfer_under_way()
+  expect author.start_transfer(2, parcel.report.id) fails :transfer_open
+
+  for outcome in [Outcome.carried, :already_held] {
+    reply = peer.receive(parcel).reply
+    expect reply.outcome == outcome and author.finish_transfer(reply) is none
+    expect author.allowances() == [3] and peer.allowances() == [3]
+  }
+
+  expect author.start_transfer(2, parcel.report.id) fails :not_offered
+}
+
+test "a lost parcel's cost comes back at the next meeting, and it can't be taken after that" {
+  var (author, peer, parcel) = transfer_under_way()
+  author.end_meeting(2)
+  expect author.allowances() == [3]
+
+  greet(edit author, edit peer)
+  expect author.allowances() == [7]
+  expect peer.receive(parcel).reply.outcome == :expired and peer.held() == []
+}
+
+test "a lost reply earns no refund, even if the peer has since dropped its copy" {
+  var (author, peer, parcel) = transfer_under_way()
+  _ = peer.receive(parcel)
+  expect peer.write(:routine, 50, start).dropped == [parcel.report.id]
+
+  greet(edit author, edit peer)
+  expect author.allowances() == [3]
+  expect peer.receive(parcel).reply.outcome == :expired
+}
+
+test "a peer that has filled up refuses, and the cost comes straight back" {
+  var (author, peer, parcel) = transfer_under_way()
+  _ = peer.write(:routine, 50, start)
+
+  reply = peer.receive(parcel).reply
+  expect reply.outcome == :no_room and author.finish_transfer(reply) is none
+  expect author.allowances() == [7] and author.offers(2) == []
+}
+
+test "base gets a report once, and its author keeps it until the receipt is back" {
+  var (author, peer, parcel) = transfer_under_way()
+  var base = Courier.base(0)
+  id = parcel.report.id
+  _ = peer.receive(parcel)
+  greet(edit author, edit base)
+  greet(edit peer, edit base)
+
+  expect base.receive(peer.start_transfer(0, id)).reply.outcome == :delivered
+  reply = base.receive(author.start_transfer(0, id)).reply
+  expect reply.outcome == :already_delivered and author.holds(id)
+  expect author.finish_transfer(reply) == id and author.held() == []
+  expect author.finish_transfer(reply) is none
+}
+
+test "a vehicle refuses a parcel that's meant for someone else" {
+  var (_, peer, parcel) = transfer_under_way()
+  expect peer.receive(Parcel { ..parcel, to: 3 }) fails :misaddressed
+  expect peer.receive(Parcel { ..parcel, terms: :deliver }) fails :misaddressed
+}

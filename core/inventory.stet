@@ -4,7 +4,7 @@ import ./receipts { Receipts }
 import ./reports { Allowance, Report, ReportId, StationId }
 
 // A vehicle's copy of a report.
-pub data Held { report: Report, allowance: Allowance }
+pub data Held { report: Report, allowance: Allowance } where allowance <= report.first_allowance
 
 // The largest report of each urgency that a vehicle could take on, in bytes.
 pub data Room { routine: Size, urgent: Size }
@@ -184,4 +184,36 @@ pub fn Inventory.clear_delivered(edit self, receipts: Receipts) -> List<ReportId
   }
 
   delivered
+}
+
+// Takes the cost of a transfer out of a report's allowance.
+pub fn Inventory.spend(edit self, id: ReportId, cost: Size) {
+  require @copies.get(id) is some(held) and cost <= held.allowance
+
+  claim @copies.get(id) is some(held) and held.allowance == (old @copies)[id].allowance - cost
+  claim has_same_copies_but(id, old self, self)
+
+  @copies[id].allowance = Allowance(Int(@copies[id].allowance) - cost)
+}
+
+// Gives back the cost of a transfer that didn't take place. If the report has been dropped or
+// cleared since, the allowance goes with it.
+pub fn Inventory.refund(edit self, id: ReportId, cost: Size) {
+  claim if (old @copies).get(id) is some(held) {
+    @copies[id].allowance == min(Int(held.allowance) + cost, Int(held.report.first_allowance))
+  }
+
+  claim has_same_copies_but(id, old self, self)
+
+  edit held = @copies.get(id) else return
+
+  // Only a peer that made up an allowance could take the sum past what the report began with.
+  held.allowance = Allowance(min(Int(held.allowance) + cost, Int(held.report.first_allowance)))
+}
+
+// Says that the two hold the same reports, and that only one copy's details may differ.
+pub spec fn has_same_copies_but(id: ReportId, before: Inventory, after: Inventory) -> Bool {
+  after.copies.has(id) == before.copies.has(id) and every other: ReportId {
+    other == id or after.copies.get(other) == before.copies.get(other)
+  }
 }

@@ -3,15 +3,46 @@
 import ./habits { Standing }
 import ./inventory { Room }
 import ./receipts { Receipts }
-import ./reports { ReportId, StationId }
+import ./reports { Report, ReportId, StationId }
+import ./routing { Terms }
+import ./tickets { Gate }
 
 // Opens a meeting. Each station sends the other one.
 pub data Summary {
   from: StationId,
   to: StationId,
+  gate: Gate,
   standing: Standing,
   room: Room,
   // The reports that the sender already has.
   holds: Set<ReportId>,
   receipts: Receipts,
 }
+
+// Goes with a report's body. It's safe to send one again.
+pub data Parcel { from: StationId, to: StationId, ticket: Size, report: Report, terms: Terms }
+  where terms.cost() <= report.first_allowance
+
+// What a station did with a parcel.
+pub type Outcome =
+  // A vehicle took the copy.
+  | carried
+  // Base got the report for the first time.
+  | delivered
+  | already_held
+  | already_delivered
+  | no_room
+  // The parcel's ticket was used up, or is from an earlier meeting.
+  | expired
+
+// Answers a parcel.
+pub data Reply {
+  from: StationId,
+  to: StationId,
+  gate: Gate,
+  report: ReportId,
+  outcome: Outcome,
+  room: Room,
+}
+
+pub fn Reply.is_receipt(self) -> Bool { @outcome is :delivered | :already_delivered }
