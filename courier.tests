@@ -167,3 +167,12 @@ test "a vehicle refuses a parcel that's meant for someone else" {
   expect peer.receive(Parcel { ..parcel, to: 3 }) fails :misaddressed
   expect peer.receive(Parcel { ..parcel, terms: :deliver }) fails :misaddressed
 }
+
+test "a report whose transfer broke goes behind the others of its urgency" {
+  var (author, peer, _) = transfer_under_way()
+  _ = author.write(:routine, 10, start + 1h)
+  _ = author.write(:urgent, 10, start + 2h)
+
+  greet(edit author, edit peer)
+  expect author.offers(2).map(offer => offer.report.id.number) == [3, 1, 2]
+}

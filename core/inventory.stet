@@ -4,7 +4,12 @@ import ./receipts { Receipts }
 import ./reports { Allowance, Report, ReportId, StationId }
 
 // A vehicle's copy of a report.
-pub data Held { report: Report, allowance: Allowance } where allowance <= report.first_allowance
+pub data Held {
+  report: Report,
+  allowance: Allowance,
+  // Whether a transfer of this copy has ever come to nothing.
+  has_stalled: Bool = false,
+} where allowance <= report.first_allowance
 
 // The largest report of each urgency that a vehicle could take on, in bytes.
 pub data Room { routine: Size, urgent: Size }
@@ -206,6 +211,7 @@ pub fn Inventory.refund(edit self, id: ReportId, cost: Size) {
   claim has_same_copies_but(id, old self, self)
 
   edit held = @copies.get(id) else return
+  held.has_stalled = true
 
   // Only a peer that made up an allowance could take the sum past what the report began with.
   held.allowance = Allowance(min(Int(held.allowance) + cost, Int(held.report.first_allowance)))

@@ -64,7 +64,9 @@ fn peer_share(spare: Allowance, own_reach: Score, peer_reach: Score) -> Allowanc
   Allowance((2 * Int(spare) * weight + total - 1) / (2 * total))
 }
 
-// Lists what the peer should get: urgent reports first, and within each urgency the oldest first.
+// Lists what the peer should get, with urgent reports first. Within each urgency the oldest go
+// first, but those that have stalled go last, so that one that's too long for a brief meeting
+// doesn't use up every meeting.
 pub fn Meeting.offers(self, copies: [Held]) -> List<Offer> {
   claim is_urgent_first(result)
   claim if @peer == :base {
@@ -72,7 +74,9 @@ pub fn Meeting.offers(self, copies: [Held]) -> List<Offer> {
   }
 
   copies
-    .sorted_by(held => (held.report.urgency != :urgent, held.report.written, held.report.id))
+    .sorted_by(held => {
+      (held.report.urgency != :urgent, held.has_stalled, held.report.written, held.report.id)
+    })
     .filter_map(held => @terms_for(held).map(terms => Offer { report: held.report, terms }))
 }
 
