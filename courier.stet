@@ -3,9 +3,11 @@
 // A panic would cost the daemon its handle.
 must only panic explicitly
 
+import bytes
+import ./core/frames { frame, unframe }
 import ./core/habits { Habits, Standing }
 import ./core/inventory { Held, Inventory }
-import ./core/messages { Outcome, Parcel, Reply, Summary }
+import ./core/messages { Message, Outcome, Parcel, Reply, Summary }
 import ./core/receipts { Receipts }
 import ./core/reports { Allowance, Report, ReportId, ReportNumber, ReportSize, StationId, Urgency }
 import ./core/routing { Meeting, Offer, is_urgent_first }
@@ -35,6 +37,8 @@ pub type Problem =
   | not_offered
   // The last parcel to this peer has had no reply. Send it again, or wait for the next meeting.
   | transfer_open
+  // The bytes are cut short or altered, or aren't of the kind that was expected.
+  | damaged
 
 Problem is Shown {
   fn text(self) -> Text {
@@ -45,6 +49,7 @@ Problem is Shown {
       :id_reused => "this station's id has been used by another, or its saved state is out of date"
       :not_offered => "the report isn't on offer to this peer"
       :transfer_open => "the last parcel to this peer has had no reply"
+      :damaged => "the bytes are damaged"
     }
   }
 }
@@ -288,6 +293,15 @@ export fn Courier.finish_transfer(edit self, reply: Reply) -> ReportId? fails Pr
 
 // Reports that a peer has gone out of range. An open transfer is settled at the next meeting.
 export fn Courier.end_meeting(edit self, peer: StationId) { @meetings.swap_remove(peer) }
+
+// Turns a message into bytes for the radio.
+export fn encode(message: Message) -> List<u8> { frame(bytes.encode(message)) }
+
+// Reads what `encode` wrote. Treat a damaged message as one that was lost.
+export fn decode(framed: [u8]) -> Message fails Problem {
+  contents = unframe(framed) else fail Problem.damaged
+  bytes.try_decode<Message>(contents) else fail Problem.damaged
+}
 
 fn Courier.gate(self, peer: StationId) -> Gate { @gates.get(peer) else Gate {} }
 

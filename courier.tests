@@ -176,3 +176,22 @@ test "a report whose transfer broke goes behind the others of its urgency" {
   greet(edit author, edit peer)
   expect author.offers(2).map(offer => offer.report.id.number) == [3, 1, 2]
 }
+
+test "a message reads back as it was sent" (message: Message) {
+  expect decode(encode(message)) == message
+}
+
+test "a message with a flipped bit, or that's cut short, is refused" {
+  (_, _, parcel) = transfer_under_way()
+  sent = encode(:parcel(parcel))
+  expect decode(sent) == :parcel(parcel)
+
+  for at in 0..sent.size {
+    expect decode(sent[..at]) fails :damaged
+    for bit in 0..8 {
+      var heard = copy sent
+      heard[at] ^= u8(1 << bit)
+      expect decode(heard) fails :damaged
+    }
+  }
+}

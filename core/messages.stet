@@ -1,5 +1,6 @@
 // What stations tell each other over the radio.
 
+import bytes { Bytes }
 import ./habits { Standing }
 import ./inventory { Room }
 import ./receipts { Receipts }
@@ -46,3 +47,7 @@ pub data Reply {
 }
 
 pub fn Reply.is_receipt(self) -> Bool { @outcome is :delivered | :already_delivered }
+
+pub type Message = summary(Summary) | parcel(Parcel) | reply(Reply)
+
+pub Message is Bytes

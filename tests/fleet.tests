@@ -2,15 +2,13 @@
 // The rules are checked from outside, against the bodies that each daemon would be storing.
 
 import random
-import ../courier { Courier, Problem, Settings }
-import ../core/messages { Parcel, Reply, Summary }
+import ../courier { Courier, Settings, decode, encode }
+import ../core/messages { Message }
 import ../core/reports { Report, ReportId, StationId, Urgency }
 
 const base = 0
 const station_count = 5
 const capacity = 100
-
-type Signal = summary(Summary) | parcel(Parcel) | reply(Reply)
 
 data Station {
   courier: Courier,
@@ -22,7 +20,7 @@ data Fleet {
   stations: List<Station>,
   now: Moment = Moment.from_seconds(1_800_000_000),
   // Every message that was ever sent. Any of them can be heard at any time.
-  air: List<Signal> = [],
+  air: List<Message> = [],
   written: List<Report> = [],
   delivered: Set<ReportId> = Set(),
   // The reports of which some vehicle has dropped a copy.
@@ -92,7 +90,7 @@ fn Fleet.send(edit self, at: StationId, peer: StationId) -> Bool {
 
 // Lets a message arrive. An age of 0 is the latest.
 fn Fleet.hear(edit self, age: Int) {
-  match copy @air[@air.size - 1 - age] {
+  match decode(encode(@air[@air.size - 1 - age])) {
     :summary(summary) => {
       edit station = @stations[summary.to]
       for id in station.courier.hear_summary(summary, @now) {
