@@ -3,7 +3,7 @@
 // A panic would cost the daemon its handle.
 must only panic explicitly
 
-import bytes
+import bytes { Bytes }
 import ./core/frames { frame, unframe }
 import ./core/habits { Habits, Standing }
 import ./core/inventory { Held, Inventory }
@@ -55,6 +55,9 @@ Problem is Shown {
 }
 
 // All that one station knows.
+//
+// After a call that changes it, store what `save` returns before you send a message or delete a
+// body. A station that went back to before something it had sent could spend an allowance twice.
 pub type Courier {
   is_base: Bool,
   inventory: Inventory,
@@ -72,6 +75,8 @@ pub type Courier {
     id.author != @inventory.owner or id.number <= @reports_written
   }
   claim every method { keeps_promises(old self, self) }
+
+Courier is Bytes { skip meetings }
 
 // An author keeps its report until it has a receipt, and no receipt is ever forgotten.
 spec fn keeps_promises(before: Courier, after: Courier) -> Bool {
@@ -101,6 +106,15 @@ export fn Courier.base(id: StationId) -> Courier {
     routine_allowance: 0,
     urgent_allowance: 0,
   }
+}
+
+// Returns the bytes to restart from. No meeting outlasts a restart, but open transfers do.
+export fn Courier.save(self) -> List<u8> { frame(bytes.encode(self)) }
+
+// Restarts a station from the last bytes that it saved.
+export fn Courier.restore(saved: [u8]) -> Courier fails Problem {
+  contents = unframe(saved) else fail Problem.damaged
+  bytes.try_decode<Courier>(contents) else fail Problem.damaged
 }
 
 export fn Courier.id(self) -> StationId { @inventory.owner }

@@ -18,7 +18,7 @@ const same_meeting = 6h
 // How close a station is to base: it is one, or it is a vehicle with this score for reaching one.
 pub type Standing = base | vehicle(Score)
 
-data Contact {
+pub data Contact {
   // How regularly this station was met, as of `counted`.
   familiarity: Score,
   counted: Moment,

@@ -1,5 +1,6 @@
 // The reports in one vehicle, and which of them give way when space runs out.
 
+import bytes { Bytes }
 import ./receipts { Receipts }
 import ./reports { Allowance, Report, ReportId, StationId }
 
@@ -59,6 +60,8 @@ pub type Inventory {
   claim @usage.own == @copies.values().sum(held => size_in(:own, held, @owner))
   claim every id, held in @copies { held.report.id == id }
   claim every method { @owner == old @owner and @capacity == old @capacity }
+
+pub Inventory is Bytes
 
 fn size_in(rank: Rank, held: Held, owner: StationId) -> Size {
   if rank_of(held.report, owner) == rank { held.report.size } else { 0 }
@@ -138,6 +141,19 @@ fn Inventory.drop_oldest(edit self, rank: Rank, needed: Size) -> List<ReportId> 
       @remove(held.report.id)
       dropped.push(held.report.id)
     }
+  }
+
+  // If none of the rank is left, it takes no bytes.
+  prove if @free() < needed {
+    every held in @copies.values() { size_in(rank, held, @owner) == 0 }
+  }
+
+  prove if @free() < needed {
+    @copies.values().sum(held => size_in(rank, held, @owner)) == 0
+  }
+
+  prove @usage.of(rank) == @copies.values().sum(held => size_in(rank, held, @owner)) by {
+    cases rank
   }
 
   dropped

@@ -1,5 +1,6 @@
 // Runs a small fleet whose meetings overlap, over a radio that loses, delays and repeats messages.
-// The rules are checked from outside, against the bodies that each daemon would be storing.
+// Its stations restart now and then. The rules are checked from outside, against the bodies that
+// each daemon would be storing.
 
 import random
 import ../courier { Courier, Settings, decode, encode }
@@ -158,7 +159,7 @@ fn Fleet.check_rules(edit self) {
 fn Fleet.take_random_step(edit self, edit rng: random.Rng) {
   at = StationId(1 + rng.below(station_count - 1))
   peer = StationId((at + 1 + rng.below(station_count - 1)) % station_count)
-  match rng.below(16) {
+  match rng.below(17) {
     0 | 1 => @write(at, Urgency.all[rng.below(2)], 1 + rng.below(40))
     2 => @encounter(at, peer)
     3 | 4 => @greet(at, peer)
@@ -166,6 +167,7 @@ fn Fleet.take_random_step(edit self, edit rng: random.Rng) {
     6 => @now += 1h * (rng.below(200) - 50)
     7 | 8 => if not @air.is_empty() { @hear(rng.below(min(@air.size, 6))) }
     9 => if not @air.is_empty() { @hear(rng.below(@air.size)) }
+    10 => @stations[peer].courier = Courier.restore(@stations[peer].courier.save())
 
     // The radio carries neither the parcel nor its reply, or only the parcel, or both.
     else => if @send(at, peer) {
