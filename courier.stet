@@ -175,6 +175,7 @@ export fn Courier.encounter(edit self, peer: StationId, now: Moment) -> Summary 
     from: @id(),
     to: peer,
     gate: @gate(peer),
+    ticket_seen: @outbox(peer).ticket,
     standing: @standing(now),
     room: @inventory.room(),
     holds: Set.of(@inventory.copies.keys()),
@@ -188,11 +189,7 @@ export fn Courier.hear_summary(edit self, summary: Summary, now: Moment) -> List
   claim if fails { identical(self, old self) }
 
   @check_address(summary.from, summary.to)
-  if summary.receipts.run_of(@id()) > @reports_written
-      or summary.receipts.singles.any(id => @is_forgotten(id))
-      or summary.holds.any(id => @is_forgotten(id)) {
-    fail Problem.id_reused
-  }
+  if @has_forgotten_any(summary) { fail Problem.id_reused }
 
   @settle(summary.from, summary.gate)
   @meetings[summary.from] = Meeting {
@@ -335,4 +332,12 @@ fn Courier.check_address(self, from: StationId, to: StationId) fails Problem {
 // Says whether a report has this station as its author, though it doesn't recall writing it.
 fn Courier.is_forgotten(self, id: ReportId) -> Bool {
   id.author == @id() and id.number > @reports_written
+}
+
+// Says whether a peer knows of a ticket or a report from this station that it doesn't recall.
+fn Courier.has_forgotten_any(self, summary: Summary) -> Bool {
+  summary.ticket_seen > @gate(summary.from).ticket
+    or summary.receipts.run_of(@id()) > @reports_written
+    or summary.receipts.singles.any(id => @is_forgotten(id))
+    or summary.holds.any(id => @is_forgotten(id))
 }

@@ -219,3 +219,22 @@ test "damaged state is refused, and so is a message in its place" {
     expect Courier.restore(saved[..at]) fails :damaged
   }
 }
+
+test "a base that lost its state is told so, since its old tickets would stall every transfer" {
+  var visitor = vehicle(1), base = Courier.base(0), wiped = Courier.base(0)
+  for _ in 0..2 { greet(edit visitor, edit base) }
+
+  _ = wiped.encounter(1, start)
+  expect wiped.hear_summary(visitor.encounter(0, start), start) fails :id_reused
+}
+
+test "a vehicle that lost its state refuses every message that names a report it forgot" {
+  var (_, peer, parcel) = transfer_under_way()
+  var wiped = vehicle(1)
+  reply = peer.receive(parcel).reply
+  summary = Summary { ..peer.encounter(1, start), ticket_seen: 0 }
+
+  expect wiped.finish_transfer(reply) fails :id_reused
+  expect wiped.receive(Parcel { ..parcel, from: 2, to: 1 }) fails :id_reused
+  expect wiped.hear_summary(summary, start) fails :id_reused
+}

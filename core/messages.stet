@@ -13,6 +13,8 @@ pub data Summary {
   from: StationId,
   to: StationId,
   gate: Gate,
+  // The newest ticket that the sender has had from the addressee, or 0.
+  ticket_seen: Size,
   standing: Standing,
   room: Room,
   // The reports that the sender already has.
