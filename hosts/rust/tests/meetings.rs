@@ -1,0 +1,82 @@
+//! Runs whole meetings between daemons.
+
+use patrol::{meet, Daemon, Result};
+use std::time::{SystemTime, UNIX_EPOCH};
+use stet_courier::{Courier, Settings, Urgency};
+
+const NOW: SystemTime = UNIX_EPOCH;
+const UNBROKEN: usize = usize::MAX;
+
+fn vehicle(id: u32) -> Result<Daemon> {
+    Daemon::new(Courier::vehicle(id, &Settings::with_defaults(100))?)
+}
+
+/// Counts the copies that two vehicles hold, and the further ones that they may make.
+fn possible_copies(pair: [&Daemon; 2]) -> Result<u16> {
+    let held = [pair[0].courier.held()?, pair[1].courier.held()?].concat();
+    Ok(held.iter().map(|copy| 1 + copy.allowance).sum())
+}
+
+#[test]
+fn a_report_is_carried_to_base_and_its_receipt_comes_back() -> Result<()> {
+    let (mut ranger, mut truck) = (vehicle(1)?, vehicle(2)?);
+    let mut base = Daemon::new(Courier::base(0)?)?;
+    let id = ranger.write(Urgency::Urgent, b"The pump at Okondeka is broken", NOW)?;
+
+    meet([&mut ranger, &mut truck], NOW, UNBROKEN)?;
+    meet([&mut truck, &mut base], NOW, UNBROKEN)?;
+    let base = Daemon::restart(base.disk, true)?;
+    assert_eq!(base.disk.bodies[&id], b"The pump at Okondeka is broken");
+    assert!(truck.disk.bodies.is_empty() && ranger.disk.bodies.contains_key(&id));
+
+    meet([&mut ranger, &mut truck], NOW, UNBROKEN)?;
+    assert!(ranger.disk.bodies.is_empty() && ranger.courier.has_receipt(&id)?);
+    Ok(())
+}
+
+#[test]
+fn a_meeting_cut_at_any_byte_and_then_a_restart_neither_makes_nor_loses_allowance() -> Result<()> {
+    let start = || -> Result<(Daemon, Daemon)> {
+        let (mut first, mut second) = (vehicle(1)?, vehicle(2)?);
+        first.write(Urgency::Urgent, b"Fence down", NOW)?;
+        second.write(Urgency::Routine, b"41 oryx", NOW)?;
+        Ok((first, second))
+    };
+    let (mut first, mut second) = start()?;
+    let whole = meet([&mut first, &mut second], NOW, UNBROKEN)?;
+
+    for airtime in 0..=whole {
+        let (mut first, mut second) = start()?;
+        meet([&mut first, &mut second], NOW, airtime)?;
+        let mut first = Daemon::restart(first.disk, false)?;
+        let mut second = Daemon::restart(second.disk, false)?;
+        assert!(possible_copies([&first, &second])? <= 8 + 4);
+
+        meet([&mut first, &mut second], NOW, UNBROKEN)?;
+        assert_eq!(possible_copies([&first, &second])?, 8 + 4);
+        assert_eq!(first.disk.bodies.len(), 2);
+        assert_eq!(first.disk.bodies, second.disk.bodies);
+    }
+    Ok(())
+}
+
+#[test]
+fn a_restart_deletes_a_body_whose_state_was_never_saved() -> Result<()> {
+    let mut ranger = vehicle(1)?;
+    let kept = ranger.write(Urgency::Routine, b"41 oryx", NOW)?;
+    let state = ranger.disk.state.clone();
+    ranger.write(Urgency::Routine, b"3 zebra", NOW)?;
+    ranger.disk.state = state;
+
+    let restarted = Daemon::restart(ranger.disk, false)?;
+    assert_eq!(restarted.disk.bodies.into_keys().collect::<Vec<_>>(), [kept]);
+    Ok(())
+}
+
+#[test]
+fn a_damaged_packet_is_ignored() -> Result<()> {
+    let mut packet = vehicle(1)?.greet(2, NOW)?;
+    packet.message[5] ^= 1;
+    assert!(vehicle(2)?.hear(&packet, NOW)?.is_none());
+    Ok(())
+}
