@@ -1,5 +1,7 @@
 //! A small daemon around the courier, with a disk and a radio that are simulated in memory.
 
+pub mod season;
+
 use std::collections::{BTreeMap, VecDeque};
 use std::time::SystemTime;
 use stet_courier::{decode, encode, stet, Courier, Message, Outcome, Problem, ReportId, Urgency};
