@@ -1,0 +1,51 @@
+//! Takes a backlog far larger than any patrol's through every call.
+
+use patrol::Result;
+use std::time::{Instant, UNIX_EPOCH};
+use stet_courier::{decode, encode, Courier, Message, Settings, Urgency};
+
+const REPORTS: usize = 10_000;
+
+/// Swaps summaries, and hands over all that's on offer. Returns the size of the receiver's summary.
+fn hand_over(sender: &mut Courier, receiver: &mut Courier) -> Result<usize> {
+    receiver.hear_summary(&sender.encounter(receiver.id()?, UNIX_EPOCH)?, UNIX_EPOCH)?;
+    let sent = encode(&Message::Summary(receiver.encounter(sender.id()?, UNIX_EPOCH)?))?;
+    let Message::Summary(summary) = decode(&sent)? else { panic!("a summary was sent") };
+    sender.hear_summary(&summary, UNIX_EPOCH)?;
+
+    for offer in sender.offers(summary.from)? {
+        let parcel = sender.start_transfer(summary.from, &offer.report.id)?;
+        sender.finish_transfer(&receiver.receive(&parcel)?.reply)?;
+    }
+    Ok(sent.len())
+}
+
+fn vehicle_full_of(id: u32, urgency: Urgency) -> Result<Courier> {
+    let mut vehicle = Courier::vehicle(id, &Settings::with_defaults(REPORTS))?;
+    for _ in 0..REPORTS {
+        vehicle.write(urgency, 1, UNIX_EPOCH)?;
+    }
+    Ok(vehicle)
+}
+
+#[test]
+fn a_huge_backlog_is_carried_displaced_delivered_and_cleared() -> Result<()> {
+    let started = Instant::now();
+    let mut counter = vehicle_full_of(1, Urgency::Routine)?;
+    let mut mender = vehicle_full_of(2, Urgency::Urgent)?;
+    let mut truck = Courier::vehicle(3, &Settings::with_defaults(REPORTS))?;
+    let mut base = Courier::base(0)?;
+
+    hand_over(&mut counter, &mut truck)?;
+    hand_over(&mut mender, &mut truck)?;
+    let mut truck = Courier::restore(&truck.save()?)?;
+    assert_eq!(truck.held()?.iter().filter(|held| held.report.id.author == 2).count(), REPORTS);
+
+    hand_over(&mut truck, &mut base)?;
+    let summary_size = hand_over(&mut mender, &mut truck)?;
+    assert!(mender.held()?.is_empty() && truck.held()?.is_empty());
+    assert!(summary_size < 200, "the receipts took {summary_size} bytes");
+
+    println!("took {:?}", started.elapsed());
+    Ok(())
+}
