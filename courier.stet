@@ -6,7 +6,7 @@ must only panic explicitly
 import bytes { Bytes }
 import ./core/frames { frame, unframe }
 import ./core/habits { Habits, Standing }
-import ./core/inventory { Held, Inventory }
+import ./core/inventory { Held, Inventory, dropped_fairly }
 import ./core/messages { Message, Outcome, Parcel, Reply, Summary }
 import ./core/receipts { Receipts }
 import ./core/reports { Allowance, Report, ReportId, ReportNumber, ReportSize, StationId, Urgency }
@@ -75,6 +75,12 @@ pub type Courier {
     id.author != @inventory.owner or id.number <= @reports_written
   }
   claim every method { keeps_promises(old self, self) }
+  claim every method except [hear_summary, receive, finish_transfer] {
+    identical(@receipts, old @receipts)
+  }
+  claim every method except [write, hear_summary, receive, finish_transfer] {
+    every id: ReportId { @holds(id) == (old self).holds(id) }
+  }
 
 Courier is Bytes { skip meetings }
 
@@ -145,6 +151,15 @@ pub data Written {
 export fn Courier.write(edit self, urgency: Urgency, size: ReportSize, now: Moment) -> Written
     fails Problem {
   claim if fails { identical(self, old self) }
+  claim if succeeds {
+    @inventory.copies.get(result.id) is some(held)
+      and held.report.urgency == urgency
+      and held.report.size == size
+      and dropped_fairly(old @inventory, held.report, result.dropped)
+      and every id: ReportId {
+        id == result.id or @holds(id) == ((old self).holds(id) and not result.dropped.has(id))
+      }
+  }
 
   if @is_base { fail Problem.written_at_base }
 
@@ -187,6 +202,14 @@ export fn Courier.encounter(edit self, peer: StationId, now: Moment) -> Summary 
 export fn Courier.hear_summary(edit self, summary: Summary, now: Moment) -> List<ReportId>
     fails Problem {
   claim if fails { identical(self, old self) }
+  claim if succeeds {
+    every id: ReportId {
+      is_delivered = summary.receipts.has(id)
+      @has_receipt(id) == ((old self).has_receipt(id) or is_delivered)
+        and @holds(id) == ((old self).holds(id) and not is_delivered)
+        and result.has(id) == ((old self).holds(id) and is_delivered)
+    }
+  }
 
   @check_address(summary.from, summary.to)
   if @has_forgotten_any(summary) { fail Problem.id_reused }
@@ -247,6 +270,24 @@ pub data Arrival {
 // Takes in a parcel whose whole body has arrived.
 export fn Courier.receive(edit self, parcel: Parcel) -> Arrival fails Problem {
   claim if fails { identical(self, old self) }
+  claim if succeeds {
+    dropped_fairly(old @inventory, parcel.report, result.dropped)
+  }
+
+  claim if succeeds {
+    every id: ReportId {
+      is_this = id == parcel.report.id
+      @has_receipt(id) == ((old self).has_receipt(id) or (is_this and @is_base))
+        and @holds(id)
+          == ((is_this and result.reply.outcome == :carried)
+            or ((old self).holds(id) and not result.dropped.has(id)))
+    }
+  }
+
+  claim if succeeds {
+    result.reply.report == parcel.report.id
+      and result.reply.is_receipt() == @has_receipt(parcel.report.id)
+  }
 
   report = parcel.report
   @check_address(parcel.from, parcel.to)
@@ -284,6 +325,14 @@ fn Courier.outcome_for(self, parcel: Parcel) -> Outcome {
 // Delete its body.
 export fn Courier.finish_transfer(edit self, reply: Reply) -> ReportId? fails Problem {
   claim if fails { identical(self, old self) }
+  claim if succeeds {
+    every id: ReportId {
+      is_delivered = id == reply.report and reply.is_receipt()
+      @has_receipt(id) == ((old self).has_receipt(id) or is_delivered)
+        and @holds(id) == ((old self).holds(id) and not is_delivered)
+        and (result == id) == ((old self).holds(id) and is_delivered)
+    }
+  }
 
   @check_address(reply.from, reply.to)
   if @is_forgotten(reply.report) { fail Problem.id_reused }
