@@ -59,11 +59,11 @@ Problem is Shown {
 // After a call that changes it, store what `save` returns before you send a message or delete a
 // body. A station that went back to before something it had sent could spend an allowance twice.
 pub type Courier {
-  is_base: Bool,
+  pub readonly is_base: Bool,
   inventory: Inventory,
   routine_allowance: Allowance,
   urgent_allowance: Allowance,
-  reports_written: Size = 0,
+  pub readonly reports_written: Size = 0,
   receipts: Receipts = Receipts {},
   habits: Habits = Habits {},
   gates: Map<StationId, Gate> = Map(),
@@ -92,6 +92,50 @@ spec fn keeps_promises(before: Courier, after: Courier) -> Bool {
         after.holds(id) or after.has_receipt(id)
       }
   }
+}
+
+// Counts this station's copy of a report, and the further ones that it may make.
+pub spec fn Courier.possible_copies(self, id: ReportId) -> Int {
+  claim result >= 0
+
+  if @inventory.copies.get(id) is some(held) { 1 + held.allowance } else { 0 }
+}
+
+// A peer's gate adds to an allowance only if it cancels the ticket of a parcel that wasn't taken.
+spec fn has_settled(before: Courier, after: Courier, peer: StationId, gate: Gate) -> Bool {
+  was = before.outbox(peer)
+  is_news = gate.ticket > was.ticket
+  refund = if is_news and gate.last_taken < was.ticket { was.escrow } else { none }
+
+  identical(after.gates, before.gates)
+    and after.outbox(peer) == (if is_news { Outbox { ticket: gate.ticket } } else { was })
+    and (every other: StationId { other == peer or after.outbox(other) == before.outbox(other) })
+    and every id: ReportId {
+      gain = if refund is some(escrow) and escrow.id == id { escrow.cost } else { 0 }
+      after.possible_copies(id) <= before.possible_copies(id) + gain
+    }
+}
+
+// A parcel adds no more than was paid for it, and only by using up a ticket that was still good.
+spec fn has_answered(before: Courier, after: Courier, parcel: Parcel, reply: Reply) -> Bool {
+  (was, now) = (before.gate(parcel.from), after.gate(parcel.from))
+  is_taken = reply.outcome == :carried
+
+  reply.from == parcel.to == before.id()
+    and reply.to == parcel.from
+    and parcel.from != parcel.to
+    and reply.gate == now
+    and identical(after.outboxes, before.outboxes)
+    and now.ticket == was.ticket + (if parcel.ticket == was.ticket { 1 } else { 0 })
+    and now.last_taken == (if is_taken { parcel.ticket } else { was.last_taken })
+    and (not is_taken or parcel.ticket == was.ticket)
+    and (every other: StationId {
+      other == parcel.from or after.gate(other) == before.gate(other)
+    })
+    and every id: ReportId {
+      gain = if is_taken and id == parcel.report.id { parcel.terms.cost() } else { 0 }
+      after.possible_copies(id) <= before.possible_copies(id) + gain
+    }
 }
 
 // Starts a vehicle that has never run before.
@@ -165,11 +209,7 @@ export fn Courier.write(edit self, urgency: Urgency, size: ReportSize, now: Mome
 
   number = ReportNumber.of(@reports_written + 1) else panic("no vehicle writes 2^56 reports")
   id = ReportId { author: @id(), number }
-  allowance = match urgency {
-    :routine => @routine_allowance
-    :urgent => @urgent_allowance
-  }
-
+  allowance = @first_allowance(urgency)
   report = Report { id, urgency, size, written: now, first_allowance: allowance }
   if not @inventory.has_room_for(report) { fail Problem.storage_full }
 
@@ -202,6 +242,7 @@ export fn Courier.encounter(edit self, peer: StationId, now: Moment) -> Summary 
 export fn Courier.hear_summary(edit self, summary: Summary, now: Moment) -> List<ReportId>
     fails Problem {
   claim if fails { identical(self, old self) }
+  claim if succeeds { has_settled(old self, self, summary.from, summary.gate) }
   claim if succeeds {
     every id: ReportId {
       is_delivered = summary.receipts.has(id)
@@ -270,6 +311,7 @@ pub data Arrival {
 // Takes in a parcel whose whole body has arrived.
 export fn Courier.receive(edit self, parcel: Parcel) -> Arrival fails Problem {
   claim if fails { identical(self, old self) }
+  claim if succeeds { has_answered(old self, self, parcel, result.reply) }
   claim if succeeds {
     dropped_fairly(old @inventory, parcel.report, result.dropped)
   }
@@ -325,6 +367,7 @@ fn Courier.outcome_for(self, parcel: Parcel) -> Outcome {
 // Delete its body.
 export fn Courier.finish_transfer(edit self, reply: Reply) -> ReportId? fails Problem {
   claim if fails { identical(self, old self) }
+  claim if succeeds { has_settled(old self, self, reply.from, reply.gate) }
   claim if succeeds {
     every id: ReportId {
       is_delivered = id == reply.report and reply.is_receipt()
@@ -363,9 +406,16 @@ export fn decode(framed: [u8]) -> Message fails Problem {
   bytes.try_decode<Message>(contents) else fail Problem.damaged
 }
 
-fn Courier.gate(self, peer: StationId) -> Gate { @gates.get(peer) else Gate {} }
+pub fn Courier.first_allowance(self, urgency: Urgency) -> Allowance {
+  match urgency {
+    :routine => @routine_allowance
+    :urgent => @urgent_allowance
+  }
+}
 
-fn Courier.outbox(self, peer: StationId) -> Outbox { @outboxes.get(peer) else Outbox {} }
+pub fn Courier.gate(self, peer: StationId) -> Gate { @gates.get(peer) else Gate {} }
+
+pub fn Courier.outbox(self, peer: StationId) -> Outbox { @outboxes.get(peer) else Outbox {} }
 
 // Closes the open transfer to a peer, if the peer's gate shows how it ended.
 fn Courier.settle(edit self, peer: StationId, gate: Gate) {

@@ -1,0 +1,157 @@
+// Proves the rules that are about a whole fleet, by making the library's real calls.
+//
+// A Fleet has any number of stations. It keeps every message that was ever sent, and any of them
+// can be heard at any time and any number of times, or never. So its claims hold however the radio
+// fails. It follows one report, which may be any.
+
+import ./courier { Courier, Settings }
+import ./core/messages { Parcel, Reply, Summary }
+import ./core/reports { ReportId, ReportSize, StationId, Urgency }
+import ./core/tickets { Gate, Outbox }
+
+type Stations = Map<StationId, Courier>
+
+pub type Fleet {
+  followed: ReportId,
+  stations: Stations = Map(),
+  summaries: List<Summary> = [],
+  parcels: List<Parcel> = [],
+  replies: List<Reply> = [],
+  // The author's copy and the allowance that it began with, or 0 until it's written.
+  budget: Size = 0,
+  // What each sender has paid toward each receiver, and neither of them has been credited with.
+  under_way: Map<(StationId, StationId), Size> = Map(),
+}
+  // The copies and allowances in vehicles and on the air never add up to more than at the start.
+  claim @stations.values().sum(station => station.possible_copies(@followed))
+      + @under_way.values().sum()
+    <= @budget
+
+  // The rest say why.
+  claim every id, station in @stations { station.id() == id }
+  claim @budget == 0
+    or @stations.get(@followed.author) is some(author)
+      and @followed.number <= author.reports_written
+  claim every sender: StationId {
+    every receiver: StationId {
+      is_sound_link(
+        outbox_at(@stations, sender, receiver),
+        gate_at(@stations, receiver, sender),
+        @under_way.get((sender, receiver)) else 0,
+        @followed,
+      )
+    }
+  }
+  claim every summary in @summaries {
+    is_past_gate(summary.gate, gate_at(@stations, summary.from, summary.to))
+  }
+  claim every reply in @replies {
+    is_past_gate(reply.gate, gate_at(@stations, reply.from, reply.to))
+  }
+  claim every parcel in @parcels {
+    is_paid_for(
+      parcel,
+      outbox_at(@stations, parcel.from, parcel.to),
+      gate_at(@stations, parcel.to, parcel.from),
+    )
+  }
+
+spec fn gate_at(stations: Stations, receiver: StationId, sender: StationId) -> Gate {
+  if stations.get(receiver) is some(station) { station.gate(sender) } else { Gate {} }
+}
+
+spec fn outbox_at(stations: Stations, sender: StationId, receiver: StationId) -> Outbox {
+  if stations.get(sender) is some(station) { station.outbox(receiver) } else { Outbox {} }
+}
+
+// A sender is never ahead of its receiver's tickets, and an escrow that hasn't been taken is
+// counted as under way.
+spec fn is_sound_link(outbox: Outbox, gate: Gate, under_way: Int, followed: ReportId) -> Bool {
+  gate.last_taken <= outbox.ticket <= gate.ticket
+    and gate.last_taken < gate.ticket
+    and if outbox.escrow is some(escrow)
+        and escrow.id == followed
+        and gate.last_taken < outbox.ticket {
+          escrow.cost <= under_way
+        }
+}
+
+// Nothing has been taken on a ticket that an earlier gate had already canceled.
+spec fn is_past_gate(past: Gate, now: Gate) -> Bool {
+  past.ticket <= now.ticket and (now.last_taken == past.last_taken or now.last_taken >= past.ticket)
+}
+
+// A parcel whose ticket is still good has its cost in escrow.
+spec fn is_paid_for(parcel: Parcel, outbox: Outbox, gate: Gate) -> Bool {
+  parcel.ticket <= outbox.ticket
+    and if parcel.ticket == gate.ticket {
+      outbox.escrow is some(escrow)
+        and escrow.id == parcel.report.id
+        and escrow.cost == parcel.terms.cost()
+    }
+}
+
+pub fn Fleet.new(followed: ReportId) -> Fleet { Fleet { followed } }
+
+pub fn Fleet.add_vehicle(edit self, id: StationId, settings: Settings) {
+  if not @stations.has(id) { @stations[id] = Courier.vehicle(id, settings) }
+}
+
+pub fn Fleet.add_base(edit self, id: StationId) {
+  if not @stations.has(id) { @stations[id] = Courier.base(id) }
+}
+
+pub fn Fleet.write(edit self, at: StationId, urgency: Urgency, size: ReportSize, now: Moment) {
+  var station = copy (@stations.get(at) else return)
+  written = station.write(urgency, size, now) catch _ { return }
+  if written.id == @followed { @budget = 1 + Int(station.first_allowance(urgency)) }
+  @stations[at] = station
+}
+
+pub fn Fleet.encounter(edit self, at: StationId, peer: StationId, now: Moment) {
+  var station = copy (@stations.get(at) else return)
+  summary = station.encounter(peer, now) catch _ { return }
+  @summaries.push(summary)
+  @stations[at] = station
+}
+
+pub fn Fleet.hear_summary(edit self, at: StationId, position: Int, now: Moment) {
+  summary = @summaries.get(position) else return
+  var station = copy (@stations.get(at) else return)
+  is_news = summary.gate.ticket > station.outbox(summary.from).ticket
+  _ = station.hear_summary(summary, now) catch _ { return }
+  if is_news { @under_way[(at, summary.from)] = 0 }
+  @stations[at] = station
+}
+
+pub fn Fleet.start_transfer(edit self, at: StationId, peer: StationId, id: ReportId) {
+  var station = copy (@stations.get(at) else return)
+  parcel = station.start_transfer(peer, id) catch _ { return }
+  if id == @followed { @under_way[(at, peer)] = parcel.terms.cost() }
+  @parcels.push(parcel)
+  @stations[at] = station
+}
+
+pub fn Fleet.receive(edit self, at: StationId, position: Int) {
+  parcel = @parcels.get(position) else return
+  var station = copy (@stations.get(at) else return)
+  arrival = station.receive(parcel) catch _ { return }
+  if arrival.reply.outcome == :carried { @under_way[(parcel.from, at)] = 0 }
+  @replies.push(arrival.reply)
+  @stations[at] = station
+}
+
+pub fn Fleet.finish_transfer(edit self, at: StationId, position: Int) {
+  reply = @replies.get(position) else return
+  var station = copy (@stations.get(at) else return)
+  is_news = reply.gate.ticket > station.outbox(reply.from).ticket
+  _ = station.finish_transfer(reply) catch _ { return }
+  if is_news { @under_way[(at, reply.from)] = 0 }
+  @stations[at] = station
+}
+
+pub fn Fleet.end_meeting(edit self, at: StationId, peer: StationId) {
+  var station = copy (@stations.get(at) else return)
+  station.end_meeting(peer)
+  @stations[at] = station
+}
