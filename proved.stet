@@ -21,13 +21,24 @@ pub type Fleet {
   budget: Size = 0,
   // What each sender has paid toward each receiver, and neither of them has been credited with.
   under_way: Map<(StationId, StationId), Size> = Map(),
+  // Whether a base has been handed the report.
+  has_arrived: Bool = false,
 }
   // The copies and allowances in vehicles and on the air never add up to more than at the start.
   claim @stations.values().sum(station => station.possible_copies(@followed))
       + @under_way.values().sum()
     <= @budget
 
+  // Until the report reaches base, nobody has a receipt for it, and its author still holds it.
+  claim @has_arrived or every _, station in @stations { not station.has_receipt(@followed) }
+  claim @has_arrived
+    or @budget == 0
+    or @stations.get(@followed.author) is some(author) and author.holds(@followed)
+
   // The rest say why.
+  claim @has_arrived or every summary in @summaries { not summary.receipts.has(@followed) }
+  claim @has_arrived
+    or every reply in @replies { not (reply.is_receipt() and reply.report == @followed) }
   claim every id, station in @stations { station.id() == id }
   claim @budget == 0
     or @stations.get(@followed.author) is some(author)
@@ -137,6 +148,7 @@ pub fn Fleet.receive(edit self, at: StationId, position: Int) {
   var station = copy (@stations.get(at) else return)
   arrival = station.receive(parcel) catch _ { return }
   if arrival.reply.outcome == :carried { @under_way[(parcel.from, at)] = 0 }
+  if station.is_base and parcel.report.id == @followed { @has_arrived = true }
   @replies.push(arrival.reply)
   @stations[at] = station
 }

@@ -1,0 +1,24 @@
+// The proof would hold of a Fleet whose steps did nothing, so this shows that they do something.
+test "the proof's fleet carries a report to base" {
+  id = ReportId { author: 1, number: 1 }
+  now = Moment.epoch()
+  var fleet = Fleet.new(id)
+  fleet.add_base(0)
+  fleet.add_vehicle(1, Settings { capacity: 10 })
+  fleet.add_vehicle(2, Settings { capacity: 10 })
+  fleet.write(1, :urgent, 10, now)
+  expect fleet.budget == 8
+
+  for hop, (sender, receiver) in [(StationId(1), StationId(2)), (2, 0)] {
+    fleet.encounter(receiver, sender, now)
+    fleet.hear_summary(sender, hop, now)
+    fleet.start_transfer(sender, receiver, id)
+    expect fleet.under_way[(sender, receiver)] == [4, 0][hop]
+
+    fleet.receive(receiver, hop)
+    fleet.finish_transfer(sender, hop)
+    fleet.end_meeting(sender, receiver)
+  }
+
+  expect fleet.has_arrived and fleet.stations[2].has_receipt(id) and fleet.stations[1].holds(id)
+}
