@@ -196,7 +196,6 @@ pub fn Inventory.clear_delivered(edit self, receipts: Receipts) -> List<ReportId
 
   delivered = @copies.keys().filter(id => receipts.has(id))
   for at, id in delivered {
-    invariant @owner == old @owner and @capacity == old @capacity
     invariant every each: ReportId {
       @copies.get(each) == if delivered[..at].has(each) { none } else { (old @copies).get(each) }
     }

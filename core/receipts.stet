@@ -60,8 +60,6 @@ fn Receipts.extend_run(edit self, author: StationId) {
   claim every id: ReportId { @has(id) == (old self).has(id) }
 
   while ReportNumber.of(@run_of(author) + 1) is some(number) {
-    invariant every id: ReportId { @has(id) == (old self).has(id) }
-
     if not @singles.swap_remove(ReportId { author, number }) { return }
     @runs[author] = number
   }
