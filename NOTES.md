@@ -18,3 +18,25 @@
    while there's room, or for a report that's then refused.
 5. A vehicle never holds more than fits in its storage.
 6. Urgent reports are offered before routine ones, and base is offered everything that it lacks.
+
+## Other rules
+- An allowance counts further copies. Handing a report to a vehicle costs one, plus the allowance that
+  goes with it. Routine reports begin with 3 and urgent ones with 7, unless the settings say otherwise.
+- Delivering to base costs nothing, so a copy with no allowance left waits for base.
+- A routine report goes only to a vehicle whose score is at least as good, and an urgent one to any.
+  The last of an allowance is saved for a vehicle whose score is better.
+- What's left of an allowance is split roughly in proportion to the two scores.
+- A meeting raises familiarity with a station by a quarter of what's missing, at most once in 6 hours,
+  and familiarity halves in 14 days. A vehicle's score is its familiarity with a base or, if that's
+  more, half of another vehicle's score times its familiarity with that vehicle.
+- Within an urgency the oldest report is offered first, by its author's clock. A copy whose transfer
+  has ever broken or been refused goes behind the others.
+- Someone else's routine report takes only free space, and their urgent one displaces only routine
+  carried ones. The oldest are dropped first, and a dropped copy's allowance is gone for good.
+- One parcel at a time is open from a station to each peer. If the two never meet again, the
+  allowance that was set aside for it stays there.
+- There may be several bases, and any one's receipt counts. Each reports a report as `delivered` once,
+  so two bases may both get it. A base writes no reports.
+- A station that hears of a report or a ticket of its own that it doesn't recall refuses the message
+  with `id_reused`. That catches most lost state, but not all.
+- A vehicle's settings are fixed when it's first started.

@@ -1,2 +1,92 @@
 # Patrol Report Courier
-A library for a Rust daemon that decides which field reports to hand over when two vehicles meet.
+A library for the Rust daemon in a ranger's vehicle. When two vehicles meet, it decides which field
+reports to hand over first, and how many further copies the other may make. It learns who tends to
+reach base, and clears old copies as receipts spread back. The daemon keeps the radio, the clock and
+the reports' bodies.
+
+## Try it
+```sh
+stet build --lib rust courier.stet -o dist/rust
+cargo run --offline --manifest-path hosts/rust/Cargo.toml
+```
+That simulates three months in a park, with eight patrols and a supply truck:
+```text
+Each carries its own: 1092 of 1092 delivered; median 221 h if urgent, 190 h if routine
+With the courier: 1092 of 1092 delivered; median 70 h if urgent, 88 h if routine
+Learned scores, of the patrols and then the truck: [328563, 249331, 299727, 355943, 218788, 301183, 177765, 246422, 764705]
+```
+
+## Use it
+Add `stet_courier = { path = "dist/rust" }` to your dependencies. Here a ranger meets the truck:
+```rust
+use std::time::SystemTime;
+use stet_courier::{Courier, Outcome, Settings, Terms, Urgency};
+
+fn main() -> Result<(), Box<dyn std::error::Error>> {
+    let now = SystemTime::now();
+    let settings = Settings::with_defaults(1_000_000); // bytes of storage for reports
+    let mut ranger = Courier::vehicle(1, &settings)?;
+    let mut truck = Courier::vehicle(2, &settings)?;
+    let pump = ranger.write(Urgency::Urgent, 300, now)?.id;
+
+    let (to_truck, to_ranger) = (ranger.encounter(2, now)?, truck.encounter(1, now)?);
+    truck.hear_summary(&to_truck, now)?;
+    ranger.hear_summary(&to_ranger, now)?;
+
+    for offer in ranger.offers(2)? {
+        let parcel = ranger.start_transfer(2, &offer.report.id)?;
+        assert_eq!(parcel.terms, Terms::Carry(3)); // The truck may make three further copies.
+        let arrival = truck.receive(&parcel)?;
+        assert_eq!(arrival.reply.outcome, Outcome::Carried);
+        ranger.finish_transfer(&arrival.reply)?;
+    }
+
+    ranger.end_meeting(2)?;
+    truck.end_meeting(1)?;
+    assert!(ranger.holds(&pump)? && truck.holds(&pump)?);
+    Ok(())
+}
+```
+Base runs the library too, as `Courier::base(id)`. `encode` and `decode` turn messages into bytes for
+the radio, and `save` and `Courier::restore` do the same for the state.
+
+**Start a real daemon from [hosts/rust/src/lib.rs](hosts/rust/src/lib.rs),** since the rules below
+depend on it doing these things:
+- **Save before you send.** After each call that changes the courier, store any new body, then store
+  `save()`, and only then send the message and delete the bodies that the call named. If storing
+  fails, send nothing, and restore the last state that was saved.
+- **Call `receive` only with a whole, checked body.** The library's checksum covers just its own
+  messages.
+- **Give each station its own id.** One that loses its state, or goes back to an older one, needs a
+  new id, and has to write its own reports again.
+- **Keep strangers off the radio.** Messages aren't signed.
+
+If a transfer breaks, there's nothing to do. Its allowance is set aside, and the next meeting of those
+two shows whether to give it back. The daemon may skip an offer, such as one that's too long to send.
+Offers change as the peer fills up, so `start_transfer` can refuse one with `NotOffered`.
+
+## What's proved
+For any number of stations, however their messages are lost, delayed, reordered or repeated
+(proved.stet):
+- A report's copies and allowances, in vehicles and on the air, never add up to more than the one copy
+  and the allowance that it began with.
+- Until a report reaches base, nobody has a receipt for it, and its author still holds it.
+
+For each call:
+- An author keeps its report until it has the receipt, and no receipt is ever forgotten.
+- A copy leaves a vehicle only for a receipt, or to make room that a new report needs, and the call
+  names it. An urgent carried report is dropped only if every routine carried one is too.
+- The reports in a vehicle never take more than its capacity. A ranger's report is accepted whenever
+  it fits beside the vehicle's own.
+- Urgent reports are offered before routine ones, and base is offered everything that's held.
+- A call that's refused changes nothing.
+
+## What's only tested
+- Saving and restoring, and the encoding of messages. The proofs about a fleet leave out restarts.
+- That a broken transfer's allowance does come back, and that reports do get through in the end.
+- The learning, the choice of vehicle, the size of each share, the order within an urgency, and that
+  no more is dropped than is needed.
+- The Rust caller, whose disk and radio are simulated.
+
+Arguments' ranges are checked on every call. A summary, a list of offers and a saved state each grow
+with the number of reports held. The largest backlog that's tested is 10,000 reports.

@@ -137,3 +137,8 @@ pub fn meet(pair: [&mut Daemon; 2], now: SystemTime, airtime: usize) -> Result<u
     pair[1].courier.end_meeting(ids[0])?;
     Ok(carried)
 }
+
+/// Runs the README's example as a test.
+#[cfg(doctest)]
+#[doc = include_str!("../../../README.md")]
+struct Readme;
