@@ -195,6 +195,7 @@ pub data Written {
 export fn Courier.write(edit self, urgency: Urgency, size: ReportSize, now: Moment) -> Written
     fails Problem {
   claim if fails { identical(self, old self) }
+  claim succeeds == (not @is_base and size <= @inventory.capacity - (old @inventory).own_bytes())
   claim if succeeds {
     @inventory.copies.get(result.id) is some(held)
       and held.report.urgency == urgency
@@ -243,6 +244,7 @@ export fn Courier.hear_summary(edit self, summary: Summary, now: Moment) -> List
     fails Problem {
   claim if fails { identical(self, old self) }
   claim if succeeds { has_settled(old self, self, summary.from, summary.gate) }
+  claim if succeeds { @meetings.get(summary.from)?.peer == summary.standing }
   claim if succeeds {
     every id: ReportId {
       is_delivered = summary.receipts.has(id)
@@ -314,6 +316,7 @@ export fn Courier.receive(edit self, parcel: Parcel) -> Arrival fails Problem {
   claim if succeeds { has_answered(old self, self, parcel, result.reply) }
   claim if succeeds {
     dropped_fairly(old @inventory, parcel.report, result.dropped)
+      and (result.reply.outcome == :carried or result.dropped.is_empty())
   }
 
   claim if succeeds {

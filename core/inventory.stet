@@ -76,9 +76,11 @@ fn Inventory.free(self) -> Size { @capacity - @usage.routine - @usage.urgent - @
 // Returns the room that there is for other vehicles' reports.
 pub fn Inventory.room(self) -> Room { Room { routine: @free(), urgent: @free() + @usage.routine } }
 
+pub fn Inventory.own_bytes(self) -> Size { @usage.own }
+
 pub fn Inventory.has_room_for(self, report: Report) -> Bool {
   if report.id.author != @owner { return @room().fits(report) }
-  report.size <= @capacity - @usage.own
+  report.size <= @capacity - @own_bytes()
 }
 
 // The rules for what may be dropped from an inventory to make room for a newcomer.
