@@ -8,12 +8,14 @@
   not drop one. The daemon has to tell the ranger.
 - **Can vehicles be trusted?** They are. Receipts aren't signed, so the daemon's radio has to keep
   strangers out: a forged receipt would clear a report that never reached base.
+- **What if an author's disk damages the body of its own report?** That copy is never sent, and keeps
+  its space until another copy reaches base, if there is one. Nothing tells the ranger.
 
 ## Rules that must always hold
 1. The copy allowances for a report never add up to more than it began with, even if a transfer
    breaks, or a message is lost, late or repeated.
 2. My own report stays in my vehicle until a receipt for it arrives.
-3. There's a receipt only for a report that reached base, and a vehicle never forgets a receipt.
+3. There's a receipt only for a report that reached base whole, and a vehicle never forgets a receipt.
 4. When space runs out, routine carried reports are dropped before urgent ones. Nothing is dropped
    while there's room, or for a report that's then refused.
 5. A vehicle never holds more than fits in its storage.
@@ -33,6 +35,7 @@
   has ever broken or been refused goes behind the others.
 - Someone else's routine report takes only free space, and their urgent one displaces only routine
   carried ones. The oldest are dropped first, and a dropped copy's allowance is gone for good.
+- A parcel whose body is cut short or altered counts as lost, and gets no reply.
 - One parcel at a time is open from a station to each peer. If the two never meet again, the
   allowance that was set aside for it stays there.
 - There may be several bases, and any one's receipt counts. Each reports a report as `delivered` once,

@@ -55,8 +55,9 @@ depend on it doing these things:
 - **Save before you send.** After each call that changes the courier, store any new body, then store
   `save()`, and only then send the message and delete the bodies that the call named. If storing
   fails, send nothing, and restore the last state that was saved.
-- **Call `receive` only with a whole, checked body.** The library's checksum covers just its own
-  messages.
+- **Call `receive` only with a whole, checked body.** The author makes a `body_checksum`, which is
+  stored and sent with the body from then on. Check `is_whole_body` before you send a body, and
+  before you receive its parcel.
 - **Give each station its own id.** One that loses its state, or goes back to an older one, needs a
   new id, and has to write its own reports again.
 - **Keep strangers off the radio.** Messages aren't signed.

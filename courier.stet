@@ -4,6 +4,7 @@
 must only panic explicitly
 
 import bytes { Bytes }
+import crc
 import ./core/frames { frame, unframe }
 import ./core/habits { Habits, Standing }
 import ./core/inventory { Held, Inventory, dropped_fairly }
@@ -310,7 +311,7 @@ pub data Arrival {
   dropped: List<ReportId>,
 }
 
-// Takes in a parcel whose whole body has arrived.
+// Takes in a parcel whose body has arrived, and has passed `is_whole_body`.
 export fn Courier.receive(edit self, parcel: Parcel) -> Arrival fails Problem {
   claim if fails { identical(self, old self) }
   claim if succeeds { has_answered(old self, self, parcel, result.reply) }
@@ -407,6 +408,22 @@ export fn encode(message: Message) -> List<u8> { frame(bytes.encode(message)) }
 export fn decode(framed: [u8]) -> Message fails Problem {
   contents = unframe(framed) else fail Problem.damaged
   bytes.try_decode<Message>(contents) else fail Problem.damaged
+}
+
+// Returns the checksum that goes wherever a report's body goes. Only its author makes one, since a
+// carrier's would vouch for a body that had been damaged on the carrier's disk.
+export fn body_checksum(id: ReportId, body: [u8]) -> u32 {
+  // The id counts too, so that one report's body can't pass for another's.
+  id_checksum = crc.crc32(crc.crc32(0, id.author.le_bytes()), u64(id.number).le_bytes())
+  crc.crc32(id_checksum, body)
+}
+
+// Says whether a body is the one that the report's author wrote. Treat a parcel with any other as
+// one that was lost, or its receipt would clear the good copies.
+export fn is_whole_body(report: Report, body: [u8], checksum: u32) -> Bool {
+  claim if result { body.size == report.size }
+
+  body.size == report.size and checksum == body_checksum(report.id, body)
 }
 
 pub fn Courier.first_allowance(self, urgency: Urgency) -> Allowance {

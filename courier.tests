@@ -196,6 +196,28 @@ test "a message with a flipped bit, or that's cut short, is refused" {
   }
 }
 
+test "a body that's cut short, altered or another report's isn't whole" {
+  var author = vehicle(1)
+  body = "The pump at Okondeka is broken".bytes
+  id = author.write(:urgent, body.size, start).id
+  (report, checksum) = (author.held()[0].report, body_checksum(id, body))
+  expect is_whole_body(report, body, checksum)
+
+  for at in 0..body.size {
+    expect not is_whole_body(report, body[..at], checksum)
+    expect not is_whole_body(report, body[..at], body_checksum(id, body[..at]))
+    for bit in 0..8 {
+      var altered = copy body
+      altered[at] ^= u8(1 << bit)
+      expect not is_whole_body(report, altered, checksum)
+    }
+  }
+
+  for other in [ReportId { ..id, author: 2 }, ReportId { ..id, number: 2 }] {
+    expect not is_whole_body(report, body, body_checksum(other, body))
+  }
+}
+
 test "a restart keeps everything but the meetings, so an open transfer is still settled" {
   var (author, peer, parcel) = transfer_under_way()
   var restarted = Courier.restore(author.save())

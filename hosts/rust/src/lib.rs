@@ -4,27 +4,48 @@ pub mod season;
 
 use std::collections::{BTreeMap, VecDeque};
 use std::time::SystemTime;
-use stet_courier::{decode, encode, stet, Courier, Message, Outcome, Problem, ReportId, Urgency};
+use stet_courier::{body_checksum, decode, encode, is_whole_body, stet};
+use stet_courier::{Courier, Message, Outcome, Problem, Report, ReportId, Urgency};
 
 pub type Result<T> = std::result::Result<T, Box<dyn std::error::Error>>;
+
+/// What a ranger wrote, and the checksum that the author made of it. The two stay together all the
+/// way to base.
+#[derive(Clone, Debug, PartialEq)]
+pub struct Body {
+    pub contents: Vec<u8>,
+    pub checksum: u32,
+}
+
+impl Body {
+    fn is_whole(&self, report: &Report) -> Result<bool> {
+        Ok(is_whole_body(report, &self.contents, self.checksum)?)
+    }
+}
 
 /// What outlasts a restart. A real daemon replaces `state` atomically, and syncs each write.
 #[derive(Clone, Default)]
 pub struct Disk {
     pub state: Vec<u8>,
     /// In a vehicle, the reports that it holds. At base, all that have been delivered.
-    pub bodies: BTreeMap<ReportId, Vec<u8>>,
+    pub bodies: BTreeMap<ReportId, Body>,
 }
 
 /// One transmission. Only a parcel has a body.
+#[derive(Clone)]
 pub struct Packet {
     pub message: Vec<u8>,
-    pub body: Vec<u8>,
+    pub body: Option<Body>,
 }
 
 impl Packet {
-    fn new(message: Message, body: &[u8]) -> Result<Packet> {
-        Ok(Packet { message: encode(&message)?, body: body.to_vec() })
+    fn new(message: Message, body: Option<Body>) -> Result<Packet> {
+        Ok(Packet { message: encode(&message)?, body })
+    }
+
+    fn size(&self) -> usize {
+        let body_size = |body: &Body| body.contents.len() + size_of_val(&body.checksum);
+        self.message.len() + self.body.as_ref().map_or(0, body_size)
     }
 }
 
@@ -61,9 +82,15 @@ impl Daemon {
         Ok(())
     }
 
-    pub fn write(&mut self, urgency: Urgency, body: &[u8], now: SystemTime) -> Result<ReportId> {
-        let written = self.courier.write(urgency, body.len(), now)?;
-        self.disk.bodies.insert(written.id, body.to_vec());
+    pub fn write(
+        &mut self,
+        urgency: Urgency,
+        contents: &[u8],
+        now: SystemTime,
+    ) -> Result<ReportId> {
+        let written = self.courier.write(urgency, contents.len(), now)?;
+        let checksum = body_checksum(&written.id, contents)?;
+        self.disk.bodies.insert(written.id, Body { contents: contents.to_vec(), checksum });
         self.commit(&written.dropped)?;
         Ok(written.id)
     }
@@ -72,10 +99,10 @@ impl Daemon {
     pub fn greet(&mut self, peer: u32, now: SystemTime) -> Result<Packet> {
         let summary = self.courier.encounter(peer, now)?;
         self.commit(&[])?;
-        Packet::new(Message::Summary(summary), &[])
+        Packet::new(Message::Summary(summary), None)
     }
 
-    /// Handles a packet that arrived whole, and returns the one to send next, if any.
+    /// Handles a packet, and returns the one to send next, if any. A damaged one counts as lost.
     pub fn hear(&mut self, packet: &Packet, now: SystemTime) -> Result<Option<Packet>> {
         match decode(&packet.message) {
             Ok(Message::Summary(summary)) => {
@@ -84,12 +111,16 @@ impl Daemon {
                 self.next_parcel(summary.from)
             }
             Ok(Message::Parcel(parcel)) => {
+                let body = match &packet.body {
+                    Some(body) if body.is_whole(&parcel.report)? => body,
+                    _ => return Ok(None),
+                };
                 let arrival = self.courier.receive(&parcel)?;
                 if matches!(arrival.reply.outcome, Outcome::Carried | Outcome::Delivered) {
-                    self.disk.bodies.insert(parcel.report.id, packet.body.clone());
+                    self.disk.bodies.insert(parcel.report.id, body.clone());
                 }
                 self.commit(&arrival.dropped)?;
-                Packet::new(Message::Reply(arrival.reply), &[]).map(Some)
+                Packet::new(Message::Reply(arrival.reply), None).map(Some)
             }
             Ok(Message::Reply(reply)) => {
                 let cleared = self.courier.finish_transfer(&reply)?;
@@ -102,15 +133,28 @@ impl Daemon {
     }
 
     fn next_parcel(&mut self, peer: u32) -> Result<Option<Packet>> {
-        let offers = self.courier.offers(peer)?;
-        let Some(best) = offers.first() else { return Ok(None) };
-        let parcel = match self.courier.start_transfer(peer, &best.report.id) {
+        let Some((id, body)) = self.best_offer(peer)? else { return Ok(None) };
+        let parcel = match self.courier.start_transfer(peer, &id) {
             // What was heard was a repeat, and the current parcel's reply is still to come.
             Err(stet::Error::Failed(Problem::TransferOpen)) => return Ok(None),
             other => other?,
         };
         self.commit(&[])?;
-        Packet::new(Message::Parcel(parcel), &self.disk.bodies[&best.report.id]).map(Some)
+        Packet::new(Message::Parcel(parcel), Some(body)).map(Some)
+    }
+
+    /// Passes over a body that the disk has lost or damaged. No peer would answer its parcel, so it
+    /// would hold up the reports behind it at every meeting.
+    fn best_offer(&self, peer: u32) -> Result<Option<(ReportId, Body)>> {
+        for offer in self.courier.offers(peer)? {
+            match self.disk.bodies.get(&offer.report.id) {
+                Some(body) if body.is_whole(&offer.report)? => {
+                    return Ok(Some((offer.report.id, body.clone())))
+                }
+                _ => continue,
+            }
+        }
+        Ok(None)
     }
 }
 
@@ -123,7 +167,7 @@ pub fn meet(pair: [&mut Daemon; 2], now: SystemTime, airtime: usize) -> Result<u
 
     let mut carried = 0;
     while let Some((listener, packet)) = air.pop_front() {
-        let size = packet.message.len() + packet.body.len();
+        let size = packet.size();
         if size > airtime - carried {
             break;
         }

@@ -26,7 +26,7 @@ fn a_report_is_carried_to_base_and_its_receipt_comes_back() -> Result<()> {
     meet([&mut ranger, &mut truck], NOW, UNBROKEN)?;
     meet([&mut truck, &mut base], NOW, UNBROKEN)?;
     let base = Daemon::restart(base.disk, true)?;
-    assert_eq!(base.disk.bodies[&id], b"The pump at Okondeka is broken");
+    assert_eq!(base.disk.bodies[&id].contents, b"The pump at Okondeka is broken");
     assert!(truck.disk.bodies.is_empty() && ranger.disk.bodies.contains_key(&id));
 
     meet([&mut ranger, &mut truck], NOW, UNBROKEN)?;
