@@ -1,11 +1,13 @@
 //! A small daemon around the courier, with a disk and a radio that are simulated in memory.
 
+pub mod disk;
 pub mod season;
 
-use std::collections::{BTreeMap, VecDeque};
-use std::time::SystemTime;
+use disk::Disk;
+use std::collections::VecDeque;
+use std::time::{SystemTime, UNIX_EPOCH};
 use stet_courier::{body_checksum, decode, encode, is_whole_body, stet};
-use stet_courier::{Courier, Message, Outcome, Problem, Report, ReportId, Urgency};
+use stet_courier::{Courier, Message, Outcome, Problem, Report, ReportId, Standing, Urgency};
 
 pub type Result<T> = std::result::Result<T, Box<dyn std::error::Error>>;
 
@@ -21,14 +23,6 @@ impl Body {
     fn is_whole(&self, report: &Report) -> Result<bool> {
         Ok(is_whole_body(report, &self.contents, self.checksum)?)
     }
-}
-
-/// What outlasts a restart. A real daemon replaces `state` atomically, and syncs each write.
-#[derive(Clone, Default)]
-pub struct Disk {
-    pub state: Vec<u8>,
-    /// In a vehicle, the reports that it holds. At base, all that have been delivered.
-    pub bodies: BTreeMap<ReportId, Body>,
 }
 
 /// One transmission. Only a parcel has a body.
@@ -52,62 +46,94 @@ impl Packet {
 pub struct Daemon {
     pub courier: Courier,
     pub disk: Disk,
+    /// Whether a commit was left unfinished, so that the courier may differ from the disk.
+    is_in_doubt: bool,
 }
 
 impl Daemon {
     pub fn new(courier: Courier) -> Result<Daemon> {
-        let disk = Disk { state: courier.save()?, ..Disk::default() };
-        Ok(Daemon { courier, disk })
+        let mut daemon = Daemon { courier, disk: Disk::default(), is_in_doubt: false };
+        daemon.commit(None, &[])?;
+        Ok(daemon)
     }
 
-    /// Starts again from the disk, and deletes any body that a crash left behind.
-    pub fn restart(mut disk: Disk, is_base: bool) -> Result<Daemon> {
-        let courier = Courier::restore(&disk.state)?;
-        for id in disk.bodies.keys().copied().collect::<Vec<_>>() {
-            let is_wanted = if is_base { courier.has_receipt(&id)? } else { courier.holds(&id)? };
-            if !is_wanted {
-                disk.bodies.remove(&id);
-            }
-        }
-        Ok(Daemon { courier, disk })
+    /// Starts again from the disk, after a crash at any point.
+    pub fn restart(disk: Disk) -> Result<Daemon> {
+        let mut daemon =
+            Daemon { courier: Courier::restore(disk.state())?, disk, is_in_doubt: false };
+        daemon.delete_strays()?;
+        Ok(daemon)
     }
 
-    /// The order matters. A new body is stored before this, and a packet is sent after it, so a crash
-    /// at any point neither loses a report nor takes back something that a peer has heard.
-    fn commit(&mut self, unwanted: &[ReportId]) -> Result<()> {
-        self.disk.state = self.courier.save()?;
-        for id in unwanted {
-            self.disk.bodies.remove(id);
+    /// Goes back to the saved state if a commit failed. Every step begins with this, or its own commit
+    /// could save a report, or a receipt, whose body was never stored.
+    fn recover(&mut self) -> Result<()> {
+        if self.is_in_doubt {
+            self.courier = Courier::restore(self.disk.state())?;
+            self.delete_strays()?;
+            self.is_in_doubt = false;
         }
         Ok(())
     }
 
+    /// Deletes the bodies that an unfinished commit left behind.
+    fn delete_strays(&mut self) -> Result<()> {
+        let is_base = self.courier.standing(UNIX_EPOCH)? == Standing::Base;
+        for id in self.disk.bodies().keys().copied().collect::<Vec<_>>() {
+            let is_wanted =
+                if is_base { self.courier.has_receipt(&id)? } else { self.courier.holds(&id)? };
+            if !is_wanted {
+                self.disk.delete_body(&id)?;
+            }
+        }
+        Ok(())
+    }
+
+    /// The order matters. With these writes in this order, and a packet sent only after them, a crash
+    /// at any point neither loses a report nor takes back something that a peer has heard.
+    fn commit(&mut self, new: Option<(ReportId, Body)>, unwanted: &[ReportId]) -> Result<()> {
+        self.is_in_doubt = true;
+        if let Some((id, body)) = new {
+            self.disk.store_body(id, body)?;
+        }
+        self.disk.store_state(self.courier.save()?)?;
+        for id in unwanted {
+            self.disk.delete_body(id)?;
+        }
+        self.is_in_doubt = false;
+        Ok(())
+    }
+
+    /// If the disk fails, the report may or may not have been saved, so the ranger should try again.
     pub fn write(
         &mut self,
         urgency: Urgency,
         contents: &[u8],
         now: SystemTime,
     ) -> Result<ReportId> {
+        self.recover()?;
         let written = self.courier.write(urgency, contents.len(), now)?;
         let checksum = body_checksum(&written.id, contents)?;
-        self.disk.bodies.insert(written.id, Body { contents: contents.to_vec(), checksum });
-        self.commit(&written.dropped)?;
+        let body = Body { contents: contents.to_vec(), checksum };
+        self.commit(Some((written.id, body)), &written.dropped)?;
         Ok(written.id)
     }
 
     /// Returns the packet that opens a meeting with a peer that has come into range.
     pub fn greet(&mut self, peer: u32, now: SystemTime) -> Result<Packet> {
+        self.recover()?;
         let summary = self.courier.encounter(peer, now)?;
-        self.commit(&[])?;
+        self.commit(None, &[])?;
         Packet::new(Message::Summary(summary), None)
     }
 
     /// Handles a packet, and returns the one to send next, if any. A damaged one counts as lost.
     pub fn hear(&mut self, packet: &Packet, now: SystemTime) -> Result<Option<Packet>> {
+        self.recover()?;
         match decode(&packet.message) {
             Ok(Message::Summary(summary)) => {
                 let cleared = self.courier.hear_summary(&summary, now)?;
-                self.commit(&cleared)?;
+                self.commit(None, &cleared)?;
                 self.next_parcel(summary.from)
             }
             Ok(Message::Parcel(parcel)) => {
@@ -116,15 +142,14 @@ impl Daemon {
                     _ => return Ok(None),
                 };
                 let arrival = self.courier.receive(&parcel)?;
-                if matches!(arrival.reply.outcome, Outcome::Carried | Outcome::Delivered) {
-                    self.disk.bodies.insert(parcel.report.id, body.clone());
-                }
-                self.commit(&arrival.dropped)?;
+                let is_kept =
+                    matches!(arrival.reply.outcome, Outcome::Carried | Outcome::Delivered);
+                self.commit(is_kept.then(|| (parcel.report.id, body.clone())), &arrival.dropped)?;
                 Packet::new(Message::Reply(arrival.reply), None).map(Some)
             }
             Ok(Message::Reply(reply)) => {
                 let cleared = self.courier.finish_transfer(&reply)?;
-                self.commit(cleared.as_slice())?;
+                self.commit(None, cleared.as_slice())?;
                 self.next_parcel(reply.from)
             }
             Err(stet::Error::Failed(Problem::Damaged)) => Ok(None),
@@ -139,7 +164,7 @@ impl Daemon {
             Err(stet::Error::Failed(Problem::TransferOpen)) => return Ok(None),
             other => other?,
         };
-        self.commit(&[])?;
+        self.commit(None, &[])?;
         Packet::new(Message::Parcel(parcel), Some(body)).map(Some)
     }
 
@@ -147,7 +172,7 @@ impl Daemon {
     /// would hold up the reports behind it at every meeting.
     fn best_offer(&self, peer: u32) -> Result<Option<(ReportId, Body)>> {
         for offer in self.courier.offers(peer)? {
-            match self.disk.bodies.get(&offer.report.id) {
+            match self.disk.bodies().get(&offer.report.id) {
                 Some(body) if body.is_whole(&offer.report)? => {
                     return Ok(Some((offer.report.id, body.clone())))
                 }

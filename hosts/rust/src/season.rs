@@ -92,7 +92,7 @@ pub fn simulate(settings: &Settings, seed: u64) -> Result<Season> {
         }
 
         under_way.retain(|id, &mut (urgency, written)| {
-            let has_arrived = stations[BASE].disk.bodies.contains_key(id);
+            let has_arrived = stations[BASE].disk.bodies().contains_key(id);
             if has_arrived {
                 season.delays.entry(urgency).or_default().push(hour - written);
             }

@@ -32,16 +32,16 @@ fn a_parcel_with_a_damaged_body_is_lost_and_the_whole_one_still_counts() -> Resu
         let other = ranger.write(Urgency::Routine, &[b'x'; PUMP.len()], NOW)?;
         let parcel = ranger.hear(&peer.greet(1, NOW)?, NOW)?.expect("a parcel");
 
-        let mut bodies = damaged(&ranger.disk.bodies[&id]);
-        bodies.push(Some(ranger.disk.bodies[&other].clone()));
+        let mut bodies = damaged(&ranger.disk.bodies()[&id]);
+        bodies.push(Some(ranger.disk.bodies()[&other].clone()));
         let before = peer.courier.save()?;
         for body in bodies {
             assert!(peer.hear(&Packet { body, ..parcel.clone() }, NOW)?.is_none());
-            assert!(peer.courier.save()? == before && peer.disk.bodies.is_empty());
+            assert!(peer.courier.save()? == before && peer.disk.bodies().is_empty());
         }
 
         assert!(peer.hear(&parcel, NOW)?.is_some());
-        assert_eq!(peer.disk.bodies[&id].contents, PUMP);
+        assert_eq!(peer.disk.bodies()[&id].contents, PUMP);
     }
     Ok(())
 }
@@ -51,22 +51,25 @@ fn a_body_that_a_carriers_disk_damaged_gets_no_receipt_and_holds_nothing_up() ->
     let mut ranger = vehicle(1)?;
     let id = ranger.write(Urgency::Urgent, PUMP, NOW)?;
 
-    for body in damaged(&ranger.disk.bodies[&id]) {
+    for body in damaged(&ranger.disk.bodies()[&id]) {
         let (mut ranger, mut truck) = (vehicle(1)?, vehicle(2)?);
         let mut base = Daemon::new(Courier::base(0)?)?;
         ranger.write(Urgency::Urgent, PUMP, NOW)?;
         let count = truck.write(Urgency::Routine, b"41 oryx", NOW)?;
         meet([&mut ranger, &mut truck], NOW, UNBROKEN)?;
-        truck.disk.bodies.remove(&id).expect("a carried copy");
-        truck.disk.bodies.extend(body.map(|body| (id, body)));
+        assert!(truck.courier.holds(&id)?);
+        match body {
+            Some(body) => truck.disk.store_body(id, body)?,
+            None => truck.disk.delete_body(&id)?,
+        }
 
         meet([&mut truck, &mut base], NOW, UNBROKEN)?;
         assert!(!base.courier.has_receipt(&id)? && base.courier.has_receipt(&count)?);
 
         meet([&mut ranger, &mut base], NOW, UNBROKEN)?;
         meet([&mut truck, &mut base], NOW, UNBROKEN)?;
-        assert_eq!(base.disk.bodies[&id].contents, PUMP);
-        assert!(truck.disk.bodies.is_empty());
+        assert_eq!(base.disk.bodies()[&id].contents, PUMP);
+        assert!(truck.disk.bodies().is_empty());
     }
     Ok(())
 }

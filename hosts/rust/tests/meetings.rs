@@ -1,5 +1,6 @@
 //! Runs whole meetings between daemons.
 
+use patrol::disk::{Fault, Progress};
 use patrol::{meet, Daemon, Result};
 use std::time::{SystemTime, UNIX_EPOCH};
 use stet_courier::{Courier, Settings, Urgency};
@@ -25,12 +26,12 @@ fn a_report_is_carried_to_base_and_its_receipt_comes_back() -> Result<()> {
 
     meet([&mut ranger, &mut truck], NOW, UNBROKEN)?;
     meet([&mut truck, &mut base], NOW, UNBROKEN)?;
-    let base = Daemon::restart(base.disk, true)?;
-    assert_eq!(base.disk.bodies[&id].contents, b"The pump at Okondeka is broken");
-    assert!(truck.disk.bodies.is_empty() && ranger.disk.bodies.contains_key(&id));
+    let base = Daemon::restart(base.disk)?;
+    assert_eq!(base.disk.bodies()[&id].contents, b"The pump at Okondeka is broken");
+    assert!(truck.disk.bodies().is_empty() && ranger.disk.bodies().contains_key(&id));
 
     meet([&mut ranger, &mut truck], NOW, UNBROKEN)?;
-    assert!(ranger.disk.bodies.is_empty() && ranger.courier.has_receipt(&id)?);
+    assert!(ranger.disk.bodies().is_empty() && ranger.courier.has_receipt(&id)?);
     Ok(())
 }
 
@@ -48,14 +49,14 @@ fn a_meeting_cut_at_any_byte_and_then_a_restart_neither_makes_nor_loses_allowanc
     for airtime in 0..=whole {
         let (mut first, mut second) = start()?;
         meet([&mut first, &mut second], NOW, airtime)?;
-        let mut first = Daemon::restart(first.disk, false)?;
-        let mut second = Daemon::restart(second.disk, false)?;
+        let mut first = Daemon::restart(first.disk)?;
+        let mut second = Daemon::restart(second.disk)?;
         assert!(possible_copies([&first, &second])? <= 8 + 4);
 
         meet([&mut first, &mut second], NOW, UNBROKEN)?;
         assert_eq!(possible_copies([&first, &second])?, 8 + 4);
-        assert_eq!(first.disk.bodies.len(), 2);
-        assert_eq!(first.disk.bodies, second.disk.bodies);
+        assert_eq!(first.disk.bodies().len(), 2);
+        assert_eq!(first.disk.bodies(), second.disk.bodies());
     }
     Ok(())
 }
@@ -64,12 +65,28 @@ fn a_meeting_cut_at_any_byte_and_then_a_restart_neither_makes_nor_loses_allowanc
 fn a_restart_deletes_a_body_whose_state_was_never_saved() -> Result<()> {
     let mut ranger = vehicle(1)?;
     let kept = ranger.write(Urgency::Routine, b"41 oryx", NOW)?;
-    let state = ranger.disk.state.clone();
+    let state = ranger.disk.state().to_vec();
     ranger.write(Urgency::Routine, b"3 zebra", NOW)?;
-    ranger.disk.state = state;
+    ranger.disk.store_state(state)?;
 
-    let restarted = Daemon::restart(ranger.disk, false)?;
-    assert_eq!(restarted.disk.bodies.into_keys().collect::<Vec<_>>(), [kept]);
+    let restarted = Daemon::restart(ranger.disk)?;
+    assert_eq!(restarted.disk.bodies().keys().collect::<Vec<_>>(), [&kept]);
+    Ok(())
+}
+
+#[test]
+fn a_base_that_failed_to_store_a_body_gives_no_receipt_until_it_has() -> Result<()> {
+    let (mut ranger, mut base) = (vehicle(1)?, Daemon::new(Courier::base(0)?)?);
+    let id = ranger.write(Urgency::Routine, b"41 oryx", NOW)?;
+    let parcel = ranger.hear(&base.greet(1, NOW)?, NOW)?.expect("a parcel");
+    let next = base.disk.writes();
+    base.disk.fault = Some(Fault { writes: next..next + 1, progress: Progress::Half });
+    assert!(base.hear(&parcel, NOW).is_err());
+
+    let reply = base.hear(&parcel, NOW)?.expect("a reply");
+    ranger.hear(&reply, NOW)?;
+    assert!(ranger.courier.has_receipt(&id)?);
+    assert_eq!(base.disk.bodies()[&id].contents, b"41 oryx");
     Ok(())
 }
 

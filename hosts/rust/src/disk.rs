@@ -1,0 +1,86 @@
+//! A disk that's simulated in memory, and can be made to fail. A real daemon replaces this with
+//! files. It has to sync each write before it returns, and replace the state atomically.
+
+use crate::Body;
+use std::collections::BTreeMap;
+use std::io;
+use std::ops::Range;
+use stet_courier::ReportId;
+
+/// How far a write got before it failed. The daemon can't tell.
+#[derive(Clone, Copy, Debug, PartialEq)]
+pub enum Progress {
+    Nothing,
+    /// Only a body can be left half written.
+    Half,
+    All,
+}
+
+#[derive(Clone, Debug)]
+pub struct Fault {
+    /// Which writes fail, counting from the disk's first.
+    pub writes: Range<usize>,
+    pub progress: Progress,
+}
+
+/// What outlasts a restart.
+#[derive(Clone, Default)]
+pub struct Disk {
+    state: Vec<u8>,
+    bodies: BTreeMap<ReportId, Body>,
+    writes: usize,
+    pub fault: Option<Fault>,
+}
+
+impl Disk {
+    pub fn state(&self) -> &[u8] {
+        &self.state
+    }
+
+    /// In a vehicle, the reports that it holds. At base, all that have been delivered.
+    pub fn bodies(&self) -> &BTreeMap<ReportId, Body> {
+        &self.bodies
+    }
+
+    /// Counts the writes that have been tried.
+    pub fn writes(&self) -> usize {
+        self.writes
+    }
+
+    pub fn store_state(&mut self, state: Vec<u8>) -> io::Result<()> {
+        let (progress, result) = self.begin_write();
+        if progress == Progress::All {
+            self.state = state;
+        }
+        result
+    }
+
+    pub fn store_body(&mut self, id: ReportId, mut body: Body) -> io::Result<()> {
+        let (progress, result) = self.begin_write();
+        if progress == Progress::Half {
+            body.contents.truncate(body.contents.len() / 2);
+        }
+        if progress != Progress::Nothing {
+            self.bodies.insert(id, body);
+        }
+        result
+    }
+
+    pub fn delete_body(&mut self, id: &ReportId) -> io::Result<()> {
+        let (progress, result) = self.begin_write();
+        if progress == Progress::All {
+            self.bodies.remove(id);
+        }
+        result
+    }
+
+    /// Returns how far the next write gets, and what the daemon is told.
+    fn begin_write(&mut self) -> (Progress, io::Result<()>) {
+        let fault = self.fault.as_ref().filter(|fault| fault.writes.contains(&self.writes));
+        self.writes += 1;
+        match fault {
+            Some(fault) => (fault.progress, Err(io::Error::other("the disk failed"))),
+            None => (Progress::All, Ok(())),
+        }
+    }
+}
