@@ -1,0 +1,241 @@
+//! Plays one story many times, and each time fails a different write to a disk. The daemon then
+//! either crashes or carries on. After each step, the rules have to hold of what's on the disks.
+
+use patrol::disk::{Fault, Progress};
+use patrol::{Daemon, Packet, Result};
+use std::collections::{BTreeMap, VecDeque};
+use std::time::{SystemTime, UNIX_EPOCH};
+use stet_courier::{Courier, ReportId, Settings, Urgency};
+
+const NOW: SystemTime = UNIX_EPOCH;
+const BASE: usize = 0;
+const RANGER: usize = 1;
+const COUNTER: usize = 2;
+const TRUCK: usize = 3;
+
+#[derive(Clone, Copy, Debug, PartialEq)]
+enum Mishap {
+    Crash,
+    /// This many writes in a row fail, so that recovering can fail too.
+    Failures(usize),
+}
+
+struct Park {
+    stations: Vec<Daemon>,
+    mishap: Mishap,
+    /// The reports that were saved, whether or not the ranger was told so.
+    written: BTreeMap<ReportId, &'static str>,
+    /// Every packet that was sent, and who it was for.
+    sent: Vec<(usize, Packet)>,
+    failed_steps: usize,
+}
+
+impl Park {
+    fn new(mishap: Mishap) -> Result<Park> {
+        let mut stations = vec![Daemon::new(Courier::base(BASE as u32)?)?];
+        for id in [RANGER, COUNTER, TRUCK] {
+            stations.push(Daemon::new(Courier::vehicle(id as u32, &Settings::with_defaults(40))?)?);
+        }
+        Ok(Park { stations, mishap, written: BTreeMap::new(), sent: Vec::new(), failed_steps: 0 })
+    }
+
+    fn saved(&self, at: usize) -> Result<Courier> {
+        Ok(Courier::restore(self.stations[at].disk.state())?)
+    }
+
+    fn bodies_at(&self, at: usize) -> Vec<&str> {
+        let bodies = self.stations[at].disk.bodies().values();
+        bodies.map(|body| std::str::from_utf8(&body.contents).expect("text")).collect()
+    }
+
+    /// Takes one step of a daemon. Returns none if its disk failed.
+    fn step<T>(
+        &mut self,
+        at: usize,
+        step: impl FnOnce(&mut Daemon) -> Result<T>,
+    ) -> Result<Option<T>> {
+        let daemon = &mut self.stations[at];
+        let answer = match step(daemon) {
+            Ok(answer) => Some(answer),
+            Err(error) if error.is::<std::io::Error>() => None,
+            Err(other) => return Err(other),
+        };
+
+        if answer.is_none() {
+            self.failed_steps += 1;
+            if self.mishap == Mishap::Crash {
+                daemon.disk.fault = None;
+                *daemon = Daemon::restart(daemon.disk.clone())?;
+            }
+        }
+        if answer.is_some() || self.mishap == Mishap::Crash {
+            self.check_is_tidy(at)?;
+        }
+        self.check_rules()?;
+        Ok(answer)
+    }
+
+    /// Before a daemon sends anything, its state is saved, and it has no body that it shouldn't.
+    fn check_is_tidy(&self, at: usize) -> Result<()> {
+        let Daemon { courier, disk, .. } = &self.stations[at];
+        assert!(courier.save()? == disk.state(), "station {at} is ahead of its disk");
+        for id in disk.bodies().keys() {
+            let is_wanted =
+                if at == BASE { courier.has_receipt(id)? } else { courier.holds(id)? };
+            assert!(is_wanted, "station {at} kept the body of {id:?}");
+        }
+        Ok(())
+    }
+
+    fn check_rules(&self) -> Result<()> {
+        let mut copies = BTreeMap::<ReportId, u16>::new();
+        for at in 0..self.stations.len() {
+            let saved = self.saved(at)?;
+            for held in saved.held()? {
+                let report = held.report;
+                assert!(
+                    self.stations[at].disk.bodies().contains_key(&report.id),
+                    "no body at {at}"
+                );
+                let total = copies.entry(report.id).or_default();
+                *total += 1 + held.allowance;
+                assert!(*total <= if report.urgency == Urgency::Urgent { 8 } else { 4 });
+            }
+
+            for (id, text) in &self.written {
+                let has_body = |at: usize| {
+                    let body = self.stations[at].disk.bodies().get(id);
+                    body.is_some_and(|body| body.contents == text.as_bytes())
+                };
+                let (holds, has_receipt) = (saved.holds(id)?, saved.has_receipt(id)?);
+                assert!(!holds || has_body(at), "station {at} has lost the body of {id:?}");
+                assert!(!has_receipt || has_body(BASE), "base has lost the body of {id:?}");
+                assert!(holds || has_receipt || id.author != at as u32, "{id:?} is lost");
+            }
+        }
+        Ok(())
+    }
+
+    fn write(&mut self, at: usize, urgency: Urgency, text: &'static str) -> Result<()> {
+        let author = at as u32;
+        let number = 1 + self.written.keys().filter(|id| id.author == author).count();
+        let id = ReportId { author, number };
+        let answer = self.step(at, |daemon| daemon.write(urgency, text.as_bytes(), NOW))?;
+        assert!(answer.is_none_or(|answer| answer == id));
+        if answer.is_some() || self.saved(at)?.holds(&id)? {
+            self.written.insert(id, text);
+        }
+        self.check_rules()
+    }
+
+    fn meet(&mut self, first: usize, second: usize) -> Result<()> {
+        let mut air = VecDeque::new();
+        for (at, peer) in [(first, second), (second, first)] {
+            let greeting = self.step(at, |daemon| daemon.greet(peer as u32, NOW))?;
+            air.extend(greeting.map(|packet| (peer, packet)));
+        }
+        while let Some((at, packet)) = air.pop_front() {
+            let answer = self.step(at, |daemon| daemon.hear(&packet, NOW))?.flatten();
+            air.extend(answer.map(|packet| (first + second - at, packet)));
+            self.sent.push((at, packet));
+        }
+        self.stations[first].courier.end_meeting(second as u32)?;
+        self.stations[second].courier.end_meeting(first as u32)?;
+        Ok(())
+    }
+
+    /// Has a body stored or deleted in each way that one can be. Returns what the truck had after
+    /// each event.
+    fn play_story(&mut self) -> Result<Vec<String>> {
+        let events: [fn(&mut Park) -> Result<()>; 11] = [
+            |park| park.write(COUNTER, Urgency::Routine, "41 oryx at the north pan"),
+            |park| park.meet(COUNTER, TRUCK),
+            |park| park.write(RANGER, Urgency::Urgent, "The pump at Okondeka is broken"),
+            |park| park.meet(RANGER, TRUCK),
+            |park| park.write(TRUCK, Urgency::Routine, "Fence down at gate 4"),
+            |park| park.write(TRUCK, Urgency::Urgent, "Snare found"),
+            |park| park.meet(TRUCK, COUNTER),
+            |park| park.meet(COUNTER, BASE),
+            |park| park.meet(COUNTER, TRUCK),
+            |park| park.write(RANGER, Urgency::Routine, "3 zebra"),
+            |park| park.meet(TRUCK, BASE),
+        ];
+        let play = |event: fn(&mut Park) -> Result<()>| {
+            event(self)?;
+            Ok(self.bodies_at(TRUCK).join(", "))
+        };
+        events.into_iter().map(play).collect()
+    }
+
+    /// Mends the disks, repeats every packet, and brings each vehicle home.
+    fn finish(&mut self) -> Result<()> {
+        self.stations.iter_mut().for_each(|daemon| daemon.disk.fault = None);
+        for (at, packet) in self.sent.clone() {
+            self.step(at, |daemon| daemon.hear(&packet, NOW))?;
+        }
+        for vehicle in [RANGER, COUNTER, TRUCK] {
+            self.meet(vehicle, BASE)?;
+            assert!(self.bodies_at(vehicle).is_empty());
+        }
+        assert_eq!(self.bodies_at(BASE), self.written.values().copied().collect::<Vec<_>>());
+        Ok(())
+    }
+}
+
+#[test]
+fn the_story_has_bodies_dropped_by_an_arrival_and_a_write_and_cleared_by_both_receipts(
+) -> Result<()> {
+    let mut park = Park::new(Mishap::Crash)?;
+    let mut truck = park.play_story()?;
+    truck.dedup();
+    assert_eq!(
+        truck,
+        [
+            "",
+            "41 oryx at the north pan",
+            "The pump at Okondeka is broken",
+            "Fence down at gate 4",
+            "Fence down at gate 4, Snare found",
+            "Fence down at gate 4",
+            "",
+        ]
+    );
+    park.finish()
+}
+
+fn fail_each_write(mishap: Mishap) -> Result<()> {
+    let mut calm = Park::new(mishap)?;
+    calm.play_story()?;
+    let length = if let Mishap::Failures(count) = mishap { count } else { 1 };
+
+    for (at, daemon) in calm.stations.iter().enumerate() {
+        // The first write is made before the story starts.
+        for first in 1..daemon.disk.writes() {
+            for progress in [Progress::Nothing, Progress::Half, Progress::All] {
+                println!("station {at}, write {first}, {progress:?}");
+                let mut park = Park::new(mishap)?;
+                park.stations[at].disk.fault =
+                    Some(Fault { writes: first..first + length, progress });
+                park.play_story()?;
+                assert!(park.failed_steps > 0, "the failure went unnoticed");
+                park.finish()?;
+            }
+        }
+    }
+    Ok(())
+}
+
+#[test]
+fn a_crash_in_any_write_breaks_no_rule() -> Result<()> {
+    fail_each_write(Mishap::Crash)
+}
+
+#[test]
+fn a_daemon_carries_on_after_any_write_fails() -> Result<()> {
+    fail_each_write(Mishap::Failures(1))
+}
+
+#[test]
+fn a_daemon_carries_on_after_its_disk_fails_again_as_it_recovers() -> Result<()> {
+    fail_each_write(Mishap::Failures(3))
+}
