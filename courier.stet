@@ -76,6 +76,7 @@ pub type Courier {
     id.author != @inventory.owner or id.number <= @reports_written
   }
   claim every method { keeps_promises(old self, self) }
+  claim every method { @settings() == (old self).settings() }
   claim every method except [hear_summary, receive, finish_transfer] {
     identical(@receipts, old @receipts)
   }
@@ -93,6 +94,20 @@ spec fn keeps_promises(before: Courier, after: Courier) -> Bool {
         after.holds(id) or after.has_receipt(id)
       }
   }
+}
+
+// The settings that a station runs with.
+pub spec fn Courier.settings(self) -> Settings {
+  Settings {
+    capacity: @inventory.capacity,
+    routine_allowance: @routine_allowance,
+    urgent_allowance: @urgent_allowance,
+  }
+}
+
+// Adds up the sizes of the reports that a station holds.
+pub spec fn Courier.bytes_held(self) -> Int {
+  @inventory.copies.values().sum(held => held.report.size)
 }
 
 // Counts this station's copy of a report, and the further ones that it may make.
@@ -141,6 +156,8 @@ spec fn has_answered(before: Courier, after: Courier, parcel: Parcel, reply: Rep
 
 // Starts a vehicle that has never run before.
 export fn Courier.vehicle(id: StationId, settings: Settings) -> Courier {
+  claim result.id() == id and not result.is_base and result.settings() == settings
+
   Courier {
     is_base: false,
     inventory: Inventory.new(id, settings.capacity),
@@ -151,6 +168,8 @@ export fn Courier.vehicle(id: StationId, settings: Settings) -> Courier {
 
 // Starts a base that has never run before. It takes every report, and hands out only receipts.
 export fn Courier.base(id: StationId) -> Courier {
+  claim result.id() == id and result.is_base
+
   Courier {
     is_base: true,
     inventory: Inventory.new(id, 0),
@@ -198,9 +217,15 @@ export fn Courier.write(edit self, urgency: Urgency, size: ReportSize, now: Mome
   claim if fails { identical(self, old self) }
   claim succeeds == (not @is_base and size <= @inventory.capacity - (old @inventory).own_bytes())
   claim if succeeds {
+    result.id.author == @id() and result.id.number == old @reports_written + 1
+  }
+
+  claim if succeeds {
+    allowed = if urgency == :urgent { @urgent_allowance } else { @routine_allowance }
     @inventory.copies.get(result.id) is some(held)
-      and held.report.urgency == urgency
-      and held.report.size == size
+      and held.allowance == allowed
+      and held.report
+        == Report { id: result.id, urgency, size, written: now, first_allowance: allowed }
       and dropped_fairly(old @inventory, held.report, result.dropped)
       and every id: ReportId {
         id == result.id or @holds(id) == ((old self).holds(id) and not result.dropped.has(id))
@@ -426,7 +451,7 @@ export fn is_whole_body(report: Report, body: [u8], checksum: u32) -> Bool {
   body.size == report.size and checksum == body_checksum(report.id, body)
 }
 
-pub fn Courier.first_allowance(self, urgency: Urgency) -> Allowance {
+fn Courier.first_allowance(self, urgency: Urgency) -> Allowance {
   match urgency {
     :routine => @routine_allowance
     :urgent => @urgent_allowance

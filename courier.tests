@@ -9,6 +9,17 @@ test "reports are numbered from 1, and urgent ones may be copied more" {
   expect author.held().map(held => held.allowance) == [3, 7]
 }
 
+test "a report begins with the allowance in its vehicle's settings, even after a restart" (
+  routine_allowance: Allowance,
+  urgent_allowance: Allowance,
+) {
+  var author = Courier.vehicle(7, Settings { capacity: 2, routine_allowance, urgent_allowance })
+  if each(false, true) { author = Courier.restore(author.save()) }
+  _ = author.write(:routine, 1, start)
+  _ = author.write(:urgent, 1, start)
+  expect author.allowances() == [routine_allowance, urgent_allowance]
+}
+
 test "a vehicle that's full of its own reports refuses another, and skips no number" {
   var author = vehicle(7)
   _ = author.write(:routine, 99, start)

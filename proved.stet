@@ -14,10 +14,12 @@ type Stations = Map<StationId, Courier>
 pub type Fleet {
   followed: ReportId,
   stations: Stations = Map(),
+  // What each vehicle was started with. The other stations are bases.
+  settings: Map<StationId, Settings> = Map(),
   summaries: List<Summary> = [],
   parcels: List<Parcel> = [],
   replies: List<Reply> = [],
-  // The author's copy and the allowance that it began with, or 0 until it's written.
+  // The author's copy and the allowance in its settings, or 0 until the report is written.
   budget: Size = 0,
   // What each sender has paid toward each receiver, and neither of them has been credited with.
   under_way: Map<(StationId, StationId), Size> = Map(),
@@ -35,7 +37,16 @@ pub type Fleet {
     or @budget == 0
     or @stations.get(@followed.author) is some(author) and author.holds(@followed)
 
+  // No vehicle holds more than the capacity in its settings.
+  claim every id, given in @settings {
+    @stations.get(id) is some(vehicle) and vehicle.bytes_held() <= given.capacity
+  }
+
   // The rest say why.
+  claim every id, station in @stations {
+    station.is_base == not @settings.has(id)
+      and if @settings.get(id) is some(given) { station.settings() == given }
+  }
   claim @has_arrived or every summary in @summaries { not summary.receipts.has(@followed) }
   claim @has_arrived
     or every reply in @replies { not (reply.is_receipt() and reply.report == @followed) }
@@ -105,7 +116,9 @@ spec fn is_paid_for(parcel: Parcel, outbox: Outbox, gate: Gate) -> Bool {
 pub fn Fleet.new(followed: ReportId) -> Fleet { Fleet { followed } }
 
 pub fn Fleet.add_vehicle(edit self, id: StationId, settings: Settings) {
-  if not @stations.has(id) { @stations[id] = Courier.vehicle(id, settings) }
+  if @stations.has(id) { return }
+  @stations[id] = Courier.vehicle(id, settings)
+  @settings[id] = settings
 }
 
 pub fn Fleet.add_base(edit self, id: StationId) {
@@ -115,7 +128,11 @@ pub fn Fleet.add_base(edit self, id: StationId) {
 pub fn Fleet.write(edit self, at: StationId, urgency: Urgency, size: ReportSize, now: Moment) {
   var station = copy (@stations.get(at) else return)
   written = station.write(urgency, size, now) catch _ { return }
-  if written.id == @followed { @budget = 1 + Int(station.first_allowance(urgency)) }
+  if written.id == @followed and @settings.get(at) is some(given) {
+    allowance = if urgency == :urgent { given.urgent_allowance } else { given.routine_allowance }
+    @budget = 1 + Int(allowance)
+  }
+
   @stations[at] = station
 }
 
