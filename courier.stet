@@ -80,6 +80,9 @@ pub type Courier {
   claim every method except [hear_summary, receive, finish_transfer] {
     identical(@receipts, old @receipts)
   }
+  claim every method except [hear_summary, finish_transfer, end_meeting] {
+    identical(@meetings, old @meetings)
+  }
   claim every method except [write, hear_summary, receive, finish_transfer] {
     every id: ReportId { @holds(id) == (old self).holds(id) }
   }
@@ -152,6 +155,13 @@ spec fn has_answered(before: Courier, after: Courier, parcel: Parcel, reply: Rep
       gain = if is_taken and id == parcel.report.id { parcel.terms.cost() } else { 0 }
       after.possible_copies(id) <= before.possible_copies(id) + gain
     }
+}
+
+// Meetings can overlap, and what happens in one tells a station nothing about the others.
+spec fn has_same_meetings_but(peer: StationId, before: Courier, after: Courier) -> Bool {
+  every other: StationId {
+    other == peer or identical(after.meetings.get(other), before.meetings.get(other))
+  }
 }
 
 // Starts a vehicle that has never run before.
@@ -247,6 +257,23 @@ export fn Courier.write(edit self, urgency: Urgency, size: ReportSize, now: Mome
 // Reports that another station has come into range. Returns the summary to send to it.
 export fn Courier.encounter(edit self, peer: StationId, now: Moment) -> Summary fails Problem {
   claim if fails { identical(self, old self) }
+  claim fails == (peer == @id())
+  claim if succeeds {
+    result.from == @id()
+      and result.to == peer
+      and result.gate == @gate(peer)
+      and result.gate.ticket > (old self).gate(peer).ticket
+      and result.ticket_seen == @outbox(peer).ticket
+      and result.standing == @standing(now)
+      and (result.standing == :base) == @is_base
+      and result.room == @inventory.room()
+  }
+
+  claim if succeeds {
+    every id: ReportId {
+      result.holds.has(id) == @holds(id) and result.receipts.has(id) == @has_receipt(id)
+    }
+  }
 
   if peer == @id() { fail Problem.id_reused }
 
@@ -270,7 +297,14 @@ export fn Courier.hear_summary(edit self, summary: Summary, now: Moment) -> List
     fails Problem {
   claim if fails { identical(self, old self) }
   claim if succeeds { has_settled(old self, self, summary.from, summary.gate) }
-  claim if succeeds { @meetings.get(summary.from)?.peer == summary.standing }
+  claim if succeeds {
+    @meetings.get(summary.from) is some(meeting)
+      and meeting.peer == summary.standing
+      and meeting.peer_room == summary.room
+      and identical(meeting.peer_holds, summary.holds)
+  }
+
+  claim has_same_meetings_but(summary.from, old self, self)
   claim if succeeds {
     every id: ReportId {
       is_delivered = summary.receipts.has(id)
@@ -300,6 +334,10 @@ export fn Courier.hear_summary(edit self, summary: Summary, now: Moment) -> List
 // summary has been heard.
 export fn Courier.offers(self, peer: StationId) -> List<Offer> {
   claim is_urgent_first(result)
+  claim every offer in result {
+    @meetings.get(peer) is some(meeting) and meeting.could_take(offer.report)
+  }
+
   claim if @meetings.get(peer) is some(meeting) and meeting.peer == :base {
     every _, held in @inventory.copies {
       result.has(Offer { report: held.report, terms: :deliver })
@@ -357,6 +395,7 @@ export fn Courier.receive(edit self, parcel: Parcel) -> Arrival fails Problem {
 
   claim if succeeds {
     result.reply.report == parcel.report.id
+      and result.reply.room == @inventory.room()
       and result.reply.is_receipt() == @has_receipt(parcel.report.id)
   }
 
@@ -397,6 +436,18 @@ fn Courier.outcome_for(self, parcel: Parcel) -> Outcome {
 export fn Courier.finish_transfer(edit self, reply: Reply) -> ReportId? fails Problem {
   claim if fails { identical(self, old self) }
   claim if succeeds { has_settled(old self, self, reply.from, reply.gate) }
+  claim if succeeds and (old @meetings).get(reply.from) is some(was) {
+    is_with_peer = reply.outcome == :carried or reply.outcome == :already_held
+    @meetings.get(reply.from) is some(meeting)
+      and meeting.peer == was.peer
+      and meeting.peer_room == reply.room
+      and every id: ReportId {
+        meeting.peer_holds.has(id)
+          == (was.peer_holds.has(id) or (is_with_peer and id == reply.report))
+      }
+  }
+
+  claim has_same_meetings_but(reply.from, old self, self)
   claim if succeeds {
     every id: ReportId {
       is_delivered = id == reply.report and reply.is_receipt()
@@ -424,7 +475,11 @@ export fn Courier.finish_transfer(edit self, reply: Reply) -> ReportId? fails Pr
 }
 
 // Reports that a peer has gone out of range. An open transfer is settled at the next meeting.
-export fn Courier.end_meeting(edit self, peer: StationId) { @meetings.swap_remove(peer) }
+export fn Courier.end_meeting(edit self, peer: StationId) {
+  claim not @meetings.has(peer) and has_same_meetings_but(peer, old self, self)
+
+  @meetings.swap_remove(peer)
+}
 
 // Turns a message into bytes for the radio.
 export fn encode(message: Message) -> List<u8> { frame(bytes.encode(message)) }

@@ -158,6 +158,40 @@ test "a peer that has filled up refuses, and the cost comes straight back" {
   expect author.allowances() == [7] and author.offers(2) == []
 }
 
+test "a summary tells all that a vehicle holds, its own reports too, and the room that's left" {
+  var (author, peer, parcel) = transfer_under_way()
+  _ = peer.receive(parcel)
+  own = peer.write(:routine, 15, start).id
+
+  summary = peer.encounter(1, start)
+  expect summary.holds == Set.of([parcel.report.id, own])
+  expect (summary.room.routine, summary.room.urgent) == (25, 25)
+
+  _ = author.hear_summary(summary, start)
+  expect author.offers(2) == []
+}
+
+test "a report isn't offered back to its author" {
+  var author = vehicle(1), peer = vehicle(2)
+  id = author.write(:urgent, 10, start).id
+  greet(edit author, edit peer)
+  _ = peer.receive(author.start_transfer(2, id))
+
+  greet(edit author, edit peer)
+  expect peer.allowances() == [3] and peer.offers(1) == []
+}
+
+test "offers shrink as the peer's replies show it filling up" {
+  var author = vehicle(1), peer = Courier.vehicle(2, Settings { capacity: 50 })
+  for size in [30, 21, 20] { _ = author.write(:routine, size, start) }
+
+  greet(edit author, edit peer)
+  expect author.offers(2).map(offer => offer.report.size) == [30, 21, 20]
+  parcel = author.start_transfer(2, author.offers(2)[0].report.id)
+  _ = author.finish_transfer(peer.receive(parcel).reply)
+  expect author.offers(2).map(offer => offer.report.size) == [20]
+}
+
 test "base gets a report once, and its author keeps it until the receipt is back" {
   var (author, peer, parcel) = transfer_under_way()
   var base = Courier.base(0)

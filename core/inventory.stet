@@ -16,6 +16,8 @@ pub data Held {
 pub data Room { routine: Size, urgent: Size }
 
 pub fn Room.fits(self, report: Report) -> Bool {
+  claim result == (report.size <= if report.urgency == :urgent { @urgent } else { @routine })
+
   match report.urgency {
     :routine => report.size <= @routine
     :urgent => report.size <= @urgent
@@ -74,9 +76,28 @@ pub fn Inventory.new(owner: StationId, capacity: Size) -> Inventory {
 fn Inventory.free(self) -> Size { @capacity - @usage.routine - @usage.urgent - @usage.own }
 
 // Returns the room that there is for other vehicles' reports.
-pub fn Inventory.room(self) -> Room { Room { routine: @free(), urgent: @free() + @usage.routine } }
+pub fn Inventory.room(self) -> Room {
+  // A routine report gets the free space, and an urgent one also what carried routine ones take.
+  claim result.routine == @capacity - @copies.values().sum(held => held.report.size)
+  claim result.urgent
+    == result.routine + @copies.values().sum(held => {
+      if held.report.id.author != @owner and held.report.urgency == :routine {
+        held.report.size
+      } else {
+        0
+      }
+    })
 
-pub fn Inventory.own_bytes(self) -> Size { @usage.own }
+  Room { routine: @free(), urgent: @free() + @usage.routine }
+}
+
+pub fn Inventory.own_bytes(self) -> Size {
+  claim result == @copies.values().sum(held => {
+    if held.report.id.author == @owner { held.report.size } else { 0 }
+  })
+
+  @usage.own
+}
 
 pub fn Inventory.has_room_for(self, report: Report) -> Bool {
   if report.id.author != @owner { return @room().fits(report) }

@@ -31,10 +31,16 @@ pub data Meeting {
   peer_holds: Set<ReportId>,
 }
 
+// Says that nothing the peer has told of itself would make it refuse the report.
+pub spec fn Meeting.could_take(self, report: Report) -> Bool {
+  @peer == :base or (not @peer_holds.has(report.id) and @peer_room.fits(report))
+}
+
 // Returns none if the peer shouldn't get this report.
 pub fn Meeting.terms_for(self, held: Held) -> Terms? {
   claim (result == :deliver) == (@peer == :base)
   claim if result is some(terms) { terms.cost() <= held.allowance }
+  claim result is none or @could_take(held.report)
 
   :vehicle(peer_reach) = @peer else return :deliver
   if @peer_holds.has(held.report.id) or not @peer_room.fits(held.report) { return none }
@@ -69,6 +75,7 @@ fn peer_share(spare: Allowance, own_reach: Score, peer_reach: Score) -> Allowanc
 // doesn't use up every meeting.
 pub fn Meeting.offers(self, copies: [Held]) -> List<Offer> {
   claim is_urgent_first(result)
+  claim every offer in result { @could_take(offer.report) }
   claim if @peer == :base {
     every held in copies { result.has(Offer { report: held.report, terms: :deliver }) }
   }
