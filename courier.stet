@@ -378,6 +378,23 @@ pub data Arrival {
 export fn Courier.receive(edit self, parcel: Parcel) -> Arrival fails Problem {
   claim if fails { identical(self, old self) }
   claim if succeeds { has_answered(old self, self, parcel, result.reply) }
+
+  // The daemon keeps the body for just these two outcomes.
+  claim if succeeds {
+    is_new = not (old self).has_receipt(parcel.report.id)
+    is_wanted = is_new and not (old self).holds(parcel.report.id)
+    has_good_ticket = parcel.ticket == (old self).gate(parcel.from).ticket
+    has_room = (old @inventory).has_room_for(parcel.report)
+    (result.reply.outcome == :delivered) == (@is_base and is_new)
+      and (result.reply.outcome == :carried)
+        == (not @is_base and is_wanted and has_good_ticket and has_room)
+  }
+
+  claim if succeeds and result.reply.outcome == :carried {
+    parcel.terms is :carry(allowance)
+      and @inventory.copies.get(parcel.report.id) == Held { report: parcel.report, allowance }
+  }
+
   claim if succeeds {
     dropped_fairly(old @inventory, parcel.report, result.dropped)
       and (result.reply.outcome == :carried or result.dropped.is_empty())

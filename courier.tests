@@ -207,6 +207,21 @@ test "base gets a report once, and its author keeps it until the receipt is back
   expect author.finish_transfer(reply) is none
 }
 
+test "base takes a late parcel, unless another base's receipt has got there first" {
+  var author = vehicle(1), base = Courier.base(0), other_base = Courier.base(9)
+  id = author.write(:routine, 10, start).id
+  greet(edit author, edit base)
+  late = author.start_transfer(0, id)
+  greet(edit author, edit base)
+  greet(edit author, edit other_base)
+  expect other_base.receive(author.start_transfer(9, id)).reply.outcome == :delivered
+
+  has_heard = each(false, true)
+  if has_heard { greet(edit base, edit other_base) }
+  expect base.receive(late).reply.outcome == if has_heard { :already_delivered } else { :delivered }
+  expect base.receive(late).reply.outcome == :already_delivered
+}
+
 test "a vehicle refuses a parcel that's meant for someone else" {
   var (_, peer, parcel) = transfer_under_way()
   expect peer.receive(Parcel { ..parcel, to: 3 }) fails :misaddressed

@@ -23,19 +23,25 @@ pub type Fleet {
   budget: Size = 0,
   // What each sender has paid toward each receiver, and neither of them has been credited with.
   under_way: Map<(StationId, StationId), Size> = Map(),
-  // Whether a base has been handed the report.
-  has_arrived: Bool = false,
+  // The stations that have answered `delivered` for the report, and so have kept its body.
+  delivered_at: List<StationId> = [],
 }
   // The copies and allowances in vehicles and on the air never add up to more than at the start.
   claim @stations.values().sum(station => station.possible_copies(@followed))
       + @under_way.values().sum()
     <= @budget
 
-  // Until the report reaches base, nobody has a receipt for it, and its author still holds it.
-  claim @has_arrived or every _, station in @stations { not station.has_receipt(@followed) }
-  claim @has_arrived
+  // Until a base has kept the report, nobody has a receipt for it, and its author still holds it.
+  claim not @delivered_at.is_empty()
+    or every _, station in @stations { not station.has_receipt(@followed) }
+  claim not @delivered_at.is_empty()
     or @budget == 0
     or @stations.get(@followed.author) is some(author) and author.holds(@followed)
+
+  // Only a base answers `delivered`, and each does so at most once.
+  claim every id in @delivered_at {
+    not @settings.has(id) and @delivered_at.count(each => each == id) == 1
+  }
 
   // No vehicle holds more than the capacity in its settings.
   claim every id, given in @settings {
@@ -43,12 +49,16 @@ pub type Fleet {
   }
 
   // The rest say why.
+  claim every id in @delivered_at {
+    @stations.get(id) is some(base) and base.has_receipt(@followed)
+  }
   claim every id, station in @stations {
     station.is_base == not @settings.has(id)
       and if @settings.get(id) is some(given) { station.settings() == given }
   }
-  claim @has_arrived or every summary in @summaries { not summary.receipts.has(@followed) }
-  claim @has_arrived
+  claim not @delivered_at.is_empty()
+    or every summary in @summaries { not summary.receipts.has(@followed) }
+  claim not @delivered_at.is_empty()
     or every reply in @replies { not (reply.is_receipt() and reply.report == @followed) }
   claim every id, station in @stations { station.id() == id }
   claim @budget == 0
@@ -165,7 +175,10 @@ pub fn Fleet.receive(edit self, at: StationId, position: Int) {
   var station = copy (@stations.get(at) else return)
   arrival = station.receive(parcel) catch _ { return }
   if arrival.reply.outcome == :carried { @under_way[(parcel.from, at)] = 0 }
-  if station.is_base and parcel.report.id == @followed { @has_arrived = true }
+  if arrival.reply.outcome == :delivered and parcel.report.id == @followed {
+    @delivered_at.push(at)
+  }
+
   @replies.push(arrival.reply)
   @stations[at] = station
 }

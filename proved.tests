@@ -20,5 +20,7 @@ test "the proof's fleet carries a report to base" {
     fleet.end_meeting(sender, receiver)
   }
 
-  expect fleet.has_arrived and fleet.stations[2].has_receipt(id) and fleet.stations[1].holds(id)
+  expect fleet.delivered_at == [0]
+    and fleet.stations[2].has_receipt(id)
+    and fleet.stations[1].holds(id)
 }
