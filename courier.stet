@@ -164,6 +164,18 @@ spec fn has_same_meetings_but(peer: StationId, before: Courier, after: Courier) 
   }
 }
 
+// Says that all that a sender knows about a peer in range is still true.
+pub spec fn Courier.is_up_to_date_on(self, peer: Courier) -> Bool {
+  @outbox(peer.id()) == Outbox { ticket: peer.gate(@id()).ticket }
+    and @meetings.get(peer.id()) is some(meeting)
+    and (meeting.peer == :base) == peer.is_base
+    and meeting.peer_room == peer.inventory.room()
+    and every id: ReportId {
+      (if peer.holds(id) { meeting.peer_holds.has(id) })
+        and not (peer.has_receipt(id) and @holds(id))
+    }
+}
+
 // Starts a vehicle that has never run before.
 export fn Courier.vehicle(id: StationId, settings: Settings) -> Courier {
   claim result.id() == id and not result.is_base and result.settings() == settings
@@ -353,6 +365,20 @@ export fn Courier.offers(self, peer: StationId) -> List<Offer> {
 // copy.
 export fn Courier.start_transfer(edit self, peer: StationId, id: ReportId) -> Parcel fails Problem {
   claim if fails { identical(self, old self) }
+  claim succeeds
+    == ((old self).outbox(peer).escrow is none
+      and (old @meetings).get(peer) is some(meeting)
+      and (old @inventory).copies.get(id) is some(held)
+      and meeting.terms_for(held) is not none)
+
+  claim if succeeds {
+    result.from == @id()
+      and result.to == peer
+      and result.ticket == (old self).outbox(peer).ticket
+      and result.report == (old @inventory).copies[id].report
+      and result.terms == @meetings[peer].terms_for((old @inventory).copies[id])
+      and @possible_copies(id) == (old self).possible_copies(id) - result.terms.cost()
+  }
 
   outbox = @outbox(peer)
   if outbox.escrow is not none { fail Problem.transfer_open }

@@ -4,7 +4,7 @@
 // can be heard at any time and any number of times, or never. So its claims hold however the radio
 // fails. It follows one report, which may be any.
 
-import ./courier { Courier, Settings }
+import ./courier { Courier, Problem, Settings }
 import ./core/messages { Parcel, Reply, Summary }
 import ./core/reports { ReportId, ReportSize, StationId, Urgency }
 import ./core/tickets { Gate, Outbox }
@@ -196,4 +196,32 @@ pub fn Fleet.end_meeting(edit self, at: StationId, peer: StationId) {
   var station = copy (@stations.get(at) else return)
   station.end_meeting(peer)
   @stations[at] = station
+}
+
+// Proves that a brief meeting isn't wasted on parcels that are refused. The sender hears the
+// receiver's summary, and then tries any reports in any order, while nothing else happens.
+pub fn takes_every_parcel(
+  take sender: Courier,
+  take receiver: Courier,
+  ids: [ReportId],
+  now: Moment,
+) -> Bool {
+  // A Fleet's links are always like this.
+  require sender.outbox(receiver.id()).ticket <= receiver.gate(sender.id()).ticket
+
+  claim if succeeds { result } else { fails Problem.id_reused }
+
+  _ = sender.hear_summary(receiver.encounter(sender.id(), now), now)
+  for id in ids {
+    invariant sender.is_up_to_date_on(receiver)
+
+    parcel = sender.start_transfer(receiver.id(), id) catch :not_offered { continue }
+    prove parcel.ticket == receiver.gate(parcel.from).ticket
+    prove not receiver.has_receipt(parcel.report.id)
+    reply = receiver.receive(parcel).reply
+    if reply.outcome is not :carried | :delivered { return false }
+    _ = sender.finish_transfer(reply)
+  }
+
+  true
 }

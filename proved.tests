@@ -24,3 +24,11 @@ test "the proof's fleet carries a report to base" {
     and fleet.stations[2].has_receipt(id)
     and fleet.stations[1].holds(id)
 }
+
+test "a vehicle and a base take all that they're offered" {
+  now = Moment.epoch()
+  var sender = Courier.vehicle(1, Settings { capacity: 10 })
+  ids = [4, 3, 2].map(size => sender.write(:urgent, size, now).id)
+  receiver = each(Courier.base(0), Courier.vehicle(2, Settings { capacity: 6 }))
+  expect takes_every_parcel(sender, receiver, ids + ids, now)
+}
