@@ -87,7 +87,24 @@ pub type Courier {
     every id: ReportId { @holds(id) == (old self).holds(id) }
   }
 
-Courier is Bytes { skip meetings }
+// What outlasts a restart, which is all but the meetings. It's a type of its own because the prover
+// can't follow a format that skips a field.
+type Saved {
+  is_base: Bool,
+  inventory: Inventory,
+  routine_allowance: Allowance,
+  urgent_allowance: Allowance,
+  reports_written: Size = 0,
+  receipts: Receipts = Receipts {},
+  habits: Habits = Habits {},
+  gates: Map<StationId, Gate> = Map(),
+  outboxes: Map<StationId, Outbox> = Map(),
+}
+  claim every id, _ in @inventory.copies {
+    id.author != @inventory.owner or id.number <= @reports_written
+  }
+
+Saved is Bytes
 
 // An author keeps its report until it has a receipt, and no receipt is ever forgotten.
 spec fn keeps_promises(before: Courier, after: Courier) -> Bool {
@@ -201,12 +218,58 @@ export fn Courier.base(id: StationId) -> Courier {
 }
 
 // Returns the bytes to restart from. No meeting outlasts a restart, but open transfers do.
-export fn Courier.save(self) -> List<u8> { frame(bytes.encode(self)) }
+export fn Courier.save(self) -> List<u8> {
+  claim is_saved_as(result, @to_saved())
+
+  frame(bytes.encode(@to_saved()))
+}
 
 // Restarts a station from the last bytes that it saved.
 export fn Courier.restore(saved: [u8]) -> Courier fails Problem {
+  claim every state: Saved {
+    if is_saved_as(saved, state) { succeeds and bytes.is_copy(result.to_saved(), state) }
+  }
+
+  claim if succeeds { result.meetings.is_empty() }
+
   contents = unframe(saved) else fail Problem.damaged
-  bytes.try_decode<Courier>(contents) else fail Problem.damaged
+  state = bytes.try_decode<Saved>(contents) else fail Problem.damaged
+  Courier {
+    is_base: state.is_base,
+    inventory: state.inventory,
+    routine_allowance: state.routine_allowance,
+    urgent_allowance: state.urgent_allowance,
+    reports_written: state.reports_written,
+    receipts: state.receipts,
+    habits: state.habits,
+    gates: state.gates,
+    outboxes: state.outboxes,
+  }
+}
+
+fn Courier.to_saved(self) -> Saved {
+  Saved {
+    is_base: @is_base,
+    inventory: @inventory,
+    routine_allowance: @routine_allowance,
+    urgent_allowance: @urgent_allowance,
+    reports_written: @reports_written,
+    receipts: @receipts,
+    habits: @habits,
+    gates: @gates,
+    outboxes: @outboxes,
+  }
+}
+
+spec fn is_saved_as(saved: [u8], state: Saved) -> Bool {
+  unframe(saved) is some(contents) and bytes.spells(contents, state)
+}
+
+// Saves a station and restores it, to prove that this always works, and loses only the meetings.
+pub fn restarted(station: Courier) -> Courier fails Problem {
+  claim succeeds and result == Courier { ..station, meetings: Map() }
+
+  Courier.restore(station.save())
 }
 
 export fn Courier.id(self) -> StationId { @inventory.owner }
@@ -532,6 +595,8 @@ export fn decode(framed: [u8]) -> Message fails Problem {
   contents = unframe(framed) else fail Problem.damaged
   bytes.try_decode<Message>(contents) else fail Problem.damaged
 }
+
+pub proof fn a_message_reads_back(message: Message) { claim decode(encode(message)) == message }
 
 // Returns the checksum that goes wherever a report's body goes. Only its author makes one, since a
 // carrier's would vouch for a body that had been damaged on the carrier's disk.

@@ -3,8 +3,11 @@
 // A Fleet has any number of stations. It keeps every message that was ever sent, and any of them
 // can be heard at any time and any number of times, or never. So its claims hold however the radio
 // fails. It follows one report, which may be any.
+//
+// A station can restart between any two calls. That covers a crash during one too, if the daemon
+// saves before it sends: either the call was never made, or its message is never heard.
 
-import ./courier { Courier, Problem, Settings }
+import ./courier { Courier, Problem, Settings, restarted }
 import ./core/messages { Parcel, Reply, Summary }
 import ./core/reports { ReportId, ReportSize, StationId, Urgency }
 import ./core/tickets { Gate, Outbox }
@@ -196,6 +199,13 @@ pub fn Fleet.end_meeting(edit self, at: StationId, peer: StationId) {
   var station = copy (@stations.get(at) else return)
   station.end_meeting(peer)
   @stations[at] = station
+}
+
+pub fn Fleet.restart(edit self, at: StationId) fails Problem {
+  claim succeeds
+
+  station = @stations.get(at) else return
+  @stations[at] = restarted(station)
 }
 
 // Proves that a brief meeting isn't wasted on parcels that are refused. The sender hears the

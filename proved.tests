@@ -15,7 +15,9 @@ test "the proof's fleet carries a report to base" {
     fleet.start_transfer(sender, receiver, id)
     expect fleet.under_way[(sender, receiver)] == [4, 0][hop]
 
+    fleet.restart(sender)
     fleet.receive(receiver, hop)
+    fleet.restart(receiver)
     fleet.finish_transfer(sender, hop)
     fleet.end_meeting(sender, receiver)
   }
