@@ -5,39 +5,48 @@
 import random
 import ../courier { Courier, Settings, decode, encode }
 import ../core/messages { Message }
-import ../core/reports { Report, ReportId, StationId, Urgency }
+import ../core/reports { Allowance, Report, ReportId, StationId, Urgency }
 
-const base = 0
-const station_count = 5
-const capacity = 100
+const vehicle_count = 4
 
 data Station {
   courier: Courier,
+  // What a vehicle was started with. A base has none.
+  settings: Settings?,
   bodies: Map<ReportId, Report> = Map(),
   receipts: Set<ReportId> = Set(),
 }
 
+fn Station.capacity(self) -> Int { @settings?.capacity else 0 }
+
 data Fleet {
+  // The bases come first.
   stations: List<Station>,
+  base_count: Int,
   now: Moment = Moment.from_seconds(1_800_000_000),
   // Every message that was ever sent. Any of them can be heard at any time.
   air: List<Message> = [],
   written: List<Report> = [],
-  delivered: Set<ReportId> = Set(),
+  // Which base has kept which report's body.
+  deliveries: Set<(StationId, ReportId)> = Set(),
   // The reports of which some vehicle has dropped a copy.
   thinned: Set<ReportId> = Set(),
 }
 
-fn Fleet.new() -> Fleet {
-  Fleet {
-    stations: List.filled_by(station_count, id => Station {
-      courier: if id == base {
-        Courier.base(base)
-      } else {
-        Courier.vehicle(StationId(id), Settings { capacity })
-      },
-    }),
+fn Fleet.new(base_count: Int, vehicles: [Settings]) -> Fleet {
+  var stations = List.filled_by(base_count, id => Station {
+    courier: Courier.base(StationId(id)),
+    settings: none,
+  })
+
+  for settings in vehicles {
+    stations.push(Station {
+      courier: Courier.vehicle(StationId(stations.size), settings),
+      settings,
+    })
   }
+
+  Fleet { stations, base_count }
 }
 
 fn Fleet.write(edit self, author: StationId, urgency: Urgency, size: Int) {
@@ -45,17 +54,24 @@ fn Fleet.write(edit self, author: StationId, urgency: Urgency, size: Int) {
     .filter(body => body.id.author == author)
     .sum(body => body.size)
   written = @stations[author].courier.write(urgency, size, @now) catch problem {
-    expect problem == :storage_full and own_bytes + size > capacity
+    expect problem == :storage_full and own_bytes + size > @stations[author].capacity()
     return
   }
 
-  first_allowance: u16 = if urgency == :urgent { 7 } else { 3 }
+  settings = @stations[author].settings else panic("only vehicles write")
+  first_allowance = if urgency == :urgent {
+    settings.urgent_allowance
+  } else {
+    settings.routine_allowance
+  }
+
   report = Report { id: written.id, urgency, size, written: @now, first_allowance }
   @written.push(report)
   @store(author, report, written.dropped)
 }
 
 fn Fleet.store(edit self, at: StationId, report: Report, dropped: [ReportId]) {
+  capacity = @stations[at].capacity()
   edit bodies = @stations[at].bodies
   expect dropped.is_empty() == (bodies.values().sum(body => body.size) + report.size <= capacity)
 
@@ -99,10 +115,13 @@ fn Fleet.hear(edit self, age: Int) {
       }
     }
     :parcel(parcel) => {
+      is_news_at_base =
+        parcel.to < @base_count and not @stations[parcel.to].courier.has_receipt(parcel.report.id)
       arrival = @stations[parcel.to].courier.receive(parcel)
+      expect (arrival.reply.outcome == :delivered) == is_news_at_base
       match arrival.reply.outcome {
         :carried => @store(parcel.to, parcel.report, arrival.dropped)
-        :delivered => expect parcel.to == base and @delivered.add(parcel.report.id)
+        :delivered => expect @deliveries.add((parcel.to, parcel.report.id))
         else => expect arrival.dropped.is_empty()
       }
 
@@ -124,6 +143,8 @@ fn Fleet.greet(edit self, first: StationId, second: StationId) {
   @hear(0)
 }
 
+fn Fleet.delivered(self) -> Set<ReportId> { Set.of(@deliveries.map(((_, id)) => id)) }
+
 // Counts a report's copies, and the further ones that may still be made.
 fn Fleet.possible_copies(self) -> Map<ReportId, Int> {
   var totals = Map<ReportId, Int>()
@@ -139,27 +160,28 @@ fn Fleet.possible_copies(self) -> Map<ReportId, Int> {
 fn Fleet.check_rules(edit self) {
   totals = @possible_copies()
   for report in @written {
-    expect (totals.get(report.id) else 0) <= 1 + report.first_allowance
+    expect (totals.get(report.id) else 0) <= 1 + Int(report.first_allowance)
 
     author = @stations[report.id.author]
     expect author.bodies.has(report.id) != author.courier.has_receipt(report.id)
   }
 
+  delivered = @delivered()
   for edit station in @stations {
     expect Map.of(station.courier.held(), held => (held.report.id, held.report)) == station.bodies
-    expect station.bodies.values().sum(body => body.size) <= capacity
+    expect station.bodies.values().sum(body => body.size) <= station.capacity()
 
     receipts =
       Set.of(@written.map(report => report.id).filter(id => station.courier.has_receipt(id)))
-    expect @delivered.has_all(receipts) and receipts.has_all(station.receipts)
+    expect delivered.has_all(receipts) and receipts.has_all(station.receipts)
     station.receipts = receipts
   }
 }
 
 fn Fleet.take_random_step(edit self, edit rng: random.Rng) {
-  at = StationId(1 + rng.below(station_count - 1))
-  peer = StationId((at + 1 + rng.below(station_count - 1)) % station_count)
-  match rng.below(17) {
+  at = StationId(@base_count + rng.below(vehicle_count))
+  peer = StationId((at + 1 + rng.below(@stations.size - 1)) % @stations.size)
+  match rng.below(if @base_count > 1 { 18 } else { 17 }) {
     0 | 1 => @write(at, Urgency.all[rng.below(2)], 1 + rng.below(40))
     2 => @encounter(at, peer)
     3 | 4 => @greet(at, peer)
@@ -168,6 +190,7 @@ fn Fleet.take_random_step(edit self, edit rng: random.Rng) {
     7 | 8 => if not @air.is_empty() { @hear(rng.below(min(@air.size, 6))) }
     9 => if not @air.is_empty() { @hear(rng.below(@air.size)) }
     10 => @stations[peer].courier = Courier.restore(@stations[peer].courier.save())
+    17 => @greet(0, 1)  // Two bases swap their receipts.
 
     // The radio carries neither the parcel nor its reply, or only the parcel, or both.
     else => if @send(at, peer) {
@@ -176,42 +199,58 @@ fn Fleet.take_random_step(edit self, edit rng: random.Rng) {
   }
 }
 
-fn after_random_steps(seed: u32) -> Fleet {
-  var fleet = Fleet.new(), rng = random.new(seed)
+// The rules have to hold on a bad radio, and a good one then has to recover every allowance and
+// report.
+fn Fleet.run(edit self, edit rng: random.Rng) {
   for _ in 0..250 {
-    fleet.take_random_step(edit rng)
-    fleet.check_rules()
+    @take_random_step(edit rng)
+    @check_rules()
   }
 
-  fleet
+  for first in 0..@stations.size {
+    for second in 0..first { @greet(StationId(first), StationId(second)) }
+  }
+
+  (totals, delivered) = (@possible_copies(), @delivered())
+  for report in @written {
+    if not delivered.has(report.id) and not @thinned.has(report.id) {
+      expect totals[report.id] == 1 + Int(report.first_allowance)
+    }
+  }
+
+  for vehicle in @base_count..@stations.size {
+    base = StationId(rng.below(@base_count))
+    @greet(StationId(vehicle), base)
+    while @send(StationId(vehicle), base) {
+      @hear(0)
+      @hear(0)
+    }
+  }
+
+  @check_rules()
+  expect @delivered().size == @written.size
+  expect @stations.all(station => station.bodies.is_empty())
 }
 
-test "the rules hold on a bad radio, and a good one then recovers every allowance and report" (
-  seed: u32,
-) {
+test "a fleet with one base and the usual settings keeps the rules, and recovers" (seed: u32) {
   set_time_limit(120s)
-  var fleet = after_random_steps(seed)
+  var fleet = Fleet.new(1, List.filled(vehicle_count, Settings { capacity: 100 }))
+  var rng = random.new(seed)
+  fleet.run(edit rng)
+}
 
-  for first in 0..station_count {
-    for second in 0..first { fleet.greet(StationId(first), StationId(second)) }
-  }
+const capacities: List<Int> = [0, 40, 70, 100, 100, 250]
+const allowances: List<Allowance> = [0, 1, 2, 3, 7, 20, 65_535]
 
-  totals = fleet.possible_copies()
-  for report in fleet.written {
-    if not fleet.delivered.has(report.id) and not fleet.thinned.has(report.id) {
-      expect totals[report.id] == 1 + report.first_allowance
-    }
-  }
+test "so does one with several bases, whose vehicles all have their own settings" (seed: u32) {
+  set_time_limit(120s)
+  var rng = random.new(seed)
+  vehicles = List.filled_by(vehicle_count, _ => Settings {
+    capacity: capacities[rng.below(capacities.size)],
+    routine_allowance: allowances[rng.below(allowances.size)],
+    urgent_allowance: allowances[rng.below(allowances.size)],
+  })
 
-  for vehicle in 1..station_count {
-    fleet.greet(StationId(vehicle), base)
-    while fleet.send(StationId(vehicle), base) {
-      fleet.hear(0)
-      fleet.hear(0)
-    }
-  }
-
-  fleet.check_rules()
-  expect fleet.delivered.size == fleet.written.size
-  expect fleet.stations.all(station => station.bodies.is_empty())
+  var fleet = Fleet.new(2 + rng.below(2), vehicles)
+  fleet.run(edit rng)
 }
