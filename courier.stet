@@ -413,6 +413,12 @@ export fn Courier.offers(self, peer: StationId) -> List<Offer> {
     @meetings.get(peer) is some(meeting) and meeting.could_take(offer.report)
   }
 
+  claim if @meetings.get(peer) is some(meeting) {
+    every _, held in @inventory.copies {
+      if meeting.terms_for(held) is some(terms) { result.has(Offer { report: held.report, terms }) }
+    }
+  }
+
   claim if @meetings.get(peer) is some(meeting) and meeting.peer == :base {
     every _, held in @inventory.copies {
       result.has(Offer { report: held.report, terms: :deliver })

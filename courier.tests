@@ -181,6 +181,14 @@ test "a report isn't offered back to its author" {
   expect peer.allowances() == [3] and peer.offers(1) == []
 }
 
+test "a carrier hands a report on, out of the allowance that came with it" {
+  var (_, carrier, parcel) = transfer_under_way()
+  var third = vehicle(3)
+  _ = carrier.receive(parcel)
+  greet(edit carrier, edit third)
+  expect carrier.offers(3) == [Offer { report: parcel.report, terms: :carry(1) }]
+}
+
 test "offers shrink as the peer's replies show it filling up" {
   var author = vehicle(1), peer = Courier.vehicle(2, Settings { capacity: 50 })
   for size in [30, 21, 20] { _ = author.write(:routine, size, start) }

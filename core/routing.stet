@@ -42,6 +42,17 @@ pub fn Meeting.terms_for(self, held: Held) -> Terms? {
   claim if result is some(terms) { terms.cost() <= held.allowance }
   claim result is none or @could_take(held.report)
 
+  // A copy with allowance left is never kept from a better vehicle, and only an urgent one with
+  // some to spare goes to a worse.
+  claim if @peer is :vehicle(peer_reach) and @could_take(held.report) {
+    (result is not none)
+      == if peer_reach > @own_reach {
+        held.allowance >= 1
+      } else {
+        held.allowance >= 2 and (held.report.urgency == :urgent or peer_reach == @own_reach)
+      }
+  }
+
   :vehicle(peer_reach) = @peer else return :deliver
   if @peer_holds.has(held.report.id) or not @peer_room.fits(held.report) { return none }
   if not is_worth_a_copy(held, @own_reach, peer_reach) { return none }
@@ -76,6 +87,10 @@ fn peer_share(spare: Allowance, own_reach: Score, peer_reach: Score) -> Allowanc
 pub fn Meeting.offers(self, copies: [Held]) -> List<Offer> {
   claim is_urgent_first(result)
   claim every offer in result { @could_take(offer.report) }
+  claim every held in copies {
+    if @terms_for(held) is some(terms) { result.has(Offer { report: held.report, terms }) }
+  }
+
   claim if @peer == :base {
     every held in copies { result.has(Offer { report: held.report, terms: :deliver }) }
   }

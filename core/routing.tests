@@ -26,6 +26,8 @@ test terms {
   :routine, 7, 100_000, 250_000 => :carry(4)
   :routine, 7, 0, 1_000_000     => :carry(6)
   :routine, 7, 100_001, 100_000 => none
+  :routine, 1, 100_000, 100_000 => none
+  :routine, 1, 100_000, 100_001 => :carry(0)
   :urgent, 7, 250_000, 100_000  => :carry(2)
   :urgent, 7, 1_000_000, 0      => :carry(0)
   :urgent, 1, 100_000, 100_000  => none
@@ -53,4 +55,11 @@ test "base is offered everything, urgent first and then oldest first, even with 
     copy_of(5, :urgent, 0, written: 30),
   ]
   expect meeting(0, :base).offers(copies).map(offer => offer.report.id.number) == [5, 2, 3, 4, 1]
+}
+
+test "reports that were written at the same time go in order of their ids" {
+  var other_author = copy_of(1, :urgent, 0)
+  other_author.report.id.author = 2
+  offers = meeting(0, :base).offers([other_author, copy_of(2, :urgent, 0)])
+  expect offers.map(offer => offer.report.id.author) == [1, 2]
 }
