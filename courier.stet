@@ -76,6 +76,12 @@ pub type Courier {
     id.author != @inventory.owner or id.number <= @reports_written
   }
   claim every method { keeps_promises(old self, self) }
+  // A report's urgency, size and time never change while it's held.
+  claim every method {
+    every id, held in @inventory.copies {
+      if (old @inventory).copies.get(id) is some(was) { held.report == was.report }
+    }
+  }
   claim every method { @settings() == (old self).settings() }
   claim every method except [hear_summary, receive, finish_transfer] {
     identical(@receipts, old @receipts)

@@ -245,6 +245,19 @@ test "a report whose transfer broke goes behind the others of its urgency" {
   expect author.offers(2).map(offer => offer.report.id.number) == [3, 1, 2]
 }
 
+test "a report that's too long for a meeting stays behind the others, each time that it breaks" {
+  var author = vehicle(1), peer = each(vehicle(2), Courier.base(2))
+  long = author.write(:urgent, 60, start).id
+  short = author.write(:urgent, 10, start + 1h).id
+  greet(edit author, edit peer)
+
+  for _ in 0..3 {
+    _ = author.start_transfer(2, long)
+    greet(edit author, edit peer)
+    expect author.offers(2).map(offer => offer.report.id) == [short, long]
+  }
+}
+
 test "a message reads back as it was sent" (message: Message) {
   expect decode(encode(message)) == message
 }

@@ -234,6 +234,7 @@ pub fn Inventory.spend(edit self, id: ReportId, cost: Size) {
   require @copies.get(id) is some(held) and cost <= held.allowance
 
   claim @copies.get(id) is some(held) and held.allowance == (old @copies)[id].allowance - cost
+  claim @copies[id].has_stalled == (old @copies)[id].has_stalled
   claim has_same_copies_but(id, old self, self)
 
   @copies[id].allowance = Allowance(Int(@copies[id].allowance) - cost)
@@ -244,6 +245,7 @@ pub fn Inventory.spend(edit self, id: ReportId, cost: Size) {
 pub fn Inventory.refund(edit self, id: ReportId, cost: Size) {
   claim if (old @copies).get(id) is some(held) {
     @copies[id].allowance == min(Int(held.allowance) + cost, Int(held.report.first_allowance))
+      and @copies[id].has_stalled
   }
 
   claim has_same_copies_but(id, old self, self)
@@ -255,9 +257,10 @@ pub fn Inventory.refund(edit self, id: ReportId, cost: Size) {
   held.allowance = Allowance(min(Int(held.allowance) + cost, Int(held.report.first_allowance)))
 }
 
-// Says that the two hold the same reports, and that only one copy's details may differ.
+// Says that the two hold the same reports, and that only one copy's allowance and stalling may
+// differ.
 pub spec fn has_same_copies_but(id: ReportId, before: Inventory, after: Inventory) -> Bool {
-  after.copies.has(id) == before.copies.has(id) and every other: ReportId {
+  after.copies.get(id)?.report == before.copies.get(id)?.report and every other: ReportId {
     other == id or after.copies.get(other) == before.copies.get(other)
   }
 }

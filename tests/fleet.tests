@@ -73,7 +73,9 @@ fn Fleet.write(edit self, author: StationId, urgency: Urgency, size: Int) {
 fn Fleet.store(edit self, at: StationId, report: Report, dropped: [ReportId]) {
   capacity = @stations[at].capacity()
   edit bodies = @stations[at].bodies
-  expect dropped.is_empty() == (bodies.values().sum(body => body.size) + report.size <= capacity)
+  bytes_missing = bodies.values().sum(body => body.size) + report.size - capacity
+  expect dropped.is_empty() == (bytes_missing <= 0)
+  expect dropped == drops_for(bytes_missing, bodies.values().filter(body => body.id.author != at))
 
   loses_urgent = dropped.any(id => bodies[id].urgency == :urgent)
   for id in dropped { bodies.swap_remove(id) }
@@ -83,6 +85,18 @@ fn Fleet.store(edit self, at: StationId, report: Report, dropped: [ReportId]) {
   }
 
   @thinned.extend(dropped)
+}
+
+// Lists the carried reports that give way: routine ones first, the oldest first, and just enough.
+fn drops_for(bytes_missing: Int, carried: [Report]) -> List<ReportId> {
+  var dropped = List<ReportId>(), freed = 0
+  for report in carried.sorted_by(each => (each.urgency == :urgent, each.written, each.id)) {
+    if freed >= bytes_missing { break }
+    dropped.push(report.id)
+    freed += report.size
+  }
+
+  dropped
 }
 
 fn Fleet.encounter(edit self, at: StationId, peer: StationId) {
@@ -169,6 +183,7 @@ fn Fleet.check_rules(edit self) {
   delivered = @delivered()
   for edit station in @stations {
     expect Map.of(station.courier.held(), held => (held.report.id, held.report)) == station.bodies
+    expect station.courier.held().map(held => held.report.id).is_sorted()
     expect station.bodies.values().sum(body => body.size) <= station.capacity()
 
     receipts =
