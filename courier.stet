@@ -381,6 +381,7 @@ export fn Courier.hear_summary(edit self, summary: Summary, now: Moment) -> List
   claim if succeeds {
     @meetings.get(summary.from) is some(meeting)
       and meeting.peer == summary.standing
+      and (@is_base or (old self).standing(now) == :vehicle(meeting.own_reach))
       and meeting.peer_room == summary.room
       and identical(meeting.peer_holds, summary.holds)
   }

@@ -59,6 +59,7 @@ test "meetings teach a vehicle its way to base" {
   expect base.standing(start) == :base
   expect near.standing(start) == :vehicle(250_000)
   expect far.standing(start) == :vehicle(31_250)
+  expect near.standing(start + 336h) == :vehicle(125_000)
 }
 
 test "a summary for another station, or from a twin, is refused" {

@@ -38,6 +38,27 @@ test "a radio that comes and goes counts as one meeting" {
   expect habits.reach(day(0)) == 250_000
 }
 
+// Returns the score that a second visit to base leaves.
+fn after_second_visit(wait: Duration) -> Score {
+  var habits = visiting_base_on([0])
+  habits.record(base, :base, day(0) + wait)
+  habits.contacts[base].familiarity
+}
+
+// A visit counts after 6 hours, and adds a quarter of what's missing from the faded score.
+test after_second_visit {
+  6h - 1s => 250_000
+  6h      => 435_826  // It had faded to 247,768.
+  336h    => 343_750  // It had faded to 125,000.
+}
+
+test "a vehicle is rated by what it said last, even within one meeting" {
+  var habits = Habits {}
+  habits.record(5, :vehicle(800_000), day(0))
+  habits.record(5, :vehicle(400_000), day(0))
+  expect habits.reach(day(0)) == 50_000
+}
+
 test "meeting a vehicle that reaches base counts, but for less than going there" {
   var habits = Habits {}
   habits.record(5, :vehicle(800_000), day(0))
