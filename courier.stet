@@ -187,6 +187,16 @@ spec fn has_same_meetings_but(peer: StationId, before: Courier, after: Courier) 
   }
 }
 
+// Says that a message is to this station from another.
+spec fn Courier.is_addressee(self, from: StationId, to: StationId) -> Bool {
+  to == @id() and from != @id()
+}
+
+// Says that a report is someone else's, or one that this station recalls writing.
+spec fn Courier.can_place(self, id: ReportId) -> Bool {
+  id.author != @id() or id.number <= @reports_written
+}
+
 // Says that all that a sender knows about a peer in range is still true.
 pub spec fn Courier.is_up_to_date_on(self, peer: Courier) -> Bool {
   @outbox(peer.id()) == Outbox { ticket: peer.gate(@id()).ticket }
@@ -377,6 +387,13 @@ export fn Courier.encounter(edit self, peer: StationId, now: Moment) -> Summary 
 export fn Courier.hear_summary(edit self, summary: Summary, now: Moment) -> List<ReportId>
     fails Problem {
   claim if fails { identical(self, old self) }
+  claim succeeds
+    == (@is_addressee(summary.from, summary.to)
+      and summary.ticket_seen <= @gate(summary.from).ticket
+      and summary.receipts.run_of(@id()) <= @reports_written
+      and (every id in summary.receipts.singles { @can_place(id) })
+      and every id in summary.holds { @can_place(id) })
+
   claim if succeeds { has_settled(old self, self, summary.from, summary.gate) }
   claim if succeeds {
     @meetings.get(summary.from) is some(meeting)
@@ -479,6 +496,10 @@ pub data Arrival {
 // Takes in a parcel whose body has arrived, and has passed `is_whole_body`.
 export fn Courier.receive(edit self, parcel: Parcel) -> Arrival fails Problem {
   claim if fails { identical(self, old self) }
+  claim succeeds
+    == (@is_addressee(parcel.from, parcel.to)
+      and @can_place(parcel.report.id)
+      and (@is_base or parcel.terms != :deliver))
   claim if succeeds { has_answered(old self, self, parcel, result.reply) }
 
   // The daemon keeps the body for just these two outcomes.
@@ -554,6 +575,7 @@ fn Courier.outcome_for(self, parcel: Parcel) -> Outcome {
 // Delete its body.
 export fn Courier.finish_transfer(edit self, reply: Reply) -> ReportId? fails Problem {
   claim if fails { identical(self, old self) }
+  claim succeeds == (@is_addressee(reply.from, reply.to) and @can_place(reply.report))
   claim if succeeds { has_settled(old self, self, reply.from, reply.gate) }
   claim if succeeds and (old @meetings).get(reply.from) is some(was) {
     is_with_peer = reply.outcome == :carried or reply.outcome == :already_held
