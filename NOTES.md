@@ -13,7 +13,7 @@
 
 ## Rules that must always hold
 1. The copy allowances for a report never add up to more than it began with, even if a transfer
-   breaks, or a message is lost, late or repeated.
+   breaks, a station restarts, or a message is lost, late or repeated.
 2. My own report stays in my vehicle until a receipt for it arrives.
 3. There's a receipt only for a report that reached base whole, and a vehicle never forgets a receipt.
 4. When space runs out, routine carried reports are dropped before urgent ones. Nothing is dropped
@@ -42,4 +42,6 @@
   so two bases may both get it. A base writes no reports.
 - A station that hears of a report or a ticket of its own that it doesn't recall refuses the message
   with `id_reused`. That catches most lost state, but not all.
+- A report whose writing failed on a disk error may have been saved anyway, so a ranger who writes it
+  again may send it twice.
 - A vehicle's settings are fixed when it's first started.

@@ -62,32 +62,58 @@ depend on it doing these things:
   new id, and has to write its own reports again.
 - **Keep strangers off the radio.** Messages aren't signed.
 
+The capacity counts only the bodies that are held. Leave room on the disk for the state, and for one
+more body, since a new one is stored before those that it displaces are deleted.
+
 If a transfer breaks, there's nothing to do. Its allowance is set aside, and the next meeting of those
 two shows whether to give it back. The daemon may skip an offer, such as one that's too long to send.
 Offers change as the peer fills up, so `start_transfer` can refuse one with `NotOffered`.
 
 ## What's proved
-For any number of stations, however their messages are lost, delayed, reordered or repeated
-(proved.stet):
+For any number of vehicles and bases, with any settings, however their messages are lost, delayed,
+reordered or repeated, and whenever they restart (proved.stet):
 - A report's copies and allowances, in vehicles and on the air, never add up to more than the one copy
-  and the allowance that it began with.
-- Until a report reaches base, nobody has a receipt for it, and its author still holds it.
+  and the allowance in its author's settings.
+- Until a base has answered `delivered` for a report, nobody has a receipt for it, and its author
+  still holds it. Only a base gives that answer, and each does so at most once.
+- The reports in a vehicle never take more than the capacity in its settings.
 
 For each call:
+- A new report begins with the allowance in the settings, and is accepted whenever it fits beside the
+  vehicle's own. Its urgency, size and time never change.
 - An author keeps its report until it has the receipt, and no receipt is ever forgotten.
-- A copy leaves a vehicle only for a receipt, or to make room that a new report needs, and the call
-  names it. An urgent carried report is dropped only if every routine carried one is too.
-- The reports in a vehicle never take more than its capacity. A ranger's report is accepted whenever
-  it fits beside the vehicle's own.
-- Urgent reports are offered before routine ones, and base is offered everything that's held.
-- A call that's refused changes nothing.
+- A copy leaves a vehicle only for a receipt, or for a new report that didn't fit, and the call names
+  it. An urgent carried report is dropped only if every routine carried one is too.
+- A summary tells just what the station holds and has receipts for. It and each reply tell the room
+  that's left.
+- Urgent reports are offered before routine ones, and base is offered everything that's held. A
+  vehicle is offered just the reports that the rules in NOTES.md allow for the two scores, less those
+  that it last said it has, or has no room for.
+- The outcome is `delivered` exactly when the receiver is a base that had no receipt for the report.
+  A vehicle carries a report exactly when it's new to it, fits, and comes on a good ticket.
+- A message is refused only if it's misaddressed or shows that an id was reused. A call that's refused
+  changes nothing.
+- What `save` returns can be restored, and only the meetings are lost. A message decodes as it was
+  encoded. A body of the wrong length never passes `is_whole_body`.
+
+Once a sender has heard a summary, the receiver takes every parcel that it sends, as long as no message
+is lost, nothing else happens at either station, and neither finds that its id was reused.
+
+**Where the proofs stop.** They're about the library, which never stores a body. They take it that the
+daemon does the four things above, and that each message that's decoded is one that was sent. They
+cover a crash only if the daemon saves before it sends.
 
 ## What's only tested
-- Saving and restoring, and the encoding of messages. The proofs about a fleet leave out restarts.
-- That a broken transfer's allowance does come back, and that reports do get through in the end.
-- The learning, the choice of vehicle, the size of each share, the order within an urgency, and that
+- That the checksums catch an altered message, state or body. Each is a CRC-32, which misses about one
+  random change in four billion.
+- That a broken transfer's allowance does come back, that reports do get through in the end, and that
+  a station that has kept its state is never told that its id was reused.
+- The learning, the size of each share, the order of offers and of drops within an urgency, and that
   no more is dropped than is needed.
-- The Rust caller, whose disk and radio are simulated.
+- That the saved state and a parcel keep the bytes that earlier builds wrote.
+- The Rust daemon, whose disk and radio are simulated. Its tests cut a meeting at every byte, and damage
+  bodies on the air and on a disk. They also fail each write of one story, with and without a crash.
+  The simulated disk never fails a read, or loses a write that it has confirmed.
 
 Arguments' ranges are checked on every call. A summary, a list of offers and a saved state each grow
 with the number of reports held. The largest backlog that's tested is 10,000 reports.
