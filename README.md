@@ -91,8 +91,8 @@ For each call:
   that it last said it has, or has no room for.
 - The outcome is `delivered` exactly when the receiver is a base that had no receipt for the report.
   A vehicle carries a report exactly when it's new to it, fits, and comes on a good ticket.
-- A message is refused only if it's misaddressed or shows that an id was reused. A call that's refused
-  changes nothing.
+- Once it's decoded, a message is refused only if it's misaddressed or shows that an id was reused. A
+  call that's refused changes nothing.
 - What `save` returns can be restored, and only the meetings are lost. A message decodes as it was
   encoded. A body of the wrong length never passes `is_whole_body`.
 
