@@ -259,6 +259,21 @@ test "a report that's too long for a meeting stays behind the others, each time 
   }
 }
 
+test "a short report that broke once isn't stuck behind a long one that always does" {
+  var author = vehicle(1), base = Courier.base(0)
+  long = author.write(:urgent, 60, start).id
+  short = author.write(:urgent, 10, start + 1h).id
+  greet(edit author, edit base)
+
+  for broken in [long, short, long] {
+    expect author.offers(0)[0].report.id == broken
+    _ = author.start_transfer(0, broken)
+    greet(edit author, edit base)
+  }
+
+  expect author.offers(0).map(offer => offer.report.id) == [short, long]
+}
+
 test "a message reads back as it was sent" (message: Message) {
   expect decode(encode(message)) == message
 }
