@@ -31,8 +31,8 @@
 - A meeting raises familiarity with a station by a quarter of what's missing, at most once in 6 hours,
   and familiarity halves in 14 days. A vehicle's score is its familiarity with a base or, if that's
   more, half of another vehicle's score times its familiarity with that vehicle.
-- Within an urgency the oldest report is offered first, by its author's clock. A copy whose transfer
-  has ever broken or been refused goes behind the others.
+- Within an urgency the oldest report is offered first, by its author's clock. Each time that a
+  copy's transfer breaks or is refused, it goes behind all the others of its urgency.
 - Someone else's routine report takes only free space, and their urgent one displaces only routine
   carried ones. The oldest are dropped first, and a dropped copy's allowance is gone for good.
 - A parcel whose body is cut short or altered counts as lost, and gets no reply.

@@ -106,11 +106,13 @@ cover a crash only if the daemon saves before it sends.
 ## What's only tested
 - That the checksums catch an altered message, state or body. Each is a CRC-32, which misses about one
   random change in four billion.
-- That a broken transfer's allowance does come back, that reports do get through in the end, and that
-  a station that has kept its state is never told that its id was reused.
+- That a broken transfer's allowance does come back, that reports do get through in the end (even past
+  longer ones of their urgency, when every meeting is brief), and that a station that has kept its
+  state is never told that its id was reused.
 - The learning, the size of each share, the order of offers and of drops within an urgency, and that
   no more is dropped than is needed.
-- That the saved state and a parcel keep the bytes that earlier builds wrote.
+- That a state which an earlier build saved is still read, and that a parcel keeps its bytes. An
+  earlier build may refuse a state that a later one saved, so don't take a station back to one.
 - The Rust daemon, whose disk and radio are simulated. Its tests cut a meeting at every byte, and damage
   bodies on the air and on a disk. They also fail each write of one story, with and without a crash.
   The simulated disk never fails a read, or loses a write that it has confirmed.

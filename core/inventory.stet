@@ -8,9 +8,12 @@ import ./reports { Allowance, Report, ReportId, StationId }
 pub data Held {
   report: Report,
   allowance: Allowance,
-  // Whether a transfer of this copy has ever come to nothing.
-  has_stalled: Bool = false,
+  // This is 0 until a transfer of the copy comes to nothing. After that it's higher than for each
+  // copy that stalled earlier.
+  stall_order: Size = 0,
 } where allowance <= report.first_allowance
+
+pub Held is Bytes { removed = ["has_stalled"] }
 
 // The largest report of each urgency that a vehicle could take on, in bytes.
 pub data Room { routine: Size, urgent: Size }
@@ -234,7 +237,7 @@ pub fn Inventory.spend(edit self, id: ReportId, cost: Size) {
   require @copies.get(id) is some(held) and cost <= held.allowance
 
   claim @copies.get(id) is some(held) and held.allowance == (old @copies)[id].allowance - cost
-  claim @copies[id].has_stalled == (old @copies)[id].has_stalled
+  claim @copies[id].stall_order == (old @copies)[id].stall_order
   claim has_same_copies_but(id, old self, self)
 
   @copies[id].allowance = Allowance(Int(@copies[id].allowance) - cost)
@@ -245,13 +248,16 @@ pub fn Inventory.spend(edit self, id: ReportId, cost: Size) {
 pub fn Inventory.refund(edit self, id: ReportId, cost: Size) {
   claim if (old @copies).get(id) is some(held) {
     @copies[id].allowance == min(Int(held.allowance) + cost, Int(held.report.first_allowance))
-      and @copies[id].has_stalled
+      and every _, earlier in old @copies { earlier.stall_order < @copies[id].stall_order }
   }
 
   claim has_same_copies_but(id, old self, self)
 
+  var latest_stall: Size = 0
+  for _, other in @copies { latest_stall = max(latest_stall, other.stall_order) }
+
   edit held = @copies.get(id) else return
-  held.has_stalled = true
+  held.stall_order = Size.of(latest_stall + 1) else panic("no vehicle has 2^56 transfers break")
 
   // Only a peer that made up an allowance could take the sum past what the report began with.
   held.allowance = Allowance(min(Int(held.allowance) + cost, Int(held.report.first_allowance)))

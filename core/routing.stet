@@ -82,7 +82,7 @@ fn peer_share(spare: Allowance, own_reach: Score, peer_reach: Score) -> Allowanc
 }
 
 // Lists what the peer should get, with urgent reports first. Within each urgency the oldest go
-// first, but those that have stalled go last, so that one that's too long for a brief meeting
+// first, but each one that stalls goes to the back, so that one that's too long for a brief meeting
 // doesn't use up every meeting.
 pub fn Meeting.offers(self, copies: [Held]) -> List<Offer> {
   claim is_urgent_first(result)
@@ -97,7 +97,7 @@ pub fn Meeting.offers(self, copies: [Held]) -> List<Offer> {
 
   copies
     .sorted_by(held => {
-      (held.report.urgency != :urgent, held.has_stalled, held.report.written, held.report.id)
+      (held.report.urgency != :urgent, held.stall_order, held.report.written, held.report.id)
     })
     .filter_map(held => @terms_for(held).map(terms => Offer { report: held.report, terms }))
 }
