@@ -81,6 +81,20 @@ test "a vehicle that lost its state doesn't let an old receipt clear a new repor
   expect wiped.holds(id)
 }
 
+test "nor does one that went back to a backup, and has since written as many as it forgot" {
+  var author = vehicle(1), base = Courier.base(0)
+  backup = author.save()
+  forgotten = author.write(:routine, 10, start).id
+  greet(edit author, edit base)
+  _ = base.receive(author.start_transfer(0, forgotten))
+
+  var restored = Courier.restore(backup)
+  pump = restored.write(:urgent, 20, start + 24h).id
+  _ = restored.encounter(0, start)
+  expect restored.hear_summary(base.encounter(1, start), start) fails :id_reused
+  expect restored.holds(pump)
+}
+
 test "offers last from a peer's summary to the end of the meeting" {
   var author = vehicle(1), peer = vehicle(2)
   _ = author.write(:routine, 10, start)
