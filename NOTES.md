@@ -8,13 +8,18 @@
   not drop one. The daemon has to tell the ranger.
 - **Can vehicles be trusted?** They are. Receipts aren't signed, so the daemon's radio has to keep
   strangers out: a forged receipt would clear a report that never reached base.
+- **Should a station's id be random, so that lost state can't reuse it?** The daemon chooses it. A
+  vehicle that's wiped, or restored from a backup, and keeps its id is usually told so. But if it first
+  hands a new report to a peer that has never heard of the old one with that number, the old one's
+  receipt can clear the new one, and nobody is told. A random id would cover a wipe, but not a backup.
 - **What if an author's disk damages the body of its own report?** That copy is never sent, and keeps
   its space until another copy reaches base, if there is one. Nothing tells the ranger.
 
 ## Rules that must always hold
 1. The copy allowances for a report never add up to more than it began with, even if a transfer
    breaks, a station restarts, or a message is lost, late or repeated.
-2. My own report stays in my vehicle until a receipt for it arrives.
+2. My own report stays in my vehicle until a receipt for it arrives. One that has never been sent
+   stays whatever arrives.
 3. There's a receipt only for a report that reached base whole, and a vehicle never forgets a receipt.
 4. When space runs out, routine carried reports are dropped before urgent ones. Nothing is dropped
    while there's room, or for a report that's then refused.
@@ -40,8 +45,8 @@
   allowance that was set aside for it stays there.
 - There may be several bases, and any one's receipt counts. Each reports a report as `delivered` once,
   so two bases may both get it. A base writes no reports.
-- A station that hears of a report or a ticket of its own that it doesn't recall refuses the message
-  with `id_reused`. That catches most lost state, but not all.
+- A station that hears of a report of its own that it doesn't recall sending, or of a ticket that it
+  doesn't recall issuing, refuses the message with `id_reused`.
 - A report whose writing failed on a disk error may have been saved anyway, so a ranger who writes it
   again may send it twice.
 - A vehicle's settings are fixed when it's first started.

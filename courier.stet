@@ -82,6 +82,12 @@ pub type Courier {
       if (old @inventory).copies.get(id) is some(was) { held.report == was.report }
     }
   }
+  // No message, true or not, makes an author give up a report that it has never sent.
+  claim every method except [start_transfer] {
+    every id: ReportId {
+      if id.author == @id() and (old self).holds_unsent(id) { @holds_unsent(id) }
+    }
+  }
   claim every method { @settings() == (old self).settings() }
   claim every method except [hear_summary, receive, finish_transfer] {
     identical(@receipts, old @receipts)
@@ -192,9 +198,9 @@ spec fn Courier.is_addressee(self, from: StationId, to: StationId) -> Bool {
   to == @id() and from != @id()
 }
 
-// Says that a report is someone else's, or one that this station recalls writing.
+// Says that a report is someone else's, or one that this station recalls writing and sending.
 spec fn Courier.can_place(self, id: ReportId) -> Bool {
-  id.author != @id() or id.number <= @reports_written
+  id.author != @id() or (id.number <= @reports_written and not @holds_unsent(id))
 }
 
 // Says that all that a sender knows about a peer in range is still true.
@@ -325,6 +331,7 @@ export fn Courier.write(edit self, urgency: Urgency, size: ReportSize, now: Mome
     allowed = if urgency == :urgent { @urgent_allowance } else { @routine_allowance }
     @inventory.copies.get(result.id) is some(held)
       and held.allowance == allowed
+      and held.is_unsent
       and held.report
         == Report { id: result.id, urgency, size, written: now, first_allowance: allowed }
       and dropped_fairly(old @inventory, held.report, result.dropped)
@@ -342,7 +349,7 @@ export fn Courier.write(edit self, urgency: Urgency, size: ReportSize, now: Mome
   if not @inventory.has_room_for(report) { fail Problem.storage_full }
 
   @reports_written = number
-  Written { id, dropped: @inventory.add(Held { report, allowance }) }
+  Written { id, dropped: @inventory.add(Held { report, allowance, is_unsent: true }) }
 }
 
 // Reports that another station has come into range. Returns the summary to send to it.
@@ -391,8 +398,11 @@ export fn Courier.hear_summary(edit self, summary: Summary, now: Moment) -> List
     == (@is_addressee(summary.from, summary.to)
       and summary.ticket_seen <= @gate(summary.from).ticket
       and summary.receipts.run_of(@id()) <= @reports_written
-      and (every id in summary.receipts.singles { @can_place(id) })
-      and every id in summary.holds { @can_place(id) })
+      and (every id in summary.receipts.singles { (old self).can_place(id) })
+      and (every id, _ in old @inventory.copies {
+        if summary.receipts.has(id) { (old self).can_place(id) }
+      })
+      and every id in summary.holds { (old self).can_place(id) })
 
   claim if succeeds { has_settled(old self, self, summary.from, summary.gate) }
   claim if succeeds {
@@ -473,6 +483,10 @@ export fn Courier.start_transfer(edit self, peer: StationId, id: ReportId) -> Pa
       and @possible_copies(id) == (old self).possible_copies(id) - result.terms.cost()
   }
 
+  claim every other: ReportId {
+    other == id or @possible_copies(other) == (old self).possible_copies(other)
+  }
+
   outbox = @outbox(peer)
   if outbox.escrow is not none { fail Problem.transfer_open }
 
@@ -498,7 +512,7 @@ export fn Courier.receive(edit self, parcel: Parcel) -> Arrival fails Problem {
   claim if fails { identical(self, old self) }
   claim succeeds
     == (@is_addressee(parcel.from, parcel.to)
-      and @can_place(parcel.report.id)
+      and (old self).can_place(parcel.report.id)
       and (@is_base or parcel.terms != :deliver))
   claim if succeeds { has_answered(old self, self, parcel, result.reply) }
 
@@ -575,7 +589,7 @@ fn Courier.outcome_for(self, parcel: Parcel) -> Outcome {
 // Delete its body.
 export fn Courier.finish_transfer(edit self, reply: Reply) -> ReportId? fails Problem {
   claim if fails { identical(self, old self) }
-  claim succeeds == (@is_addressee(reply.from, reply.to) and @can_place(reply.report))
+  claim succeeds == (@is_addressee(reply.from, reply.to) and (old self).can_place(reply.report))
   claim if succeeds { has_settled(old self, self, reply.from, reply.gate) }
   claim if succeeds and (old @meetings).get(reply.from) is some(was) {
     is_with_peer = reply.outcome == :carried or reply.outcome == :already_held
@@ -671,9 +685,14 @@ fn Courier.check_address(self, from: StationId, to: StationId) fails Problem {
   if from == @id() { fail Problem.id_reused }
 }
 
-// Says whether a report has this station as its author, though it doesn't recall writing it.
+fn Courier.holds_unsent(self, id: ReportId) -> Bool {
+  @inventory.copies.get(id) is some(held) and held.is_unsent
+}
+
+// Says whether a report that a peer has named is this station's, though it doesn't recall sending
+// it. The peer's report is then an older one, whose number is being used again.
 fn Courier.is_forgotten(self, id: ReportId) -> Bool {
-  id.author == @id() and id.number > @reports_written
+  id.author == @id() and (id.number > @reports_written or @holds_unsent(id))
 }
 
 // Says whether a peer knows of a ticket or a report from this station that it doesn't recall.
@@ -681,5 +700,6 @@ fn Courier.has_forgotten_any(self, summary: Summary) -> Bool {
   summary.ticket_seen > @gate(summary.from).ticket
     or summary.receipts.run_of(@id()) > @reports_written
     or summary.receipts.singles.any(id => @is_forgotten(id))
+    or @inventory.copies.any((id, _) => summary.receipts.has(id) and @is_forgotten(id))
     or summary.holds.any(id => @is_forgotten(id))
 }

@@ -44,7 +44,8 @@ test "a receipt spreads back through another vehicle, and clears just its own re
   var author = vehicle(1), messenger = vehicle(2), base = Courier.base(0)
   waiting = author.write(:routine, 50, start).id
   delivered = author.write(:routine, 50, start).id
-  base.receipts.add(delivered)
+  greet(edit author, edit base)
+  _ = base.receive(author.start_transfer(0, delivered))  // The reply is lost.
 
   greet(edit messenger, edit base)
   expect author.hear_summary(messenger.encounter(1, start), start) == [delivered]

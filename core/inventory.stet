@@ -11,6 +11,8 @@ pub data Held {
   // This is 0 until a transfer of the copy comes to nothing. After that it's higher than for each
   // copy that stalled earlier.
   stall_order: Size = 0,
+  // Whether this is the author's copy, and has never been put in a parcel.
+  is_unsent: Bool = false,
 } where allowance <= report.first_allowance
 
 pub Held is Bytes { removed = ["has_stalled"] }
@@ -232,15 +234,16 @@ pub fn Inventory.clear_delivered(edit self, receipts: Receipts) -> List<ReportId
   delivered
 }
 
-// Takes the cost of a transfer out of a report's allowance.
+// Notes that a report has been sent, and takes the cost out of its allowance.
 pub fn Inventory.spend(edit self, id: ReportId, cost: Size) {
   require @copies.get(id) is some(held) and cost <= held.allowance
 
   claim @copies.get(id) is some(held) and held.allowance == (old @copies)[id].allowance - cost
-  claim @copies[id].stall_order == (old @copies)[id].stall_order
+  claim @copies[id].stall_order == (old @copies)[id].stall_order and not @copies[id].is_unsent
   claim has_same_copies_but(id, old self, self)
 
   @copies[id].allowance = Allowance(Int(@copies[id].allowance) - cost)
+  @copies[id].is_unsent = false
 }
 
 // Gives back the cost of a transfer that didn't take place. If the report has been dropped or
@@ -248,6 +251,7 @@ pub fn Inventory.spend(edit self, id: ReportId, cost: Size) {
 pub fn Inventory.refund(edit self, id: ReportId, cost: Size) {
   claim if (old @copies).get(id) is some(held) {
     @copies[id].allowance == min(Int(held.allowance) + cost, Int(held.report.first_allowance))
+      and @copies[id].is_unsent == held.is_unsent
       and every _, earlier in old @copies { earlier.stall_order < @copies[id].stall_order }
   }
 
@@ -263,8 +267,7 @@ pub fn Inventory.refund(edit self, id: ReportId, cost: Size) {
   held.allowance = Allowance(min(Int(held.allowance) + cost, Int(held.report.first_allowance)))
 }
 
-// Says that the two hold the same reports, and that only one copy's allowance and stalling may
-// differ.
+// Says that the two hold the same reports, and that only what's recorded about one copy may differ.
 pub spec fn has_same_copies_but(id: ReportId, before: Inventory, after: Inventory) -> Bool {
   after.copies.get(id)?.report == before.copies.get(id)?.report and every other: ReportId {
     other == id or after.copies.get(other) == before.copies.get(other)

@@ -16,12 +16,21 @@ const first_saved_author: List<Text> = [
   "e0030282df3bf2d682d85d64db82766b2cf501010202c83c947f",
 ]
 
-const saved_author: List<Text> = [
+// This is from before a copy recorded whether it had been sent.
+const second_saved_author: List<Text> = [
   "892112c238c13fa269ba78d79fe2bf3bd327ea62028299d2f2d6000284fb60247091a5b3b983aa0a4321355a",
   "181e00006282766b2cf5010183502d2d7a84c7850c04ff09d85dd7eafcfa091e0080982817650682766b2cf5",
   "0101c04321181e0700186401030082e69a09f76182766b2cf5020160812c766400834f35c95c135dc004a91e",
   "008098281765061a90d00302834f35c95c135dc1e2f9001e008098281765061a90d0030902640082df3bf2d6",
   "e0030282df3bf2d682d85d64db82766b2cf501010202319390e6",
+]
+
+const saved_author: List<Text> = [
+  "892112c238c13fa269ba78d79fe2bf3bd327ea62028299d2f2d6000284fb60247091a5b3b983aa0a4321355a",
+  "181e00006282766b2cf5010184a508502d2d7a84c700850c04ff09d85dd7eafcfa091e008098281765068276",
+  "6b2cf50101c04321181e0700186401030082e69a09f76182766b2cf5020160812c766400834f35c95c135dc0",
+  "04a91e008098281765061a90d00302834f35c95c135dc1e2f9001e008098281765061a90d0030902640082df",
+  "3bf2d6e0030282df3bf2d682d85d64db82766b2cf501010202e6298228",
 ]
 
 const sent_parcel: List<Text> = [
@@ -51,7 +60,10 @@ fn author_and_parcel() -> (Courier, Parcel) {
 test "the state and a message are written as they're pinned, and every earlier layout is read" {
   (author, parcel) = author_and_parcel()
   expect author.save() == bytes_of(saved_author)
-  expect Courier.restore(bytes_of(each(first_saved_author, saved_author))) == author
+  for saved in [first_saved_author, second_saved_author, saved_author] {
+    expect Courier.restore(bytes_of(saved)) == author
+  }
+
   expect encode(:parcel(parcel)) == bytes_of(sent_parcel)
   expect decode(bytes_of(sent_parcel)) == :parcel(parcel)
 }
