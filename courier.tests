@@ -372,3 +372,9 @@ test "a vehicle that lost its state refuses every message that names a report it
   expect wiped.receive(Parcel { ..parcel, from: 2, to: 1 }) fails :id_reused
   expect wiped.hear_summary(summary, start) fails :id_reused
 }
+
+test "a station that lost its state refuses a parcel on a ticket that it doesn't recall issuing" {
+  (_, _, parcel) = transfer_under_way()
+  var wiped = each(vehicle(2), Courier.base(2))
+  expect wiped.receive(parcel) fails :id_reused
+}
