@@ -513,6 +513,7 @@ export fn Courier.receive(edit self, parcel: Parcel) -> Arrival fails Problem {
   claim succeeds
     == (@is_addressee(parcel.from, parcel.to)
       and (old self).can_place(parcel.report.id)
+      and parcel.ticket <= (old self).gate(parcel.from).ticket
       and (@is_base or parcel.terms != :deliver))
   claim if succeeds { has_answered(old self, self, parcel, result.reply) }
 
