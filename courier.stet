@@ -557,7 +557,9 @@ export fn Courier.receive(edit self, parcel: Parcel) -> Arrival fails Problem {
   report = parcel.report
   @check_address(parcel.from, parcel.to)
   if parcel.terms == :deliver and not @is_base { fail Problem.misaddressed }
-  if @is_forgotten(report.id) { fail Problem.id_reused }
+  if @is_forgotten(report.id) or @is_forgotten_ticket(parcel.from, parcel.ticket) {
+    fail Problem.id_reused
+  }
 
   outcome = @outcome_for(parcel)
   var gate = @gate(parcel.from), dropped = List<ReportId>()
@@ -696,9 +698,14 @@ fn Courier.is_forgotten(self, id: ReportId) -> Bool {
   id.author == @id() and (id.number > @reports_written or @holds_unsent(id))
 }
 
+// Says whether a peer has a newer ticket than this station recalls giving it.
+fn Courier.is_forgotten_ticket(self, peer: StationId, ticket: Size) -> Bool {
+  ticket > @gate(peer).ticket
+}
+
 // Says whether a peer knows of a ticket or a report from this station that it doesn't recall.
 fn Courier.has_forgotten_any(self, summary: Summary) -> Bool {
-  summary.ticket_seen > @gate(summary.from).ticket
+  @is_forgotten_ticket(summary.from, summary.ticket_seen)
     or summary.receipts.run_of(@id()) > @reports_written
     or summary.receipts.singles.any(id => @is_forgotten(id))
     or @inventory.copies.any((id, _) => summary.receipts.has(id) and @is_forgotten(id))
