@@ -77,6 +77,7 @@ reordered or repeated, and whenever they restart (proved.stet):
 - Until a base has answered `delivered` for a report, nobody has a receipt for it, and its author
   still holds it. Only a base gives that answer, and each does so at most once.
 - The reports in a vehicle never take more than the capacity in its settings.
+- No message from another station tells one that has kept its state that its id was reused.
 
 For each call:
 - A new report begins with the allowance in the settings, and is accepted whenever it fits beside the
@@ -107,9 +108,8 @@ cover a crash only if the daemon saves before it sends.
 ## What's only tested
 - That the checksums catch an altered message, state or body. Each is a CRC-32, which misses about one
   random change in four billion.
-- That a broken transfer's allowance does come back, that reports do get through in the end (even past
-  longer ones of their urgency, when every meeting is brief), and that a station that has kept its
-  state is never told that its id was reused.
+- That a broken transfer's allowance does come back, and that reports do get through in the end, even
+  past longer ones of their urgency when every meeting is brief.
 - The learning, the size of each share, the order of offers and of drops within an urgency, and that
   no more is dropped than is needed.
 - That a state which an earlier build saved is still read, and that a parcel keeps its bytes. An

@@ -88,6 +88,11 @@ pub type Courier {
       if id.author == @id() and (old self).holds_unsent(id) { @holds_unsent(id) }
     }
   }
+  claim every method {
+    every id: ReportId {
+      if (old self).can_place(id) { @can_place(id) }
+    }
+  }
   claim every method { @settings() == (old self).settings() }
   claim every method except [hear_summary, receive, finish_transfer] {
     identical(@receipts, old @receipts)
@@ -199,7 +204,7 @@ spec fn Courier.is_addressee(self, from: StationId, to: StationId) -> Bool {
 }
 
 // Says that a report is someone else's, or one that this station recalls writing and sending.
-spec fn Courier.can_place(self, id: ReportId) -> Bool {
+pub spec fn Courier.can_place(self, id: ReportId) -> Bool {
   id.author != @id() or (id.number <= @reports_written and not @holds_unsent(id))
 }
 
@@ -477,6 +482,7 @@ export fn Courier.start_transfer(edit self, peer: StationId, id: ReportId) -> Pa
   claim if succeeds {
     result.from == @id()
       and result.to == peer
+      and @can_place(id)
       and result.ticket == (old self).outbox(peer).ticket
       and result.report == (old @inventory).copies[id].report
       and result.terms == @meetings[peer].terms_for((old @inventory).copies[id])

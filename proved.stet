@@ -51,7 +51,25 @@ pub type Fleet {
     @stations.get(id) is some(vehicle) and vehicle.bytes_held() <= given.capacity
   }
 
+  // No station hears of a report that it doesn't recall sending, or of a ticket that it doesn't
+  // recall issuing. So one that has kept its state is never told that its id was reused.
+  claim is_sent(@stations, @followed) or every summary in @summaries {
+    not summary.receipts.has(@followed)
+      and (summary.to != @followed.author or not summary.holds.has(@followed))
+  }
+  claim is_sent(@stations, @followed) or every parcel in @parcels { parcel.report.id != @followed }
+  claim is_sent(@stations, @followed) or every reply in @replies { reply.report != @followed }
+  claim every summary in @summaries {
+    summary.ticket_seen <= gate_at(@stations, summary.to, summary.from).ticket
+  }
+  claim every parcel in @parcels {
+    parcel.ticket <= gate_at(@stations, parcel.to, parcel.from).ticket
+  }
+
   // The rest say why.
+  claim is_sent(@stations, @followed) or every id, station in @stations {
+    not station.has_receipt(@followed) and (id == @followed.author or not station.holds(@followed))
+  }
   claim every id in @delivered_at {
     @stations.get(id) is some(base) and base.has_receipt(@followed)
   }
@@ -90,6 +108,10 @@ pub type Fleet {
       gate_at(@stations, parcel.to, parcel.from),
     )
   }
+
+spec fn is_sent(stations: Stations, id: ReportId) -> Bool {
+  stations.get(id.author) is some(author) and author.can_place(id)
+}
 
 spec fn gate_at(stations: Stations, receiver: StationId, sender: StationId) -> Gate {
   if stations.get(receiver) is some(station) { station.gate(sender) } else { Gate {} }
