@@ -1,6 +1,7 @@
 //! Wipes a ranger's vehicle, and starts it again under its old id.
 
-use patrol::{meet, Daemon, Result};
+use patrol::disk::{Fault, Progress};
+use patrol::{meet, Daemon, Packet, Result};
 use std::time::{SystemTime, UNIX_EPOCH};
 use stet_courier::{stet, Courier, Problem, Settings, Urgency};
 
@@ -31,5 +32,47 @@ fn a_vehicle_that_was_told_its_id_is_reused_lets_no_old_receipt_clear_a_report()
     let _ = meet([&mut wiped, &mut vehicle(2)?], NOW, UNBROKEN);
     let _ = meet([&mut wiped, &mut base], NOW, UNBROKEN);
     assert!(wiped.disk.bodies().contains_key(&id), "the report is gone, and base never had it");
+    Ok(())
+}
+
+/// Returns a summary, a parcel and a reply, each of which shows vehicle 1 that it has lost its state.
+fn warnings() -> Result<[Packet; 3]> {
+    let (mut ranger, mut truck) = (vehicle(1)?, vehicle(2)?);
+    ranger.write(Urgency::Urgent, b"Fence down", NOW)?;
+    truck.write(Urgency::Urgent, b"Snare found", NOW)?;
+    let sent = ranger.hear(&truck.greet(1, NOW)?, NOW)?.expect("a parcel");
+    let reply = truck.hear(&sent, NOW)?.expect("a reply");
+    let parcel = truck.hear(&ranger.greet(2, NOW)?, NOW)?.expect("a parcel");
+    Ok([truck.greet(1, NOW)?, parcel, reply])
+}
+
+/// Tries each step that a daemon has, with a peer that knows nothing against it.
+fn assert_has_stopped(daemon: &mut Daemon) -> Result<()> {
+    let (state, bodies) = (daemon.disk.state().to_vec(), daemon.disk.bodies().clone());
+    assert!(is_id_reused(daemon.greet(3, NOW)));
+    assert!(is_id_reused(daemon.hear(&vehicle(3)?.greet(1, NOW)?, NOW)));
+    assert!(is_id_reused(daemon.write(Urgency::Routine, b"3 zebra", NOW)));
+    assert!(daemon.disk.state() == state && *daemon.disk.bodies() == bodies);
+    Ok(())
+}
+
+#[test]
+fn after_any_warning_a_daemon_sends_and_deletes_nothing_even_once_it_restarts() -> Result<()> {
+    for warning in warnings()? {
+        for failures in [0, 1] {
+            let mut wiped = vehicle(1)?;
+            wiped.write(Urgency::Urgent, PUMP, NOW)?;
+            let next = wiped.disk.writes();
+            wiped.disk.fault =
+                Some(Fault { writes: next..next + failures, progress: Progress::Nothing });
+
+            assert!(is_id_reused(wiped.hear(&warning, NOW)));
+            if failures > 0 {
+                assert_has_stopped(&mut wiped)?;
+            }
+            assert_has_stopped(&mut Daemon::restart(wiped.disk.clone())?)?;
+            assert_has_stopped(&mut wiped)?;
+        }
+    }
     Ok(())
 }
