@@ -46,7 +46,8 @@
 - There may be several bases, and any one's receipt counts. Each reports a report as `delivered` once,
   so two bases may both get it. A base writes no reports.
 - A station that hears of a report of its own that it doesn't recall sending, or of a ticket that it
-  doesn't recall issuing, refuses the message with `id_reused`.
+  doesn't recall issuing, refuses the message with `id_reused`. The sample daemon then refuses
+  everything, new reports too, and leaves its bodies on the disk.
 - A report whose writing failed on a disk error may have been saved anyway, so a ranger who writes it
   again may send it twice.
 - A vehicle's settings are fixed when it's first started.

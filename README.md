@@ -59,7 +59,8 @@ depend on it doing these things:
   stored and sent with the body from then on. Check `is_whole_body` before you send a body, and
   before you receive its parcel.
 - **Give each station its own id.** One that loses its state, or goes back to an older one, needs a
-  new id, and has to write its own reports again.
+  new id, and has to write its own reports again. If a message is refused with `IdReused`, stop for
+  good, even across a restart, since a later one may be accepted and clear the wrong report.
 - **Keep strangers off the radio.** Messages aren't signed.
 
 The capacity counts only the bodies that are held. Leave room on the disk for the state, and for one

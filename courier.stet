@@ -32,7 +32,7 @@ pub type Problem =
   // The message was meant for another station.
   | misaddressed
   // Another station has this one's id, or this one has lost some of its saved state. Going on could
-  // clear a new report with an old one's receipt, so the station needs a new id.
+  // clear a new report with an old one's receipt, so the station has to stop, and needs a new id.
   | id_reused
   // The report isn't among the peer's offers, or is no longer.
   | not_offered

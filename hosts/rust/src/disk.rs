@@ -28,6 +28,7 @@ pub struct Fault {
 pub struct Disk {
     state: Vec<u8>,
     bodies: BTreeMap<ReportId, Body>,
+    is_retired: bool,
     writes: usize,
     pub fault: Option<Fault>,
 }
@@ -40,6 +41,11 @@ impl Disk {
     /// In a vehicle, the reports that it holds. At base, all that have been delivered.
     pub fn bodies(&self) -> &BTreeMap<ReportId, Body> {
         &self.bodies
+    }
+
+    /// Whether the station was told that its id is reused.
+    pub fn is_retired(&self) -> bool {
+        self.is_retired
     }
 
     /// Counts the writes that have been tried.
@@ -70,6 +76,14 @@ impl Disk {
         let (progress, result) = self.begin_write();
         if progress == Progress::All {
             self.bodies.remove(id);
+        }
+        result
+    }
+
+    pub fn mark_retired(&mut self) -> io::Result<()> {
+        let (progress, result) = self.begin_write();
+        if progress == Progress::All {
+            self.is_retired = true;
         }
         result
     }

@@ -48,26 +48,43 @@ pub struct Daemon {
     pub disk: Disk,
     /// Whether a commit was left unfinished, so that the courier may differ from the disk.
     is_in_doubt: bool,
+    /// Whether the courier has said that its id is reused. It doesn't remember that itself.
+    is_retired: bool,
 }
 
 impl Daemon {
     pub fn new(courier: Courier) -> Result<Daemon> {
-        let mut daemon = Daemon { courier, disk: Disk::default(), is_in_doubt: false };
+        let mut daemon =
+            Daemon { courier, disk: Disk::default(), is_in_doubt: false, is_retired: false };
         daemon.commit(None, &[])?;
         Ok(daemon)
     }
 
     /// Starts again from the disk, after a crash at any point.
     pub fn restart(disk: Disk) -> Result<Daemon> {
-        let mut daemon =
-            Daemon { courier: Courier::restore(disk.state())?, disk, is_in_doubt: false };
+        let (courier, is_retired) = (Courier::restore(disk.state())?, disk.is_retired());
+        let mut daemon = Daemon { courier, disk, is_in_doubt: false, is_retired };
         daemon.delete_strays()?;
         Ok(daemon)
     }
 
+    /// Stops the station for good, with its bodies still on the disk to be written again under a new
+    /// id. If it went on, an old report's receipt could clear a new one.
+    fn retire<T>(&mut self) -> Result<T> {
+        self.is_retired = true;
+        if !self.disk.is_retired() {
+            // If the disk fails, the next step tries again.
+            let _ = self.disk.mark_retired();
+        }
+        Err(stet::Error::Failed(Problem::IdReused).into())
+    }
+
     /// Goes back to the saved state if a commit failed. Every step begins with this, or its own commit
     /// could save a report, or a receipt, whose body was never stored.
-    fn recover(&mut self) -> Result<()> {
+    fn begin_step(&mut self) -> Result<()> {
+        if self.is_retired {
+            return self.retire();
+        }
         if self.is_in_doubt {
             self.courier = Courier::restore(self.disk.state())?;
             self.delete_strays()?;
@@ -111,7 +128,7 @@ impl Daemon {
         contents: &[u8],
         now: SystemTime,
     ) -> Result<ReportId> {
-        self.recover()?;
+        self.begin_step()?;
         let written = self.courier.write(urgency, contents.len(), now)?;
         let checksum = body_checksum(&written.id, contents)?;
         let body = Body { contents: contents.to_vec(), checksum };
@@ -121,7 +138,7 @@ impl Daemon {
 
     /// Returns the packet that opens a meeting with a peer that has come into range.
     pub fn greet(&mut self, peer: u32, now: SystemTime) -> Result<Packet> {
-        self.recover()?;
+        self.begin_step()?;
         let summary = self.courier.encounter(peer, now)?;
         self.commit(None, &[])?;
         Packet::new(Message::Summary(summary), None)
@@ -129,7 +146,14 @@ impl Daemon {
 
     /// Handles a packet, and returns the one to send next, if any. A damaged one counts as lost.
     pub fn hear(&mut self, packet: &Packet, now: SystemTime) -> Result<Option<Packet>> {
-        self.recover()?;
+        self.begin_step()?;
+        self.answer(packet, now).or_else(|error| match error.downcast_ref() {
+            Some(stet::Error::Failed(Problem::IdReused)) => self.retire(),
+            _ => Err(error),
+        })
+    }
+
+    fn answer(&mut self, packet: &Packet, now: SystemTime) -> Result<Option<Packet>> {
         match decode(&packet.message) {
             Ok(Message::Summary(summary)) => {
                 let cleared = self.courier.hear_summary(&summary, now)?;
