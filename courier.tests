@@ -216,6 +216,31 @@ test "offers shrink as the peer's replies show it filling up" {
   expect author.offers(2).map(offer => offer.report.size) == [20]
 }
 
+test "a summary that's repeated doesn't get a report sent twice" {
+  var author = vehicle(1), peer = vehicle(2)
+  id = author.write(:urgent, 10, start).id
+  summary = peer.encounter(1, start)
+  _ = author.hear_summary(summary, start)
+  _ = author.finish_transfer(peer.receive(author.start_transfer(2, id)).reply)
+
+  _ = author.hear_summary(summary, start)
+  expect author.offers(2) == []
+}
+
+test "a late reply from when the peer was full doesn't stop the offers to it" {
+  var author = vehicle(1), peer = vehicle(2), base = Courier.base(0)
+  first = author.write(:urgent, 100, start).id
+  greet(edit author, edit peer)
+  late = peer.receive(author.start_transfer(2, first)).reply
+
+  greet(edit peer, edit base)
+  _ = peer.finish_transfer(base.receive(peer.start_transfer(0, first)).reply)
+  greet(edit author, edit peer)
+  pump = author.write(:urgent, 10, start).id
+  _ = author.finish_transfer(late)
+  expect author.offers(2).map(offer => offer.report.id) == [pump]
+}
+
 test "base gets a report once, and its author keeps it until the receipt is back" {
   var (author, peer, parcel) = transfer_under_way()
   var base = Courier.base(0)
