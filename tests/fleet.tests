@@ -31,6 +31,10 @@ data Fleet {
   deliveries: Set<(StationId, ReportId)> = Set(),
   // The reports of which some vehicle has dropped a copy.
   thinned: Set<ReportId> = Set(),
+  // For a listener and a speaker, where the newest summary or reply that was heard is in `air`.
+  newest_heard: Map<(StationId, StationId), Int> = Map(),
+  // Which listener has heard a summary from which speaker, and is still in that meeting.
+  meetings: Set<(StationId, StationId)> = Set(),
 }
 
 fn Fleet.new(base_count: Int, vehicles: [Settings]) -> Fleet {
@@ -121,8 +125,32 @@ fn Fleet.send(edit self, at: StationId, peer: StationId) -> Bool {
 
 // Lets a message arrive. An age of 0 is the latest.
 fn Fleet.hear(edit self, age: Int) {
-  match decode(encode(@air[@air.size - 1 - age])) {
+  position = @air.size - 1 - age
+  message = decode(encode(@air[position]))
+  (at, peer) = match message {
+    :summary(summary) => (summary.to, summary.from)
+    :reply(reply) => (reply.to, reply.from)
+    :parcel(_) => return @handle(message)
+  }
+
+  newest = @newest_heard.get((at, peer)) else -1
+  is_old_news = position <= newest and @meetings.has((at, peer))
+  offers = @stations[at].courier.offers(peer)
+  @handle(message)
+  @newest_heard[(at, peer)] = max(position, newest)
+
+  // Old news changes nothing about a meeting, unless its receipts clear some reports.
+  if is_old_news {
+    station = @stations[at]
+    expect station.courier.offers(peer)
+      == offers.filter(offer => station.bodies.has(offer.report.id))
+  }
+}
+
+fn Fleet.handle(edit self, message: Message) {
+  match message {
     :summary(summary) => {
+      @meetings.add((summary.to, summary.from))
       edit station = @stations[summary.to]
       for id in station.courier.hear_summary(summary, @now) {
         expect station.bodies.swap_remove(id) is not none
@@ -155,6 +183,16 @@ fn Fleet.greet(edit self, first: StationId, second: StationId) {
   @encounter(second, first)
   @hear(1)
   @hear(0)
+}
+
+fn Fleet.end_meeting(edit self, at: StationId, peer: StationId) {
+  @stations[at].courier.end_meeting(peer)
+  @meetings.swap_remove((at, peer))
+}
+
+fn Fleet.restart(edit self, at: StationId) {
+  @stations[at].courier = Courier.restore(@stations[at].courier.save())
+  @meetings.retain(((listener, _)) => listener != at)
 }
 
 fn Fleet.delivered(self) -> Set<ReportId> { Set.of(@deliveries.map(((_, id)) => id)) }
@@ -200,11 +238,11 @@ fn Fleet.take_random_step(edit self, edit rng: random.Rng) {
     0 | 1 => @write(at, Urgency.all[rng.below(2)], 1 + rng.below(40))
     2 => @encounter(at, peer)
     3 | 4 => @greet(at, peer)
-    5 => @stations[at].courier.end_meeting(peer)
+    5 => @end_meeting(at, peer)
     6 => @now += 1h * (rng.below(200) - 50)
     7 | 8 => if not @air.is_empty() { @hear(rng.below(min(@air.size, 6))) }
     9 => if not @air.is_empty() { @hear(rng.below(@air.size)) }
-    10 => @stations[peer].courier = Courier.restore(@stations[peer].courier.save())
+    10 => @restart(peer)
     17 => @greet(0, 1)  // Two bases swap their receipts.
 
     // The radio carries neither the parcel nor its reply, or only the parcel, or both.
