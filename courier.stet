@@ -411,11 +411,16 @@ export fn Courier.hear_summary(edit self, summary: Summary, now: Moment) -> List
 
   claim if succeeds { has_settled(old self, self, summary.from, summary.gate) }
   claim if succeeds {
-    @meetings.get(summary.from) is some(meeting)
-      and meeting.peer == summary.standing
-      and (@is_base or (old self).standing(now) == :vehicle(meeting.own_reach))
-      and meeting.peer_room == summary.room
-      and identical(meeting.peer_holds, summary.holds)
+    is_news = summary.gate.ticket > (old self).outbox(summary.from).ticket
+    if is_news or not (old @meetings).has(summary.from) {
+      @meetings.get(summary.from) is some(meeting)
+        and meeting.peer == summary.standing
+        and (@is_base or (old self).standing(now) == :vehicle(meeting.own_reach))
+        and meeting.peer_room == summary.room
+        and identical(meeting.peer_holds, summary.holds)
+    } else {
+      identical(@meetings, old @meetings) and identical(@habits, old @habits)
+    }
   }
 
   claim has_same_meetings_but(summary.from, old self, self)
@@ -431,15 +436,19 @@ export fn Courier.hear_summary(edit self, summary: Summary, now: Moment) -> List
   @check_address(summary.from, summary.to)
   if @has_forgotten_any(summary) { fail Problem.id_reused }
 
-  @settle(summary.from, summary.gate)
-  @meetings[summary.from] = Meeting {
-    own_reach: @habits.reach(now),
-    peer: summary.standing,
-    peer_room: summary.room,
-    peer_holds: summary.holds,
+  // A late or repeated summary mustn't undo what a meeting has learned since.
+  if @outbox(summary.from).is_news(summary.gate) or not @meetings.has(summary.from) {
+    @meetings[summary.from] = Meeting {
+      own_reach: @habits.reach(now),
+      peer: summary.standing,
+      peer_room: summary.room,
+      peer_holds: summary.holds,
+    }
+
+    @habits.record(summary.from, summary.standing, now)
   }
 
-  @habits.record(summary.from, summary.standing, now)
+  @settle(summary.from, summary.gate)
   @receipts.add_all(summary.receipts)
   @inventory.clear_delivered(summary.receipts)
 }
@@ -600,7 +609,11 @@ export fn Courier.finish_transfer(edit self, reply: Reply) -> ReportId? fails Pr
   claim if fails { identical(self, old self) }
   claim succeeds == (@is_addressee(reply.from, reply.to) and (old self).can_place(reply.report))
   claim if succeeds { has_settled(old self, self, reply.from, reply.gate) }
-  claim if succeeds and (old @meetings).get(reply.from) is some(was) {
+
+  spec is_news = reply.gate.ticket > (old self).outbox(reply.from).ticket
+
+  claim is_news or identical(@meetings, old @meetings)
+  claim if succeeds and is_news and (old @meetings).get(reply.from) is some(was) {
     is_with_peer = reply.outcome == :carried or reply.outcome == :already_held
     @meetings.get(reply.from) is some(meeting)
       and meeting.peer == was.peer
@@ -624,12 +637,12 @@ export fn Courier.finish_transfer(edit self, reply: Reply) -> ReportId? fails Pr
   @check_address(reply.from, reply.to)
   if @is_forgotten(reply.report) { fail Problem.id_reused }
 
-  @settle(reply.from, reply.gate)
-  if edit @meetings.get(reply.from) is some(meeting) {
+  if @outbox(reply.from).is_news(reply.gate) and edit @meetings.get(reply.from) is some(meeting) {
     meeting.peer_room = reply.room
     if reply.outcome is :carried | :already_held { meeting.peer_holds.add(reply.report) }
   }
 
+  @settle(reply.from, reply.gate)
   if not reply.is_receipt() { return none }
 
   was_held = @holds(reply.report)

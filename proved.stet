@@ -252,7 +252,9 @@ pub fn takes_every_parcel(
     prove not receiver.has_receipt(parcel.report.id)
     reply = receiver.receive(parcel).reply
     if reply.outcome is not :carried | :delivered { return false }
+    prove reply.gate.ticket > sender.outbox(reply.from).ticket
     _ = sender.finish_transfer(reply)
+    prove sender.outbox(receiver.id()) == Outbox { ticket: receiver.gate(sender.id()).ticket }
   }
 
   true

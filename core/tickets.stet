@@ -34,10 +34,14 @@ pub data Outbox {
   escrow: Escrow? = none,
 }
 
+// Says whether a gate, and so the message that it came in, is newer than all that were heard
+// before.
+pub fn Outbox.is_news(self, gate: Gate) -> Bool { gate.ticket > @ticket }
+
 // Takes in a gate from the receiver, which may be late or repeated. Returns the escrow if its
 // parcel can now never be taken.
 pub fn Outbox.settle(edit self, gate: Gate) -> Escrow? {
-  if gate.ticket <= @ticket { return none }
+  if not @is_news(gate) { return none }
 
   refund = if gate.last_taken < @ticket { @escrow } else { none }
   @ticket = gate.ticket
