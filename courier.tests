@@ -197,6 +197,14 @@ test "a report isn't offered back to its author" {
   expect peer.allowances() == [3] and peer.offers(1) == []
 }
 
+test "nor to a peer that got it after sending its summary, and has just handed it over" {
+  var author = vehicle(1), peer = vehicle(2)
+  greet(edit author, edit peer)
+  id = author.write(:urgent, 10, start).id
+  _ = peer.receive(author.start_transfer(2, id))
+  expect peer.allowances() == [3] and peer.offers(1) == []
+}
+
 test "a carrier hands a report on, out of the allowance that came with it" {
   var (_, carrier, parcel) = transfer_under_way()
   var third = vehicle(3)
