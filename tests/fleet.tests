@@ -33,8 +33,9 @@ data Fleet {
   thinned: Set<ReportId> = Set(),
   // For a listener and a speaker, where the newest summary or reply that was heard is in `air`.
   newest_heard: Map<(StationId, StationId), Int> = Map(),
-  // Which listener has heard a summary from which speaker, and is still in that meeting.
-  meetings: Set<(StationId, StationId)> = Set(),
+  // The meetings that are open, by listener and speaker. Each has the reports that the listener has
+  // seen cross, either way, since the speaker's summary.
+  meetings: Map<(StationId, StationId), Set<ReportId>> = Map(),
 }
 
 fn Fleet.new(base_count: Int, vehicles: [Settings]) -> Fleet {
@@ -144,13 +145,20 @@ fn Fleet.hear(edit self, age: Int) {
     station = @stations[at]
     expect station.courier.offers(peer)
       == offers.filter(offer => station.bodies.has(offer.report.id))
+  } else if message is :reply(reply) {
+    if reply.outcome == :carried { @note_crossing(at, peer, reply.report) }
+  } else {
+    @meetings[(at, peer)] = Set()
   }
+}
+
+fn Fleet.note_crossing(edit self, at: StationId, peer: StationId, id: ReportId) {
+  if edit @meetings.get((at, peer)) is some(crossed) { crossed.add(id) }
 }
 
 fn Fleet.handle(edit self, message: Message) {
   match message {
     :summary(summary) => {
-      @meetings.add((summary.to, summary.from))
       edit station = @stations[summary.to]
       for id in station.courier.hear_summary(summary, @now) {
         expect station.bodies.swap_remove(id) is not none
@@ -162,7 +170,10 @@ fn Fleet.handle(edit self, message: Message) {
       arrival = @stations[parcel.to].courier.receive(parcel)
       expect (arrival.reply.outcome == :delivered) == is_news_at_base
       match arrival.reply.outcome {
-        :carried => @store(parcel.to, parcel.report, arrival.dropped)
+        :carried => {
+          @store(parcel.to, parcel.report, arrival.dropped)
+          @note_crossing(parcel.to, parcel.from, parcel.report.id)
+        }
         :delivered => expect @deliveries.add((parcel.to, parcel.report.id))
         else => expect arrival.dropped.is_empty()
       }
@@ -192,7 +203,7 @@ fn Fleet.end_meeting(edit self, at: StationId, peer: StationId) {
 
 fn Fleet.restart(edit self, at: StationId) {
   @stations[at].courier = Courier.restore(@stations[at].courier.save())
-  @meetings.retain(((listener, _)) => listener != at)
+  @meetings.retain(((listener, _), _) => listener != at)
 }
 
 fn Fleet.delivered(self) -> Set<ReportId> { Set.of(@deliveries.map(((_, id)) => id)) }
@@ -216,6 +227,10 @@ fn Fleet.check_rules(edit self) {
 
     author = @stations[report.id.author]
     expect author.bodies.has(report.id) != author.courier.has_receipt(report.id)
+  }
+
+  for (at, peer), crossed in @meetings {
+    expect not @stations[at].courier.offers(peer).any(offer => crossed.has(offer.report.id))
   }
 
   delivered = @delivered()
