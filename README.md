@@ -91,8 +91,8 @@ For each call:
   that's left.
 - Urgent reports are offered before routine ones, and base is offered everything that's held. A
   vehicle is offered just the reports that the rules in NOTES.md allow for the two scores, less those
-  that it last said it has, or has no room for. A summary or a reply whose ticket is no newer than one
-  that was heard before doesn't change what an open meeting knows of that.
+  that it last said it has or has no room for, or has since sent. A summary or a reply whose ticket is
+  no newer than one that was heard before doesn't change what an open meeting knows of that.
 - The outcome is `delivered` exactly when the receiver is a base that had no receipt for the report.
   A vehicle carries a report exactly when it's new to it, fits, and comes on a good ticket.
 - Once it's decoded, a message is refused only if it's misaddressed or shows that an id was reused. A

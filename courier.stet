@@ -97,7 +97,7 @@ pub type Courier {
   claim every method except [hear_summary, receive, finish_transfer] {
     identical(@receipts, old @receipts)
   }
-  claim every method except [hear_summary, finish_transfer, end_meeting] {
+  claim every method except [hear_summary, receive, finish_transfer, end_meeting] {
     identical(@meetings, old @meetings)
   }
   claim every method except [write, hear_summary, receive, finish_transfer] {
@@ -569,6 +569,20 @@ export fn Courier.receive(edit self, parcel: Parcel) -> Arrival fails Problem {
       and result.reply.is_receipt() == @has_receipt(parcel.report.id)
   }
 
+  // All that a meeting learns from a parcel on a good ticket is that its sender has the report.
+  claim has_same_meetings_but(parcel.from, old self, self)
+  claim @meetings.has(parcel.from) == (old @meetings).has(parcel.from)
+  claim if succeeds and (old @meetings).get(parcel.from) is some(was) {
+    has_good_ticket = parcel.ticket == (old self).gate(parcel.from).ticket
+    @meetings.get(parcel.from) is some(meeting)
+      and (meeting.own_reach, meeting.peer, meeting.peer_room)
+        == (was.own_reach, was.peer, was.peer_room)
+      and every id: ReportId {
+        meeting.peer_holds.has(id)
+          == (was.peer_holds.has(id) or (has_good_ticket and id == parcel.report.id))
+      }
+  }
+
   report = parcel.report
   @check_address(parcel.from, parcel.to)
   if parcel.terms == :deliver and not @is_base { fail Problem.misaddressed }
@@ -578,6 +592,10 @@ export fn Courier.receive(edit self, parcel: Parcel) -> Arrival fails Problem {
 
   outcome = @outcome_for(parcel)
   var gate = @gate(parcel.from), dropped = List<ReportId>()
+  if parcel.ticket == gate.ticket and edit @meetings.get(parcel.from) is some(meeting) {
+    meeting.peer_holds.add(report.id)
+  }
+
   if outcome == :carried and parcel.terms is :carry(allowance) {
     dropped = @inventory.add(Held { report, allowance })
     gate.admit()
