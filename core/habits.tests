@@ -79,3 +79,7 @@ test "learning goes on after a clock that ran years ahead is put right" {
   expect visiting_base_on([9000, 0, 1]).reach(day(1)) > visiting_base_on([9000, 0]).reach(day(0))
   expect visiting_base_on([9000, 0]).reach(day(400)) == 0
 }
+
+test "one visit by a clock that ran years ahead doesn't count for years once it's put right" {
+  expect visiting_base_on([9000]).reach(day(400)) == 0
+}
