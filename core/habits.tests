@@ -83,3 +83,16 @@ test "learning goes on after a clock that ran years ahead is put right" {
 test "one visit by a clock that ran years ahead doesn't count for years once it's put right" {
   expect visiting_base_on([9000]).reach(day(400)) == 0
 }
+
+type Day = Int where -20_000 <= it <= 20_000
+
+test "a score halves for each 14 days that no meeting is dated within, in whatever order they came" (
+  meetings: List<(StationId, Standing, Day)>,
+  today: Day,
+) {
+  var habits = Habits {}
+  for (peer, standing, number) in meetings { habits.record(peer, standing, day(number)) }
+
+  nearest = meetings.map(((_, _, number)) => (number - today).abs()).min() else return
+  expect habits.reach(day(today)) <= full_score >> min(nearest / 14, 20)
+}
