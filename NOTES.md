@@ -36,6 +36,8 @@
 - A meeting raises familiarity with a station by a quarter of what's missing, at most once in 6 hours,
   and familiarity halves in 14 days. A vehicle's score is its familiarity with a base or, if that's
   more, half of another vehicle's score times its familiarity with that vehicle.
+- If the clock is set back, a meeting that's now dated in the future fades as if it were that far in
+  the past.
 - Within an urgency the oldest report is offered first, by its author's clock. Each time that a
   copy's transfer breaks or is refused, it goes behind all the others of its urgency.
 - Someone else's routine report takes only free space, and their urgent one displaces only routine

@@ -57,13 +57,11 @@ pub fn Habits.reach(self, now: Moment) -> Score {
 }
 
 // Halves a score for each half-life, with a straight line in between. A negative age means that the
-// clock was set back, and fades nothing.
+// clock was wrong then or is now. It fades too, or one wrong date could keep a score up for years.
 fn faded(score: Score, age: Duration) -> Score {
   claim result <= score
 
-  seconds = age.seconds()
-  if seconds <= 0 { return score }
-
+  seconds = age.seconds().abs()
   period = half_life.seconds()
   halvings = seconds / period
   if halvings >= 20 { return 0 }  // A score has 20 bits.

@@ -14,7 +14,8 @@ test faded {
   800, 336h   => 400
   800, 672h   => 200
   800, 99999h => 0
-  800, -5h    => 800
+  800, -5h    => 795
+  800, -336h  => 400
 }
 
 test "a score never grows back with age" (score: Score, hours: u16, more: u16) {
