@@ -313,6 +313,9 @@ export fn Courier.standing(self, now: Moment) -> Standing {
 
 // Lists the reports whose bodies the daemon has to keep, in order of their ids.
 export fn Courier.held(self) -> List<Held> {
+  claim every _, held in @inventory.copies { result.has(held) }
+  claim every held in result { @inventory.copies.get(held.report.id) == held }
+
   @inventory.copies.values().sorted_by(held => held.report.id)
 }
 
@@ -459,6 +462,12 @@ export fn Courier.offers(self, peer: StationId) -> List<Offer> {
   claim is_urgent_first(result)
   claim every offer in result {
     @meetings.get(peer) is some(meeting) and meeting.could_take(offer.report)
+  }
+
+  claim every offer in result {
+    @inventory.copies.get(offer.report.id) is some(held)
+      and held.report == offer.report
+      and @meetings[peer].terms_for(held) == offer.terms
   }
 
   claim if @meetings.get(peer) is some(meeting) {

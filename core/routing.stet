@@ -87,6 +87,10 @@ fn peer_share(spare: Allowance, own_reach: Score, peer_reach: Score) -> Allowanc
 pub fn Meeting.offers(self, copies: [Held]) -> List<Offer> {
   claim is_urgent_first(result)
   claim every offer in result { @could_take(offer.report) }
+  claim every offer in result {
+    copies.any(held => held.report == offer.report and @terms_for(held) == offer.terms)
+  }
+
   claim every held in copies {
     if @terms_for(held) is some(terms) { result.has(Offer { report: held.report, terms }) }
   }
