@@ -13,7 +13,15 @@
   hands a new report to a peer that has never heard of the old one with that number, the old one's
   receipt can clear the new one, and nobody is told. A random id would cover a wipe, but not a backup.
 - **What if an author's disk damages the body of its own report?** That copy is never sent, and keeps
-  its space until another copy reaches base, if there is one. Nothing tells the ranger.
+  its space until another copy reaches base, if there is one. Nothing tells the ranger. If there's
+  none, each later receipt for that author adds about 9 bytes to every station's summary, for good.
+  An author could be allowed to give such a report up, but the spec says that it keeps it.
+- **May routine reports go ahead of an urgent one that keeps breaking?** They don't. An urgent report
+  that's too long for any meeting holds up all of that vehicle's routine ones, unless the daemon skips
+  it, which the sample doesn't. The library could put it behind them after a few tries.
+- **Should a vehicle tell its peer of the room that the peer's receipts have just freed?** It doesn't.
+  Summaries cross, so one that was full of delivered reports is offered nothing, even if it's urgent,
+  until the next meeting. Telling would take a new message, which earlier builds would ignore.
 
 ## Rules that must always hold
 1. The copy allowances for a report never add up to more than it began with, even if a transfer

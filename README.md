@@ -68,7 +68,9 @@ more body, since a new one is stored before those that it displaces are deleted.
 
 If a transfer breaks, there's nothing to do. Its allowance is set aside, and the next meeting of those
 two shows whether to give it back. The daemon may skip an offer, such as one that's too long to send.
-Offers change as the peer fills up, so `start_transfer` can refuse one with `NotOffered`.
+Offers change as the peer fills up, so `start_transfer` can refuse one with `NotOffered`. The sample
+only looks at them when it hears a summary or a reply. A daemon that stays in range, as at base, should
+also look when it gets a new report.
 
 ## What's proved
 For any number of vehicles and bases, with any settings, however their messages are lost, delayed,
@@ -101,7 +103,8 @@ For each call:
   encoded. A body of the wrong length never passes `is_whole_body`.
 
 Once a sender has heard a summary, the receiver takes every parcel that it sends, as long as no message
-is lost, nothing else happens at either station, and neither finds that its id was reused.
+is lost, nothing else happens at either station, and neither finds that its id was reused. That leaves
+out the usual meeting, in which both send at once.
 
 **Where the proofs stop.** They're about the library, which never stores a body. They take it that the
 daemon does the four things above, and that each message that's decoded is one that was sent. They
@@ -113,12 +116,14 @@ cover a crash only if the daemon saves before it sends.
 - That a broken transfer's allowance does come back, and that reports do get through in the end, even
   past longer ones of their urgency when every meeting is brief.
 - The learning, the size of each share, the order of offers and of drops within an urgency, and that
-  no more is dropped than is needed.
+  dropping stops as soon as there's room.
 - That a state which an earlier build saved is still read, and that a parcel keeps its bytes. An
   earlier build may refuse a state that a later one saved, so don't take a station back to one.
 - The Rust daemon, whose disk and radio are simulated. Its tests cut a meeting at every byte, and damage
-  bodies on the air and on a disk. They also fail each write of one story, with and without a crash.
+  bodies on the air and on a disk. They also fail each write of one story, with and without a crash,
+  and check that it stops after `IdReused`. A crash before it has marked that on its disk forgets it.
   The simulated disk never fails a read, or loses a write that it has confirmed.
 
 Arguments' ranges are checked on every call. A summary, a list of offers and a saved state each grow
-with the number of reports held. The largest backlog that's tested is 10,000 reports.
+with the number of reports held. A summary and the state also grow with each receipt that's ahead of an
+undelivered report by the same author. The largest backlog that's tested is 10,000 reports.
