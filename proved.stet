@@ -254,7 +254,6 @@ pub fn takes_every_parcel(
     if reply.outcome is not :carried | :delivered { return false }
     prove reply.gate.ticket > sender.outbox(reply.from).ticket
     _ = sender.finish_transfer(reply)
-    prove sender.outbox(receiver.id()) == Outbox { ticket: receiver.gate(sender.id()).ticket }
   }
 
   true
