@@ -87,6 +87,7 @@ For each call:
   vehicle's own. Its urgency, size and time never change.
 - An author keeps its report until it has the receipt, and no receipt is ever forgotten. No message
   makes it give up a report that it has never put in a parcel, even if it has lost some of its state.
+  A report in a state that the first build saved counts as sent.
 - A copy leaves a vehicle only for a receipt, or for a new report that didn't fit, and the call names
   it. An urgent carried report is dropped only if every routine carried one is too.
 - A summary tells just what the station holds and has receipts for. It and each reply tell the room

@@ -508,7 +508,7 @@ export fn Courier.start_transfer(edit self, peer: StationId, id: ReportId) -> Pa
   }
 
   claim every other: ReportId {
-    other == id or @possible_copies(other) == (old self).possible_copies(other)
+    other == id or @inventory.copies.get(other) == (old @inventory).copies.get(other)
   }
 
   outbox = @outbox(peer)
