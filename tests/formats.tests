@@ -68,5 +68,60 @@ test "the state and a message are written as they're pinned, and every earlier l
   expect decode(bytes_of(sent_parcel)) == :parcel(parcel)
 }
 
+// A build that listed each receipt after a gap wrote this for a base that had vehicle 1's reports 2
+// to 1,001. Each of these is what came before that list, and what came after it.
+const saved_base: (List<Text>, List<Text>) = (
+  [
+    "892112c238c13fa269ba78d79fe2bf3bd327ea66018299d2f2d60019d107028299d2f2d60002038299d2f2d6",
+    "000284fb60247091a5b3b983aa0a4321355a000000600000000182e69a09f779e803",
+  ],
+  [
+    "60812c766601834f35c95c135dc1e2f91a90d003001a90d00302834f35c95c135dc1e2f900001a90d0030383",
+    "4f35c95c135dc1e2f900001a90d0030000660182df3bf2d6e019e9030282df3bf2d6e0020382df3bf2d6e002",
+    "3842ed4a",
+  ],
+)
+
+const sent_by_base: (List<Text>, List<Text>) = (
+  ["c1b757888705610ab8154f35223db770ba7872fd824321355a00000400c004a9006082e69a09f779e803"],
+  ["608299d2f2d60002d3150416"],
+)
+
+// Puts the list back. The checksum at the end shows that these are the bytes that the build wrote.
+fn with_listed_receipts(pinned: (List<Text>, List<Text>)) -> List<u8> {
+  var whole = bytes_of(pinned.0)
+  for number in 2..=1001 {
+    whole.extend(bytes_of(["82766b2cf5"]))
+    if number >= 256 {
+      whole.push(25)
+      whole.put_le16(u16(number))
+    } else {
+      if number >= 24 { whole.push(24) }
+      whole.push(u8(number))
+    }
+
+    whole.push(1)
+  }
+
+  whole + bytes_of(pinned.1)
+}
+
+test "a thousand receipts that an earlier build saved or sent are read, and passed on briefly" {
+  now = Moment.epoch()
+  var station = Courier.vehicle(4, Settings { capacity: 1_000_000 })
+  if each(true, false) {
+    station = Courier.restore(with_listed_receipts(saved_base))
+  } else {
+    :summary(summary) = decode(with_listed_receipts(sent_by_base)) else panic("a summary was sent")
+    _ = station.hear_summary(summary, now)
+  }
+
+  for number in 1..=1002 {
+    expect station.has_receipt(ReportId { author: 1, number }) == (2 <= number <= 1001)
+  }
+
+  expect encode(:summary(station.encounter(5, now))).size < 200
+}
+
 // zlib gives this for the author's 4 bytes and the number's 8, lowest first, and then the body.
 expect body_checksum(ReportId { author: 1, number: 2 }, "41 oryx") == 0x63b4_e231
