@@ -13,8 +13,7 @@
   hands a new report to a peer that has never heard of the old one with that number, the old one's
   receipt can clear the new one, and nobody is told. A random id would cover a wipe, but not a backup.
 - **What if an author's disk damages the body of its own report?** That copy is never sent, and keeps
-  its space until another copy reaches base, if there is one. Nothing tells the ranger. If there's
-  none, each later receipt for that author adds about 9 bytes to every station's summary, for good.
+  its space until another copy reaches base, if there is one. Nothing tells the ranger.
   An author could be allowed to give such a report up, but the spec says that it keeps it.
 - **May routine reports go ahead of an urgent one that keeps breaking?** They don't. An urgent report
   that's too long for any meeting holds up all of that vehicle's routine ones, unless the daemon skips
@@ -33,6 +32,8 @@
    while there's room, or for a report that's then refused.
 5. A vehicle never holds more than fits in its storage.
 6. Urgent reports are offered before routine ones, and base is offered everything that it lacks.
+7. A summary passes on every receipt that its sender has, and never one for a report in a gap. It may
+   grow with the number of gaps, but not with how many reports were delivered after one.
 
 ## Other rules
 - An allowance counts further copies. Handing a report to a vehicle costs one, plus the allowance that

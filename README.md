@@ -72,6 +72,17 @@ Offers change as the peer fills up, so `start_transfer` can refuse one with `Not
 only looks at them when it hears a summary or a reply. A daemon that stays in range, as at base, should
 also look when it gets a new report.
 
+## While a fleet is partly updated
+This build reads every earlier state and message. An earlier build reads its parcels and replies, but
+**refuses its summary as `Damaged` whenever the sender's receipts have a gap,** which is common. It
+never reads a wrong receipt from one, and no report is lost. But in such a meeting:
+- The updated station still hands over its reports, and learns the other's receipts.
+- The other hands over nothing, even to base, and learns no receipts, so it frees no space.
+
+So **update the vehicles first, and the bases last.** A station's summary stays long until that station
+is updated, and is short from then on. An earlier build can't read the state that this one saves, so
+don't take a station back.
+
 ## What's proved
 For any number of vehicles and bases, with any settings, however their messages are lost, delayed,
 reordered or repeated, and whenever they restart (proved.stet):
@@ -118,13 +129,15 @@ cover a crash only if the daemon saves before it sends.
   past longer ones of their urgency when every meeting is brief.
 - The learning, the size of each share, the order of offers and of drops within an urgency, and that
   dropping stops as soon as there's room.
-- That a state which an earlier build saved is still read, and that a parcel keeps its bytes. An
-  earlier build may refuse a state that a later one saved, so don't take a station back to one.
+- That an earlier build's states and summaries are still read, and that a parcel keeps its bytes. That
+  an earlier build reads a summary exactly or refuses it is tested with a copy of that build's types.
+- How many bytes a summary takes, and that it's never longer than an earlier build's.
 - The Rust daemon, whose disk and radio are simulated. Its tests cut a meeting at every byte, and damage
   bodies on the air and on a disk. They also fail each write of one story, with and without a crash,
   and check that it stops after `IdReused`. A crash before it has marked that on its disk forgets it.
   The simulated disk never fails a read, or loses a write that it has confirmed.
 
 Arguments' ranges are checked on every call. A summary, a list of offers and a saved state each grow
-with the number of reports held. A summary and the state also grow with each receipt that's ahead of an
-undelivered report by the same author. The largest backlog that's tested is 10,000 reports.
+with the number of reports held. A summary and the state also grow by a few bytes for each gap in an
+author's delivered reports, however many follow it. The largest backlog that's tested is 10,000
+reports, with 5,000 gaps.

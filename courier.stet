@@ -8,7 +8,7 @@ import crc
 import ./core/frames { frame, unframe }
 import ./core/habits { Habits, Standing }
 import ./core/inventory { Held, Inventory, dropped_fairly }
-import ./core/messages { Message, Outcome, Parcel, Reply, Summary }
+import ./core/messages { Message, MessageV1, Outcome, Parcel, Reply, Summary }
 import ./core/receipts { Receipts }
 import ./core/reports { Allowance, Report, ReportId, ReportNumber, ReportSize, StationId, Urgency }
 import ./core/routing { Meeting, Offer, is_urgent_first }
@@ -121,7 +121,9 @@ type Saved {
     id.author != @inventory.owner or id.number <= @reports_written
   }
 
-Saved is Bytes
+// This records the version of the receipts, so that earlier ones are upgraded. A message leaves the
+// version out, since it would make every summary longer.
+Saved is Bytes { is_saved = true }
 
 // An author keeps its report until it has a receipt, and no receipt is ever forgotten.
 spec fn keeps_promises(before: Courier, after: Courier) -> Bool {
@@ -405,9 +407,7 @@ export fn Courier.hear_summary(edit self, summary: Summary, now: Moment) -> List
   claim succeeds
     == (@is_addressee(summary.from, summary.to)
       and summary.ticket_seen <= @gate(summary.from).ticket
-      and summary.receipts.run_of(@id()) <= @reports_written
-      and (every id in summary.receipts.singles { (old self).can_place(id) })
-      and (every id, _ in old @inventory.copies {
+      and (every id: ReportId {
         if summary.receipts.has(id) { (old self).can_place(id) }
       })
       and every id in summary.holds { (old self).can_place(id) })
@@ -688,10 +688,14 @@ export fn Courier.end_meeting(edit self, peer: StationId) {
 // Turns a message into bytes for the radio.
 export fn encode(message: Message) -> List<u8> { frame(bytes.encode(message)) }
 
-// Reads what `encode` wrote. Treat a damaged message as one that was lost.
+// Reads what `encode` wrote, in this build or an earlier one. Treat a damaged message as one that
+// was lost.
 export fn decode(framed: [u8]) -> Message fails Problem {
   contents = unframe(framed) else fail Problem.damaged
-  bytes.try_decode<Message>(contents) else fail Problem.damaged
+  if bytes.try_decode<Message>(contents) is some(message) { return message }
+
+  earlier = bytes.try_decode<MessageV1>(contents) else fail Problem.damaged
+  earlier.upgraded()
 }
 
 pub proof fn a_message_reads_back(message: Message) { claim decode(encode(message)) == message }
@@ -752,8 +756,7 @@ fn Courier.is_forgotten_ticket(self, peer: StationId, ticket: Size) -> Bool {
 // Says whether a peer knows of a ticket or a report from this station that it doesn't recall.
 fn Courier.has_forgotten_any(self, summary: Summary) -> Bool {
   @is_forgotten_ticket(summary.from, summary.ticket_seen)
-    or summary.receipts.run_of(@id()) > @reports_written
-    or summary.receipts.singles.any(id => @is_forgotten(id))
+    or summary.receipts.highest_of(@id()) > @reports_written
     or @inventory.copies.any((id, _) => summary.receipts.has(id) and @is_forgotten(id))
     or summary.holds.any(id => @is_forgotten(id))
 }

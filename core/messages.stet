@@ -3,7 +3,7 @@
 import bytes { Bytes }
 import ./habits { Standing }
 import ./inventory { Room }
-import ./receipts { Receipts }
+import ./receipts { Receipts, ReceiptsV1 }
 import ./reports { Report, ReportId, StationId }
 import ./routing { Terms }
 import ./tickets { Gate }
@@ -53,3 +53,40 @@ pub fn Reply.is_receipt(self) -> Bool { @outcome is :delivered | :already_delive
 pub type Message = summary(Summary) | parcel(Parcel) | reply(Reply)
 
 pub Message is Bytes
+
+// A message as earlier builds write it. Only a summary's receipts differ.
+pub type MessageV1 = summary(SummaryV1) | parcel(Parcel) | reply(Reply)
+
+pub MessageV1 is Bytes
+
+pub data SummaryV1 {
+  from: StationId,
+  to: StationId,
+  gate: Gate,
+  ticket_seen: Size,
+  standing: Standing,
+  room: Room,
+  holds: Set<ReportId>,
+  receipts: ReceiptsV1,
+}
+
+pub fn MessageV1.upgraded(self) -> Message {
+  match self {
+    :summary(summary) => :summary(summary.upgraded())
+    :parcel(parcel) => :parcel(parcel)
+    :reply(reply) => :reply(reply)
+  }
+}
+
+fn SummaryV1.upgraded(self) -> Summary {
+  Summary {
+    from: @from,
+    to: @to,
+    gate: @gate,
+    ticket_seen: @ticket_seen,
+    standing: @standing,
+    room: @room,
+    holds: @holds,
+    receipts: @receipts.upgraded(),
+  }
+}

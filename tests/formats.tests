@@ -2,10 +2,13 @@
 // covers the types, but not the checksums around them. Don't regenerate these bytes. If the
 // state's layout changes, pin the new bytes beside the old.
 
+import bytes
 import codec
 import ../courier { Courier, Settings, body_checksum, decode, encode }
-import ../core/messages { Parcel }
-import ../core/reports { ReportId, StationId }
+import ../core/frames { frame, unframe }
+import ../core/messages { Message, MessageV1, Parcel, Summary, SummaryV1 }
+import ../core/receipts { Receipts, ReceiptsV1 }
+import ../core/reports { ReportId, ReportNumber, StationId }
 
 // The first build wrote this, when a copy only had a flag for having stalled.
 const first_saved_author: List<Text> = [
@@ -25,12 +28,21 @@ const second_saved_author: List<Text> = [
   "e0030282df3bf2d682d85d64db82766b2cf501010202319390e6",
 ]
 
-const saved_author: List<Text> = [
+// This is from when each receipt after a gap was listed.
+const third_saved_author: List<Text> = [
   "892112c238c13fa269ba78d79fe2bf3bd327ea62028299d2f2d6000284fb60247091a5b3b983aa0a4321355a",
   "181e00006282766b2cf5010184a508502d2d7a84c700850c04ff09d85dd7eafcfa091e008098281765068276",
   "6b2cf50101c04321181e0700186401030082e69a09f76182766b2cf5020160812c766400834f35c95c135dc0",
   "04a91e008098281765061a90d00302834f35c95c135dc1e2f9001e008098281765061a90d0030902640082df",
   "3bf2d6e0030282df3bf2d682d85d64db82766b2cf501010202e6298228",
+]
+
+const saved_author: List<Text> = [
+  "892112c238c13fa269ba78d79fe2bf3bd327ea62028299d2f2d6000284fb60247091a5b3b983aa0a4321355a",
+  "181e00006282766b2cf5010184a508502d2d7a84c700850c04ff09d85dd7eafcfa091e008098281765068276",
+  "6b2cf50101c04321181e07001864010300830000e69a09f70262016162020060812c766400834f35c95c135d",
+  "c004a91e008098281765061a90d00302834f35c95c135dc1e2f9001e008098281765061a90d0030902640082",
+  "df3bf2d6e0030282df3bf2d682d85d64db82766b2cf5010102020a5d02e2",
 ]
 
 const sent_parcel: List<Text> = [
@@ -60,12 +72,81 @@ fn author_and_parcel() -> (Courier, Parcel) {
 test "the state and a message are written as they're pinned, and every earlier layout is read" {
   (author, parcel) = author_and_parcel()
   expect author.save() == bytes_of(saved_author)
-  for saved in [first_saved_author, second_saved_author, saved_author] {
+  for saved in [first_saved_author, second_saved_author, third_saved_author, saved_author] {
     expect Courier.restore(bytes_of(saved)) == author
   }
 
   expect encode(:parcel(parcel)) == bytes_of(sent_parcel)
   expect decode(bytes_of(sent_parcel)) == :parcel(parcel)
+}
+
+// Every build writes this for a base that has vehicle 1's reports 1 and 2.
+const sent_without_gaps: List<Text> = [
+  "c1b757888705610ab8154f35223db770ba7872fd824321355a00000200c004a9006082e69a09f76062010282",
+  "99d2f2d600021790aa36",
+]
+
+// An earlier build wrote this for one that has 1, 3, 4 and 30.
+const first_sent_with_gaps: List<Text> = [
+  "c1b757888705610ab8154f35223db770ba7872fd824321355a00000200c004a9006082e69a09f76382766b2c",
+  "f5030182766b2cf5040182766b2cf5181e016201018299d2f2d6000284b8c5c5",
+]
+
+const sent_with_gaps: List<Text> = [
+  "c1b757888705610ab8154f35223db770ba7872fd824321355a00000200c004a9006082e69a09f76201626203",
+  "0162181e006201018299d2f2d60002d5fad806",
+]
+
+fn summary_with(delivered: [ReportId]) -> Message {
+  var base = Courier.base(0), receipts = Receipts {}
+  for id in delivered { receipts.add(id) }
+  :summary(Summary { ..base.encounter(2, Moment.epoch()), receipts })
+}
+
+test "a summary is written as it's pinned, and the earlier layout is read" {
+  without_gaps = summary_with([1, 2].map(number => ReportId { author: 1, number }))
+  expect encode(without_gaps) == bytes_of(sent_without_gaps)
+  expect decode(bytes_of(sent_without_gaps)) == without_gaps
+
+  with_gaps = summary_with([1, 3, 4, 30].map(number => ReportId { author: 1, number }))
+  expect encode(with_gaps) == bytes_of(sent_with_gaps)
+  for sent in [first_sent_with_gaps, sent_with_gaps] { expect decode(bytes_of(sent)) == with_gaps }
+}
+
+// Returns the summary that an earlier build would send, with the same receipts as `summary_with`.
+fn earlier_summary_with(delivered: [ReportId]) -> MessageV1 {
+  var receipts = ReceiptsV1 { singles: Set.of(delivered) }
+  for id in delivered.sorted() {
+    if id.number - 1 == (receipts.runs.get(id.author) else 0) {
+      receipts.runs[id.author] = id.number
+      receipts.singles.swap_remove(id)
+    }
+  }
+
+  :summary(summary) =
+    decode_as_earlier(bytes_of(sent_without_gaps)) else panic("that build wrote it")
+  :summary(SummaryV1 { ..summary, receipts })
+}
+
+fn decode_as_earlier(sent: [u8]) -> MessageV1? { bytes.try_decode<MessageV1>(try unframe(sent)) }
+
+type Author = StationId where it <= 2
+type Early = ReportNumber where it <= 4
+
+test "no summary is longer than an earlier build's, which reads it exactly or refuses it" (
+  early: List<(Author, Early)>,
+  others: List<ReportId>,
+) {
+  delivered = early.map(((author, number)) => ReportId { author, number }) + others
+  (current, earlier) = (summary_with(delivered), earlier_summary_with(delivered))
+  sent_earlier = frame(bytes.encode(earlier))
+  expect decode(sent_earlier) == current
+  expect encode(current).size <= sent_earlier.size
+
+  has_gap = delivered.any(
+    id => id.number > 1 and not delivered.has(ReportId { ..id, number: id.number - 1 })
+  )
+  expect decode_as_earlier(encode(current)) == if has_gap { none } else { earlier }
 }
 
 // A build that listed each receipt after a gap wrote this for a base that had vehicle 1's reports 2

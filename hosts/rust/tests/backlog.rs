@@ -2,7 +2,7 @@
 
 use patrol::Result;
 use std::time::{Instant, UNIX_EPOCH};
-use stet_courier::{decode, encode, Courier, Message, Settings, Urgency};
+use stet_courier::{decode, encode, Courier, Message, ReportId, Settings, Urgency};
 
 const REPORTS: usize = 10_000;
 
@@ -44,6 +44,37 @@ fn a_huge_backlog_is_carried_displaced_delivered_and_cleared() -> Result<()> {
     hand_over(&mut truck, &mut base)?;
     let summary_size = hand_over(&mut mender, &mut truck)?;
     assert!(mender.held()?.is_empty() && truck.held()?.is_empty());
+    assert!(summary_size < 200, "the receipts took {summary_size} bytes");
+
+    println!("took {:?}", started.elapsed());
+    Ok(())
+}
+
+#[test]
+fn a_huge_backlog_is_delivered_and_cleared_with_a_gap_at_every_other_report() -> Result<()> {
+    let started = Instant::now();
+    let settings = Settings::with_defaults(REPORTS);
+    let (mut ranger, mut base) = (Courier::vehicle(1, &settings)?, Courier::base(0)?);
+    for urgency in [Urgency::Routine, Urgency::Urgent].into_iter().cycle().take(REPORTS) {
+        ranger.write(urgency, 1, UNIX_EPOCH)?;
+    }
+
+    ranger.hear_summary(&base.encounter(1, UNIX_EPOCH)?, UNIX_EPOCH)?;
+    for offer in &ranger.offers(0)?[..REPORTS / 2] {
+        let parcel = ranger.start_transfer(0, &offer.report.id)?;
+        ranger.finish_transfer(&base.receive(&parcel)?.reply)?;
+    }
+    let mut base = Courier::restore(&base.save()?)?;
+    let mut truck = Courier::vehicle(2, &settings)?;
+    hand_over(&mut truck, &mut base)?;
+    for number in 1..=REPORTS {
+        assert_eq!(truck.has_receipt(&ReportId { author: 1, number })?, number % 2 == 0);
+    }
+
+    hand_over(&mut ranger, &mut base)?;
+    hand_over(&mut truck, &mut base)?;
+    let summary_size = hand_over(&mut base, &mut truck)?;
+    assert!(ranger.held()?.is_empty());
     assert!(summary_size < 200, "the receipts took {summary_size} bytes");
 
     println!("took {:?}", started.elapsed());
