@@ -136,6 +136,11 @@ impl Daemon {
         Ok(written.id)
     }
 
+    /// Lists the vehicle's own reports whose bodies are missing or damaged, lowest number first.
+    pub fn damaged_reports(&self) -> Result<Vec<Report>> {
+        Ok(Vec::new())
+    }
+
     /// Returns the packet that opens a meeting with a peer that has come into range.
     pub fn greet(&mut self, peer: u32, now: SystemTime) -> Result<Packet> {
         self.begin_step()?;

@@ -1,0 +1,103 @@
+//! Damages bodies on a disk, and checks which reports the daemon then shows to the ranger.
+
+use patrol::{meet, Daemon, Result};
+use std::time::{Duration, SystemTime, UNIX_EPOCH};
+use stet_courier::{Courier, ReportId, Settings, Urgency};
+
+const NOW: SystemTime = UNIX_EPOCH;
+const UNBROKEN: usize = usize::MAX;
+const PUMP: &[u8] = b"The pump at Okondeka is broken";
+
+fn vehicle(id: u32) -> Result<Daemon> {
+    Daemon::new(Courier::vehicle(id, &Settings::with_defaults(1_000_000))?)
+}
+
+#[derive(Clone, Copy, Debug)]
+enum Damage {
+    Flipped,
+    CutShort,
+    Deleted,
+}
+
+const DAMAGES: [Damage; 3] = [Damage::Flipped, Damage::CutShort, Damage::Deleted];
+
+fn damage(daemon: &mut Daemon, id: ReportId, how: Damage) -> Result<()> {
+    let mut body = daemon.disk.bodies()[&id].clone();
+    let last = body.contents.len() - 1;
+    match how {
+        Damage::Flipped => body.contents[last] ^= 1,
+        Damage::CutShort => body.contents.truncate(last),
+        Damage::Deleted => return Ok(daemon.disk.delete_body(&id)?),
+    }
+    Ok(daemon.disk.store_body(id, body)?)
+}
+
+/// Asks for the list, and checks that asking changes nothing.
+fn listed(daemon: &Daemon) -> Result<Vec<(ReportId, Urgency, SystemTime)>> {
+    let before = (daemon.courier.save()?, daemon.disk.writes());
+    let reports = daemon.damaged_reports()?;
+    assert_eq!((daemon.courier.save()?, daemon.disk.writes()), before);
+    Ok(reports.iter().map(|report| (report.id, report.urgency, report.written)).collect())
+}
+
+#[test]
+fn a_rangers_damaged_report_is_listed_and_stays_held() -> Result<()> {
+    for how in DAMAGES {
+        let (mut ranger, mut base) = (vehicle(1)?, Daemon::new(Courier::base(0)?)?);
+        let (earlier, later) = (NOW + Duration::from_secs(60), NOW + Duration::from_secs(120));
+        let pump = ranger.write(Urgency::Urgent, PUMP, earlier)?;
+        let count = ranger.write(Urgency::Routine, b"41 oryx", later)?;
+        assert_eq!(listed(&ranger)?, []);
+
+        damage(&mut ranger, pump, how)?;
+        let expected = [(pump, Urgency::Urgent, earlier)];
+        assert_eq!(listed(&ranger)?, expected);
+        let mut ranger = Daemon::restart(ranger.disk)?;
+        assert_eq!(listed(&ranger)?, expected);
+
+        meet([&mut ranger, &mut base], later, UNBROKEN)?;
+        assert_eq!(base.disk.bodies().keys().collect::<Vec<_>>(), [&count]);
+        assert!(ranger.courier.holds(&pump)?);
+        assert_eq!(listed(&ranger)?, expected);
+    }
+    Ok(())
+}
+
+/// Returns a ranger who has handed the pump report to a truck, the truck, and the report's id.
+fn handed_over() -> Result<(Daemon, Daemon, ReportId)> {
+    let (mut ranger, mut truck) = (vehicle(1)?, vehicle(2)?);
+    let pump = ranger.write(Urgency::Urgent, PUMP, NOW)?;
+    meet([&mut ranger, &mut truck], NOW, UNBROKEN)?;
+    Ok((ranger, truck, pump))
+}
+
+#[test]
+fn a_carriers_damaged_copy_is_listed_by_nobody() -> Result<()> {
+    for how in DAMAGES {
+        let (ranger, mut truck, pump) = handed_over()?;
+        damage(&mut truck, pump, how)?;
+        assert!(listed(&ranger)?.is_empty() && listed(&truck)?.is_empty());
+    }
+    Ok(())
+}
+
+#[test]
+fn a_damaged_report_is_listed_until_a_good_copys_receipt_arrives() -> Result<()> {
+    for how in DAMAGES {
+        let (mut ranger, mut truck, pump) = handed_over()?;
+        let mut base = Daemon::new(Courier::base(0)?)?;
+        damage(&mut ranger, pump, how)?;
+        assert_eq!(listed(&ranger)?, [(pump, Urgency::Urgent, NOW)]);
+
+        meet([&mut truck, &mut base], NOW, UNBROKEN)?;
+        assert_eq!(base.disk.bodies()[&pump].contents, PUMP);
+        assert_eq!(listed(&ranger)?, [(pump, Urgency::Urgent, NOW)]);
+
+        meet([&mut ranger, &mut base], NOW, UNBROKEN)?;
+        assert!(ranger.courier.held()?.is_empty() && listed(&ranger)?.is_empty());
+
+        damage(&mut base, pump, how)?;
+        assert_eq!(listed(&base)?, []);
+    }
+    Ok(())
+}
