@@ -1,5 +1,6 @@
 //! Damages bodies on a disk, and checks which reports the daemon then shows to the ranger.
 
+use patrol::disk::{Fault, Progress};
 use patrol::{meet, Daemon, Result};
 use std::time::{Duration, SystemTime, UNIX_EPOCH};
 use stet_courier::{Courier, ReportId, Settings, Urgency};
@@ -98,6 +99,56 @@ fn a_damaged_report_is_listed_until_a_good_copys_receipt_arrives() -> Result<()>
 
         damage(&mut base, pump, how)?;
         assert_eq!(listed(&base)?, []);
+    }
+    Ok(())
+}
+
+#[test]
+fn whatever_is_damaged_each_of_a_rangers_reports_reaches_base_or_is_listed() -> Result<()> {
+    let photo = vec![b'x'; 60_000];
+    let fates = DAMAGES.len() + 1;
+    for choice in 0..fates.pow(4) {
+        let (_, mut truck, carried) = handed_over()?;
+        let mut base = Daemon::new(Courier::base(0)?)?;
+        let mut own = Vec::new();
+        for (hours, urgency, contents) in [
+            (3, Urgency::Routine, &b"41 oryx"[..]),
+            (1, Urgency::Urgent, &photo),
+            (2, Urgency::Urgent, b"Fence down"),
+        ] {
+            let written = NOW + Duration::from_secs(hours * 3600);
+            own.push((truck.write(urgency, contents, written)?, urgency, written));
+        }
+
+        for (at, id) in [carried, own[0].0, own[1].0, own[2].0].into_iter().enumerate() {
+            if let Some(&how) = DAMAGES.get(choice / fates.pow(at as u32) % fates) {
+                damage(&mut truck, id, how)?;
+            }
+        }
+        let before = listed(&truck)?;
+        meet([&mut truck, &mut base], NOW, UNBROKEN)?;
+
+        own.retain(|(id, ..)| !base.disk.bodies().contains_key(id));
+        assert_eq!(before, own, "choice {choice}");
+        assert_eq!(listed(&truck)?, own, "choice {choice}");
+    }
+    Ok(())
+}
+
+#[test]
+fn after_a_failed_write_the_list_is_of_the_reports_that_were_saved() -> Result<()> {
+    for progress in [Progress::Nothing, Progress::Half, Progress::All] {
+        // A report takes two writes: its body, and then the state.
+        for failing in 0..2 {
+            let mut ranger = vehicle(1)?;
+            let pump = ranger.write(Urgency::Urgent, PUMP, NOW)?;
+            damage(&mut ranger, pump, Damage::Flipped)?;
+            let first = ranger.disk.writes() + failing;
+            ranger.disk.fault = Some(Fault { writes: first..first + 1, progress });
+
+            assert!(ranger.write(Urgency::Routine, b"41 oryx", NOW).is_err());
+            assert_eq!(listed(&ranger)?, [(pump, Urgency::Urgent, NOW)]);
+        }
     }
     Ok(())
 }

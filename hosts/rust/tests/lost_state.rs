@@ -35,6 +35,16 @@ fn a_vehicle_that_was_told_its_id_is_reused_lets_no_old_receipt_clear_a_report()
     Ok(())
 }
 
+#[test]
+fn a_daemon_that_has_stopped_still_lists_its_damaged_reports() -> Result<()> {
+    let mut wiped = vehicle(1)?;
+    let id = wiped.write(Urgency::Urgent, PUMP, NOW)?;
+    wiped.disk.delete_body(&id)?;
+    assert!(is_id_reused(wiped.hear(&warnings()?[0], NOW)));
+    assert_eq!(wiped.damaged_reports()?.iter().map(|report| report.id).collect::<Vec<_>>(), [id]);
+    Ok(())
+}
+
 /// Returns a summary, a parcel and a reply, each of which shows vehicle 1 that it has lost its state.
 fn warnings() -> Result<[Packet; 3]> {
     let (mut ranger, mut truck) = (vehicle(1)?, vehicle(2)?);
