@@ -12,9 +12,6 @@
   vehicle that's wiped, or restored from a backup, and keeps its id is usually told so. But if it first
   hands a new report to a peer that has never heard of the old one with that number, the old one's
   receipt can clear the new one, and nobody is told. A random id would cover a wipe, but not a backup.
-- **What if an author's disk damages the body of its own report?** That copy is never sent, and keeps
-  its space until another copy reaches base, if there is one. Nothing tells the ranger.
-  An author could be allowed to give such a report up, but the spec says that it keeps it.
 - **May routine reports go ahead of an urgent one that keeps breaking?** They don't. An urgent report
   that's too long for any meeting holds up all of that vehicle's routine ones, unless the daemon skips
   it, which the sample doesn't. The library could put it behind them after a few tries.
@@ -25,8 +22,8 @@
 ## Rules that must always hold
 1. The copy allowances for a report never add up to more than it began with, even if a transfer
    breaks, a station restarts, or a message is lost, late or repeated.
-2. My own report stays in my vehicle until a receipt for it arrives. One that has never been sent
-   stays whatever arrives.
+2. My own report stays in my vehicle until a receipt for it arrives, even if its body is damaged. One
+   that has never been sent stays whatever arrives.
 3. There's a receipt only for a report that reached base whole, and a vehicle never forgets a receipt.
 4. When space runs out, routine carried reports are dropped before urgent ones. Nothing is dropped
    while there's room, or for a report that's then refused.
@@ -52,13 +49,15 @@
 - Someone else's routine report takes only free space, and their urgent one displaces only routine
   carried ones. The oldest are dropped first, and a dropped copy's allowance is gone for good.
 - A parcel whose body is cut short or altered counts as lost, and gets no reply.
+- The sample daemon's list of damaged reports has only the vehicle's own, lowest number first, so a
+  base lists none. Asking changes nothing, and works even after `id_reused`.
 - One parcel at a time is open from a station to each peer. If the two never meet again, the
   allowance that was set aside for it stays there.
 - There may be several bases, and any one's receipt counts. Each reports a report as `delivered` once,
   so two bases may both get it. A base writes no reports.
 - A station that hears of a report of its own that it doesn't recall sending, or of a ticket that it
   doesn't recall issuing, refuses the message with `id_reused`. The sample daemon then refuses
-  everything, new reports too, and leaves its bodies on the disk.
+  every meeting and new report, and leaves its bodies on the disk.
 - A report whose writing failed on a disk error may have been saved anyway, so a ranger who writes it
   again may send it twice.
 - A vehicle's settings are fixed when it's first started.

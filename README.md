@@ -63,6 +63,12 @@ depend on it doing these things:
   good, even across a restart, since a later one may be accepted and clear the wrong report.
 - **Keep strangers off the radio.** Messages aren't signed.
 
+**Show the ranger the vehicle's own damaged reports.** The sample's `damaged_reports` lists those whose
+bodies are missing or damaged on its disk, with each one's id, urgency and time of writing. The vehicle
+can't send them, so a real daemon has to show this list, and the ranger can then write each again as a
+new report. Base may then get both, since a good copy may already be on its way. A damaged report stays
+held and listed, and keeps its space, until its own receipt arrives.
+
 The capacity counts only the bodies that are held. Leave room on the disk for the state, and for one
 more body, since a new one is stored before those that it displaces are deleted.
 
@@ -133,9 +139,10 @@ cover a crash only if the daemon saves before it sends.
   an earlier build reads a summary exactly or refuses it is tested with a copy of that build's types.
 - How many bytes a summary takes, and that it's never longer than an earlier build's.
 - The Rust daemon, whose disk and radio are simulated. Its tests cut a meeting at every byte, and damage
-  bodies on the air and on a disk. They also fail each write of one story, with and without a crash,
-  and check that it stops after `IdReused`. A crash before it has marked that on its disk forgets it.
-  The simulated disk never fails a read, or loses a write that it has confirmed.
+  bodies on the air and on a disk, and check which reports it then lists. They also fail each write of
+  one story, with and without a crash, and check that it stops after `IdReused`. A crash before it has
+  marked that on its disk forgets it. The simulated disk never fails a read, or loses a write that it
+  has confirmed.
 
 Arguments' ranges are checked on every call. A summary, a list of offers and a saved state each grow
 with the number of reports held. A summary and the state also grow by a few bytes for each gap in an

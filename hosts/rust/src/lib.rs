@@ -136,9 +136,21 @@ impl Daemon {
         Ok(written.id)
     }
 
-    /// Lists the vehicle's own reports whose bodies are missing or damaged, lowest number first.
+    /// Lists the vehicle's own reports whose bodies are missing or damaged, lowest number first. The
+    /// vehicle can't send these, so show them to the ranger, who can write each again.
     pub fn damaged_reports(&self) -> Result<Vec<Report>> {
-        Ok(Vec::new())
+        // Asking changes nothing, so after a failed commit this only reads the saved state.
+        let saved = self.is_in_doubt.then(|| Courier::restore(self.disk.state())).transpose()?;
+        let courier = saved.as_ref().unwrap_or(&self.courier);
+
+        let own_id = courier.id()?;
+        let mut damaged = Vec::new();
+        for held in courier.held()? {
+            if held.report.id.author == own_id && self.whole_body(&held.report)?.is_none() {
+                damaged.push(held.report);
+            }
+        }
+        Ok(damaged)
     }
 
     /// Returns the packet that opens a meeting with a peer that has come into range.
@@ -201,14 +213,19 @@ impl Daemon {
     /// would hold up the reports behind it at every meeting.
     fn best_offer(&self, peer: u32) -> Result<Option<(ReportId, Body)>> {
         for offer in self.courier.offers(peer)? {
-            match self.disk.bodies().get(&offer.report.id) {
-                Some(body) if body.is_whole(&offer.report)? => {
-                    return Ok(Some((offer.report.id, body.clone())))
-                }
-                _ => continue,
+            if let Some(body) = self.whole_body(&offer.report)? {
+                return Ok(Some((offer.report.id, body.clone())));
             }
         }
         Ok(None)
+    }
+
+    /// Returns a report's body, unless the disk has lost or damaged it.
+    fn whole_body(&self, report: &Report) -> Result<Option<&Body>> {
+        match self.disk.bodies().get(&report.id) {
+            Some(body) if body.is_whole(report)? => Ok(Some(body)),
+            _ => Ok(None),
+        }
     }
 }
 
