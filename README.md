@@ -139,10 +139,10 @@ cover a crash only if the daemon saves before it sends.
   an earlier build reads a summary exactly or refuses it is tested with a copy of that build's types.
 - How many bytes a summary takes, and that it's never longer than an earlier build's.
 - The Rust daemon, whose disk and radio are simulated. Its tests cut a meeting at every byte, and damage
-  bodies on the air and on a disk, and check which reports it then lists. They also fail each write of
-  one story, with and without a crash, and check that it stops after `IdReused`. A crash before it has
-  marked that on its disk forgets it. The simulated disk never fails a read, or loses a write that it
-  has confirmed.
+  bodies on the air and on a disk, and check which reports it then lists. The longest body that they
+  send is 1,000,000 bytes. They also fail each write of one story, with and without a crash, and check
+  that it stops after `IdReused`. A crash before it has marked that on its disk forgets it. The
+  simulated disk never fails a read, or loses a write that it has confirmed.
 
 Arguments' ranges are checked on every call. A summary, a list of offers and a saved state each grow
 with the number of reports held. A summary and the state also grow by a few bytes for each gap in an

@@ -363,6 +363,20 @@ test "a body that's cut short, altered or another report's isn't whole" {
   }
 }
 
+type PhotoSize = Int where 1 <= it <= 100_000
+type Bit = Int where 0 <= it <= 7
+
+test "nor is a long one, whichever of its bits is flipped" (size: PhotoSize, pick: u32, bit: Bit) {
+  var author = Courier.vehicle(1, Settings { capacity: size })
+  var body = List.filled_by(size, at => u8(at % 251))
+  id = author.write(:routine, size, start).id
+  (report, checksum) = (author.held()[0].report, body_checksum(id, body))
+  expect is_whole_body(report, body, checksum)
+
+  body[each(Int(pick) % size, size - 1)] ^= u8(1 << bit)
+  expect not is_whole_body(report, body, checksum)
+}
+
 test "a restart keeps everything but the meetings, so an open transfer is still settled" {
   var (author, peer, parcel) = transfer_under_way()
   var restarted = Courier.restore(author.save())

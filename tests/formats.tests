@@ -206,3 +206,6 @@ test "a thousand receipts that an earlier build saved or sent are read, and pass
 
 // zlib gives this for the author's 4 bytes and the number's 8, lowest first, and then the body.
 expect body_checksum(ReportId { author: 1, number: 2 }, "41 oryx") == 0x63b4_e231
+
+expect body_checksum(ReportId { author: 1, number: 2 }, List.filled_by(60_000, at => u8(at % 251)))
+  == 0x508a_6601

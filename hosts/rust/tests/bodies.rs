@@ -73,3 +73,29 @@ fn a_body_that_a_carriers_disk_damaged_gets_no_receipt_and_holds_nothing_up() ->
     }
     Ok(())
 }
+
+#[test]
+fn a_long_body_gets_a_receipt_if_it_arrives_whole_and_only_then() -> Result<()> {
+    // A photo, and the longest report that fits in the vehicle.
+    for size in [60_000, 1_000_000] {
+        let mut ranger = Daemon::new(Courier::vehicle(1, &Settings::with_defaults(1_000_000))?)?;
+        let mut base = Daemon::new(Courier::base(0)?)?;
+        let photo: Vec<u8> = (0..size).map(|at| (at % 251) as u8).collect();
+        let id = ranger.write(Urgency::Routine, &photo, NOW)?;
+        let parcel = ranger.hear(&base.greet(1, NOW)?, NOW)?.expect("a parcel");
+
+        let before = base.disk.writes();
+        for at in [0, 4096, size - 1] {
+            let mut altered = parcel.clone();
+            altered.body.as_mut().expect("a body").contents[at] ^= 1;
+            assert!(base.hear(&altered, NOW)?.is_none(), "byte {at} wasn't checked");
+            assert!(base.disk.writes() == before && !base.courier.has_receipt(&id)?);
+        }
+
+        let reply = base.hear(&parcel, NOW)?.expect("a reply");
+        assert!(base.courier.has_receipt(&id)? && base.disk.bodies()[&id].contents == photo);
+        ranger.hear(&reply, NOW)?;
+        assert!(ranger.courier.held()?.is_empty() && ranger.disk.bodies().is_empty());
+    }
+    Ok(())
+}
