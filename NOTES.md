@@ -1,23 +1,7 @@
 # Notes
 
 ## Open questions about the spec
-- **May a ranger's own routine report push out an urgent one that the vehicle is only carrying?**
-  It does, once no routine carried report is left to drop. The carried report is still safe with its
-  author, and the new one would otherwise exist nowhere.
-- **What if a vehicle's own reports fill its storage?** A new report is refused, since an author may
-  not drop one. The daemon has to tell the ranger.
-- **Can vehicles be trusted?** They are. Receipts aren't signed, so the daemon's radio has to keep
-  strangers out: a forged receipt would clear a report that never reached base.
-- **Should a station's id be random, so that lost state can't reuse it?** The daemon chooses it. A
-  vehicle that's wiped, or restored from a backup, and keeps its id is usually told so. But if it first
-  hands a new report to a peer that has never heard of the old one with that number, the old one's
-  receipt can clear the new one, and nobody is told. A random id would cover a wipe, but not a backup.
-- **May routine reports go ahead of an urgent one that keeps breaking?** They don't. An urgent report
-  that's too long for any meeting holds up all of that vehicle's routine ones, unless the daemon skips
-  it, which the sample doesn't. The library could put it behind them after a few tries.
-- **Should a vehicle tell its peer of the room that the peer's receipts have just freed?** It doesn't.
-  Summaries cross, so one that was full of delivered reports is offered nothing, even if it's urgent,
-  until the next meeting. Telling would take a new message, which earlier builds would ignore.
+None.
 
 ## Rules that must always hold
 1. The copy allowances for a report never add up to more than it began with, even if a transfer
@@ -46,8 +30,16 @@
   the past.
 - Within an urgency the oldest report is offered first, by its author's clock. Each time that a
   copy's transfer breaks or is refused, it goes behind all the others of its urgency.
+- Urgent reports stay ahead of routine ones, however often they break. So one that's too long for any
+  meeting holds up all of that vehicle's routine ones, unless the daemon skips it, which the sample
+  doesn't.
 - Someone else's routine report takes only free space, and their urgent one displaces only routine
   carried ones. The oldest are dropped first, and a dropped copy's allowance is gone for good.
+- A ranger's own routine report may push out a carried urgent one, once no carried routine one is left.
+- A vehicle that's full of its own reports refuses another. The daemon has to tell the ranger.
+- A vehicle doesn't tell its peer of the room that the peer's receipts have just freed. So one that was
+  full of delivered reports may be offered nothing until the next meeting.
+- Vehicles are trusted, and messages aren't signed.
 - A parcel whose body is cut short or altered counts as lost, and gets no reply.
 - The sample daemon's list of damaged reports has only the vehicle's own, lowest number first, so a
   base lists none. Asking changes nothing, and works even after `id_reused`.
@@ -55,6 +47,7 @@
   allowance that was set aside for it stays there.
 - There may be several bases, and any one's receipt counts. Each reports a report as `delivered` once,
   so two bases may both get it. A base writes no reports.
+- The daemon chooses a station's id. `id_reused` doesn't catch every loss of state under the same id.
 - A station that hears of a report of its own that it doesn't recall sending, or of a ticket that it
   doesn't recall issuing, refuses the message with `id_reused`. The sample daemon then refuses
   every meeting and new report, and leaves its bodies on the disk.

@@ -61,6 +61,9 @@ depend on it doing these things:
 - **Give each station its own id.** One that loses its state, or goes back to an older one, needs a
   new id, and has to write its own reports again. If a message is refused with `IdReused`, stop for
   good, even across a restart, since a later one may be accepted and clear the wrong report.
+  **`IdReused` doesn't catch every loss of state.** If such a vehicle first hands a new report to a
+  peer that has never heard of the old one with that number, the old one's receipt can clear the new
+  one, and nobody is told.
 - **Keep strangers off the radio.** Messages aren't signed.
 
 **Show the ranger the vehicle's own damaged reports.** The sample's `damaged_reports` lists those whose
