@@ -35,7 +35,6 @@ proof fn all_are_apart(spans: [Span]) {
 pub fn covers(spans: Spans, number: ReportNumber) -> Bool {
   claim result == is_in(spans, number)
 
-  proof all_are_apart(spans)
   at = spans.partition_point(span => span.last < number)
   spans.get(at) is some(span) and span.first <= number
 }
