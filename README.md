@@ -111,7 +111,7 @@ For each call:
 - A copy leaves a vehicle only for a receipt, or for a new report that didn't fit, and the call names
   it. An urgent carried report is dropped only if every routine carried one is too.
 - A summary tells just what the station holds and has receipts for. It and each reply tell the room
-  that's left.
+  that's left. A station that accepts a summary gains just those receipts, so none for a report in a gap.
 - Urgent reports are offered before routine ones, and base is offered everything that's held. A
   vehicle is offered just the reports that the rules in NOTES.md allow for the two scores, less those
   that it last said it has or has no room for, or has since sent. A summary or a reply whose ticket is
