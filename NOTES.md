@@ -5,16 +5,21 @@ None.
 
 ## Rules that must always hold
 1. The copy allowances for a report never add up to more than it began with, even if a transfer
-   breaks, a station restarts, or a message is lost, late or repeated.
+   breaks, a station restarts, or a message or a piece is lost, late or repeated.
 2. My own report stays in my vehicle until a receipt for it arrives, even if its body is damaged. One
    that has never been sent stays whatever arrives.
 3. There's a receipt only for a report that reached base whole, and a vehicle never forgets a receipt.
-4. When space runs out, routine carried reports are dropped before urgent ones. Nothing is dropped
-   while there's room, or for a report that's then refused.
-5. A vehicle never holds more than fits in its storage.
+4. When space runs out, routine parts are dropped first, then routine carried reports, then urgent
+   parts, and then urgent carried reports. Nothing is dropped while there's room, or for a report or a
+   piece that's then refused.
+5. A vehicle never holds more than fits in its storage, where a part counts as its whole report.
 6. Urgent reports are offered before routine ones, and base is offered everything that it lacks.
 7. A summary passes on every receipt that its sender has, and never one for a report in a gap. It may
    grow with the number of gaps, but not with how many reports were delivered after one.
+8. Once a station has confirmed a piece, no later meeting sends it that piece again, unless the part
+   was dropped or damaged.
+9. A report that's put together from pieces is exactly what its author wrote, whoever sent them. Until
+   then it's not a copy, and gets no receipt.
 
 ## Other rules
 - An allowance counts further copies. Handing a report to a vehicle costs one, plus the allowance that
@@ -28,14 +33,26 @@ None.
   more, half of another vehicle's score times its familiarity with that vehicle.
 - If the clock is set back, a meeting that's now dated in the future fades as if it were that far in
   the past.
-- Within an urgency the oldest report is offered first, by its author's clock. Each time that a
-  copy's transfer breaks or is refused, it goes behind all the others of its urgency.
-- Urgent reports stay ahead of routine ones, however often they break. So one that's too long for any
-  meeting holds up all of that vehicle's routine ones, unless the daemon skips it, which the sample
-  doesn't.
+- Within an urgency, short reports are offered first, the oldest first by its author's clock. Each time
+  that a short one's transfer breaks or is refused, it goes behind the other short ones of its urgency.
+- Long reports follow: the fewest bytes still to send to this peer first, then the oldest, then the
+  lowest id. A break doesn't move one back.
+- Urgent reports stay ahead of routine ones, however often they break. So a long one holds up that
+  vehicle's routine ones until the peer has all of it.
+- A peer that has a part needs no room to be offered the rest. The other rules for an offer apply to
+  every piece, though only the last is paid for.
+- A station that isn't updated is sent a long report whole, since it would refuse every piece.
 - Someone else's routine report takes only free space, and their urgent one displaces only routine
-  carried ones. The oldest are dropped first, and a dropped copy's allowance is gone for good.
-- A ranger's own routine report may push out a carried urgent one, once no carried routine one is left.
+  parts and routine carried reports. The oldest are dropped first, by their authors' clocks, and a
+  dropped copy's allowance is gone for good.
+- A ranger's own routine report may push out an urgent part or a carried urgent report, once no routine
+  one of either is left.
+- A part stays until it's finished, displaced, cleared by a receipt or found damaged. It never expires.
+- Base takes a late piece, as it does a late parcel. A vehicle takes neither.
+- A part that's missing from the disk, or cut short, is found when the next piece of its report arrives,
+  and an altered one at the last piece. It's listed until then. The report starts again in that meeting.
+- A reply tells only of its own report's part. So if a part is dropped during a meeting, its sender may
+  waste one piece in finding that out.
 - A vehicle that's full of its own reports refuses another. The daemon has to tell the ranger.
 - A vehicle doesn't tell its peer of the room that the peer's receipts have just freed. So one that was
   full of delivered reports may be offered nothing until the next meeting.
