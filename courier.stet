@@ -7,8 +7,9 @@ import bytes { Bytes }
 import crc
 import ./core/frames { frame, unframe }
 import ./core/habits { Habits, Standing }
-import ./core/inventory { Held, Inventory, dropped_fairly }
-import ./core/messages { Message, MessageV1, Outcome, Parcel, Reply, Summary }
+import ./core/inventory { Held, Inventory, dropped_fairly, has_made_way }
+import ./core/messages { Message, MessageV1, Outcome, Parcel, Piece, Reply, Summary }
+import ./core/parts { Part, PieceStart, piece_size }
 import ./core/receipts { Receipts }
 import ./core/reports { Allowance, Report, ReportId, ReportNumber, ReportSize, StationId, Urgency }
 import ./core/routing { Meeting, Offer, is_urgent_first }
@@ -94,14 +95,21 @@ pub type Courier {
     }
   }
   claim every method { @settings() == (old self).settings() }
-  claim every method except [hear_summary, receive, finish_transfer] {
+  claim every method except [hear_summary, receive, receive_piece, finish_transfer] {
     identical(@receipts, old @receipts)
   }
-  claim every method except [hear_summary, receive, finish_transfer, end_meeting] {
-    identical(@meetings, old @meetings)
-  }
-  claim every method except [write, hear_summary, receive, finish_transfer] {
-    every id: ReportId { @holds(id) == (old self).holds(id) }
+  claim every method except [
+    hear_summary,
+    receive,
+    receive_piece,
+    reply_to,
+    finish_transfer,
+    end_meeting,
+  ] { identical(@meetings, old @meetings) }
+  claim every method except [write, hear_summary, receive, receive_piece, finish_transfer] {
+    every id: ReportId {
+      @holds(id) == (old self).holds(id) and @part(id) == (old self).part(id)
+    }
   }
 
 // What outlasts a restart, which is all but the meetings. It's a type of its own because the prover
@@ -200,9 +208,33 @@ spec fn has_same_meetings_but(peer: StationId, before: Courier, after: Courier) 
   }
 }
 
+// All that a meeting learns from a parcel on a good ticket is that its sender has the report.
+spec fn has_noted_sender(before: Courier, after: Courier, parcel: Parcel) -> Bool {
+  has_good_ticket = parcel.ticket == before.gate(parcel.from).ticket
+
+  has_same_meetings_but(parcel.from, before, after)
+    and after.meetings.has(parcel.from) == before.meetings.has(parcel.from)
+    and if before.meetings.get(parcel.from) is some(was) {
+      after.meetings.get(parcel.from) is some(meeting)
+        and identical(meeting, Meeting { ..was, peer_holds: meeting.peer_holds })
+        and every id: ReportId {
+          meeting.peer_holds.has(id)
+            == (was.peer_holds.has(id) or (has_good_ticket and id == parcel.report.id))
+        }
+    }
+}
+
 // Says that a message is to this station from another.
 spec fn Courier.is_addressee(self, from: StationId, to: StationId) -> Bool {
   to == @id() and from != @id()
+}
+
+// Says that a parcel is meant for this station, and names nothing that it doesn't recall.
+spec fn Courier.will_answer(self, parcel: Parcel) -> Bool {
+  @is_addressee(parcel.from, parcel.to)
+    and @can_place(parcel.report.id)
+    and parcel.ticket <= @gate(parcel.from).ticket
+    and (@is_base or parcel.terms != :deliver)
 }
 
 // Says that a report is someone else's, or one that this station recalls writing and sending.
@@ -321,10 +353,23 @@ export fn Courier.held(self) -> List<Held> {
   @inventory.copies.values().sorted_by(held => held.report.id)
 }
 
+// Lists the parts whose bytes the daemon has to keep, in order of their reports' ids.
+export fn Courier.parts(self) -> List<Part> {
+  claim every _, part in @inventory.parts.by_id { result.has(part) }
+  claim every part in result { @part(part.report.id) == part }
+
+  @inventory.parts.by_id.values().sorted_by(part => part.report.id)
+}
+
+pub fn Courier.part(self, id: ReportId) -> Part? { @inventory.parts.get(id) }
+
+// Returns where this station's part of a report ends, or 0 if it has none.
+pub fn Courier.arrived(self, id: ReportId) -> PieceStart { @part(id)?.arrived else 0 }
+
 pub data Written {
   // The id to store the new body under.
   id: ReportId,
-  // The carried reports that made way for it. Delete their bodies.
+  // The carried reports and parts that made way for it. Delete each one's body or part.
   dropped: List<ReportId>,
 }
 
@@ -400,7 +445,8 @@ export fn Courier.encounter(edit self, peer: StationId, now: Moment) -> Summary 
   }
 }
 
-// Takes in a peer's summary. Returns the reports that its receipts cleared. Delete their bodies.
+// Takes in a peer's summary. Returns the reports that its receipts cleared. Delete each one's body
+// or part.
 export fn Courier.hear_summary(edit self, summary: Summary, now: Moment) -> List<ReportId>
     fails Problem {
   claim if fails { identical(self, old self) }
@@ -432,7 +478,8 @@ export fn Courier.hear_summary(edit self, summary: Summary, now: Moment) -> List
       is_delivered = summary.receipts.has(id)
       @has_receipt(id) == ((old self).has_receipt(id) or is_delivered)
         and @holds(id) == ((old self).holds(id) and not is_delivered)
-        and result.has(id) == ((old self).holds(id) and is_delivered)
+        and @part(id) == (if is_delivered { none } else { (old self).part(id) })
+        and result.has(id) == ((old self).has_bytes_of(id) and is_delivered)
     }
   }
 
@@ -524,21 +571,26 @@ export fn Courier.start_transfer(edit self, peer: StationId, id: ReportId) -> Pa
   parcel
 }
 
+// What the daemon has to do with its part of the report that a parcel or a piece was for.
+pub type PartChange =
+  | leave
+  // Write the piece's contents at its start.
+  | extend
+  // The report is whole, or the part was damaged.
+  | delete
+
 pub data Arrival {
   // Send this back. Keep the body if its outcome is `carried` or `delivered`.
   reply: Reply,
-  // The carried reports that made way for the new one. Delete their bodies.
+  // The carried reports and parts that made way for the new one. Delete each one's body or part.
   dropped: List<ReportId>,
+  part: PartChange,
 }
 
 // Takes in a parcel whose body has arrived, and has passed `is_whole_body`.
 export fn Courier.receive(edit self, parcel: Parcel) -> Arrival fails Problem {
   claim if fails { identical(self, old self) }
-  claim succeeds
-    == (@is_addressee(parcel.from, parcel.to)
-      and (old self).can_place(parcel.report.id)
-      and parcel.ticket <= (old self).gate(parcel.from).ticket
-      and (@is_base or parcel.terms != :deliver))
+  claim succeeds == (old self).will_answer(parcel)
   claim if succeeds { has_answered(old self, self, parcel, result.reply) }
 
   // The daemon keeps the body for just these two outcomes.
@@ -578,46 +630,163 @@ export fn Courier.receive(edit self, parcel: Parcel) -> Arrival fails Problem {
       and result.reply.is_receipt() == @has_receipt(parcel.report.id)
   }
 
-  // All that a meeting learns from a parcel on a good ticket is that its sender has the report.
-  claim has_same_meetings_but(parcel.from, old self, self)
-  claim @meetings.has(parcel.from) == (old @meetings).has(parcel.from)
-  claim if succeeds and (old @meetings).get(parcel.from) is some(was) {
-    has_good_ticket = parcel.ticket == (old self).gate(parcel.from).ticket
-    @meetings.get(parcel.from) is some(meeting)
-      and (meeting.own_reach, meeting.peer, meeting.peer_room)
-        == (was.own_reach, was.peer, was.peer_room)
-      and every id: ReportId {
-        meeting.peer_holds.has(id)
-          == (was.peer_holds.has(id) or (has_good_ticket and id == parcel.report.id))
-      }
+  // The whole report takes the place of its part. No other part changes, unless it's dropped.
+  claim if succeeds {
+    is_kept = result.reply.outcome is :carried | :delivered
+    had = (old self).part(parcel.report.id)
+    @part(parcel.report.id) == (if is_kept { none } else { had })
+      and result.part == (if is_kept and had is not none { :delete } else { :leave })
+      and has_made_way(old @inventory, @inventory, parcel.report.id, result.dropped)
   }
+
+  claim if succeeds { has_noted_sender(old self, self, parcel) }
+
+  @check_parcel(parcel)
 
   report = parcel.report
-  @check_address(parcel.from, parcel.to)
-  if parcel.terms == :deliver and not @is_base { fail Problem.misaddressed }
-  if @is_forgotten(report.id) or @is_forgotten_ticket(parcel.from, parcel.ticket) {
-    fail Problem.id_reused
-  }
-
   outcome = @outcome_for(parcel)
-  var gate = @gate(parcel.from), dropped = List<ReportId>()
-  if parcel.ticket == gate.ticket and edit @meetings.get(parcel.from) is some(meeting) {
-    meeting.peer_holds.add(report.id)
-  }
-
+  ends_part = outcome is :carried | :delivered and @inventory.parts.has(report.id)
+  var dropped = List<ReportId>()
   if outcome == :carried and parcel.terms is :carry(allowance) {
     dropped = @inventory.add(Held { report, allowance })
-    gate.admit()
-  } else if parcel.ticket == gate.ticket {
-    gate.renew()
+  } else if outcome == :delivered {
+    @inventory.remove_part(report.id)
+    @receipts.add(report.id)
   }
 
-  if outcome == :delivered { @receipts.add(report.id) }
-  @gates[parcel.from] = gate
+  Arrival {
+    reply: @reply_to(parcel, outcome),
+    dropped,
+    part: if ends_part { :delete } else { :leave },
+  }
+}
 
+// Takes in a piece. `stored` is what the disk has of its report's part, or no bytes if it has none.
+// If the outcome is `carried` or `delivered`, the body to keep is `stored` up to the piece's start,
+// and then the piece's contents.
+export fn Courier.receive_piece(edit self, piece: Piece, stored: [u8]) -> Arrival fails Problem {
+  spec id = piece.parcel.report.id
+
+  claim if fails { identical(self, old self) }
+  claim succeeds == (old self).will_answer(piece.parcel)
+  claim if succeeds { has_answered(old self, self, piece.parcel, result.reply) }
+  claim if succeeds { has_noted_sender(old self, self, piece.parcel) }
+
+  // A piece is taken just if the whole report would be, and it begins where a sound part ends.
+  claim if succeeds {
+    is_damaged = (old self).has_damaged_part(piece, stored)
+    as_whole = (old self).outcome_for(piece.parcel)
+    is_taken = as_whole is :carried | :delivered and piece.start == (old self).arrived(id)
+    if is_damaged {
+      result.part == :delete and @part(id) is none and result.reply.outcome == :partial(0)
+    } else if not is_taken {
+      result.part == :leave
+        and identical(@inventory, old @inventory)
+        and result.reply.outcome is not :carried | :delivered
+    } else if piece.is_last() {
+      result.part == :delete and @part(id) is none and result.reply.outcome == as_whole
+    } else {
+      result.part == :extend
+        and @arrived(id) == piece.start + piece.contents.size
+        and result.reply.outcome is :partial(_)
+    }
+  }
+
+  // Pieces only make a copy or earn a receipt once they add up to the author's body.
+  claim if succeeds and result.reply.outcome is :carried | :delivered {
+    piece.is_last() and makes_whole_body(piece, stored)
+  }
+
+  claim if succeeds {
+    if result.reply.outcome == :carried {
+      piece.parcel.terms is :carry(allowance)
+        and @inventory.copies.get(id) == Held { report: piece.parcel.report, allowance }
+    } else {
+      @inventory.copies.get(id) == (old @inventory).copies.get(id)
+    }
+  }
+
+  claim if succeeds {
+    every other: ReportId {
+      @has_receipt(other)
+        == ((old self).has_receipt(other) or (other == id and result.reply.outcome == :delivered))
+    }
+  }
+
+  // Only a first piece that's taken displaces anything.
+  claim if succeeds {
+    dropped_fairly(old @inventory, piece.parcel.report, result.dropped)
+      and has_made_way(old @inventory, @inventory, id, result.dropped)
+      and (result.dropped.is_empty()
+        or (result.part == :extend and piece.start == 0 and not @is_base))
+  }
+
+  claim if succeeds {
+    result.reply.report == id
+      and result.reply.room == @inventory.room()
+      and (if result.reply.is_receipt() { @has_receipt(id) })
+      and if result.reply.outcome is :partial(arrived) { arrived == @arrived(id) }
+  }
+
+  parcel = piece.parcel
+  report = parcel.report
+  @check_parcel(parcel)
+
+  if @has_damaged_part(piece, stored) {
+    @inventory.remove_part(report.id)
+    return Arrival { reply: @reply_to(parcel, :partial(0)), dropped: [], part: :delete }
+  }
+
+  if @refusal_of(piece) is some(outcome) {
+    return Arrival { reply: @reply_to(parcel, outcome), dropped: [], part: :leave }
+  }
+
+  if piece.is_last() { return @receive(parcel) }
+
+  end = piece.start + piece_size
+  reserved = if @is_base { 0 } else { report.size }
+  dropped = @inventory.add_part(Part { report, arrived: end, reserved })
+  Arrival { reply: @reply_to(parcel, :partial(end)), dropped, part: :extend }
+}
+
+// Says whether a piece shows that this station's part of its report can never be finished. A crash
+// may leave more bytes on the disk than were confirmed, but never fewer.
+fn Courier.has_damaged_part(self, piece: Piece, stored: [u8]) -> Bool {
+  part = @part(piece.parcel.report.id) else return false
+
+  // Two reports can share an id if their author lost its state.
+  if part.report != piece.parcel.report or stored.size < part.arrived { return true }
+  piece.start == part.arrived and piece.is_last() and not makes_whole_body(piece, stored)
+}
+
+fn makes_whole_body(piece: Piece, stored: [u8]) -> Bool {
+  piece.start <= stored.size
+    and is_whole_body(piece.parcel.report, stored[..piece.start] + piece.contents, piece.checksum)
+}
+
+// Returns what to answer a piece that adds nothing, or none if it's to be taken.
+fn Courier.refusal_of(self, piece: Piece) -> Outcome? {
+  arrived = @arrived(piece.parcel.report.id)
+  as_whole = @outcome_for(piece.parcel)
+  match as_whole {
+    :carried | :delivered => if piece.start == arrived { none } else { :partial(arrived) }
+    // It may be a repeat whose first reply was lost, so its sender has to hear where to go on.
+    :expired => :partial(arrived)
+    else => as_whole
+  }
+}
+
+// Uses up a parcel's ticket if it's still good, and returns the reply.
+fn Courier.reply_to(edit self, parcel: Parcel, outcome: Outcome) -> Reply {
+  var gate = @gate(parcel.from)
+  if parcel.ticket == gate.ticket {
+    if edit @meetings.get(parcel.from) is some(meeting) { meeting.peer_holds.add(parcel.report.id) }
+    if outcome == :carried { gate.admit() } else { gate.renew() }
+  }
+
+  @gates[parcel.from] = gate
   room = @inventory.room()
-  reply = Reply { from: @id(), to: parcel.from, gate, report: report.id, outcome, room }
-  Arrival { reply, dropped }
+  Reply { from: @id(), to: parcel.from, gate, report: parcel.report.id, outcome, room }
 }
 
 fn Courier.outcome_for(self, parcel: Parcel) -> Outcome {
@@ -630,8 +799,8 @@ fn Courier.outcome_for(self, parcel: Parcel) -> Outcome {
   if @inventory.has_room_for(parcel.report) { :carried } else { :no_room }
 }
 
-// Takes in the reply to a parcel. Returns the report if the reply was a receipt that cleared it.
-// Delete its body.
+// Takes in the reply to a parcel or a piece. Returns the report if the reply was a receipt that
+// cleared it. Delete its body or part.
 export fn Courier.finish_transfer(edit self, reply: Reply) -> ReportId? fails Problem {
   claim if fails { identical(self, old self) }
   claim succeeds == (@is_addressee(reply.from, reply.to) and (old self).can_place(reply.report))
@@ -657,7 +826,8 @@ export fn Courier.finish_transfer(edit self, reply: Reply) -> ReportId? fails Pr
       is_delivered = id == reply.report and reply.is_receipt()
       @has_receipt(id) == ((old self).has_receipt(id) or is_delivered)
         and @holds(id) == ((old self).holds(id) and not is_delivered)
-        and (result == id) == ((old self).holds(id) and is_delivered)
+        and @part(id) == (if is_delivered { none } else { (old self).part(id) })
+        and (result == id) == ((old self).has_bytes_of(id) and is_delivered)
     }
   }
 
@@ -672,10 +842,11 @@ export fn Courier.finish_transfer(edit self, reply: Reply) -> ReportId? fails Pr
   @settle(reply.from, reply.gate)
   if not reply.is_receipt() { return none }
 
-  was_held = @holds(reply.report)
+  had_bytes = @has_bytes_of(reply.report)
   @receipts.add(reply.report)
   @inventory.remove(reply.report)
-  if was_held { reply.report } else { none }
+  @inventory.remove_part(reply.report)
+  if had_bytes { reply.report } else { none }
 }
 
 // Reports that a peer has gone out of range. An open transfer is settled at the next meeting.
@@ -737,6 +908,16 @@ fn Courier.check_address(self, from: StationId, to: StationId) fails Problem {
   if to != @id() { fail Problem.misaddressed }
   if from == @id() { fail Problem.id_reused }
 }
+
+fn Courier.check_parcel(self, parcel: Parcel) fails Problem {
+  @check_address(parcel.from, parcel.to)
+  if parcel.terms == :deliver and not @is_base { fail Problem.misaddressed }
+  if @is_forgotten(parcel.report.id) or @is_forgotten_ticket(parcel.from, parcel.ticket) {
+    fail Problem.id_reused
+  }
+}
+
+fn Courier.has_bytes_of(self, id: ReportId) -> Bool { @holds(id) or @inventory.parts.has(id) }
 
 fn Courier.holds_unsent(self, id: ReportId) -> Bool {
   @inventory.copies.get(id) is some(held) and held.is_unsent

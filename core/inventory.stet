@@ -1,8 +1,9 @@
-// The reports in one vehicle, and which of them give way when space runs out.
+// The copies and parts at one station, and which of them give way when space runs out.
 
 import bytes { Bytes }
+import ./parts { Part, Parts, has_lost_just }
 import ./receipts { Receipts }
-import ./reports { Allowance, Report, ReportId, StationId }
+import ./reports { Allowance, Report, ReportId, StationId, Urgency }
 
 // A vehicle's copy of a report.
 pub data Held {
@@ -42,7 +43,7 @@ fn rank_of(report: Report, owner: StationId) -> Rank {
   }
 }
 
-// The bytes that each rank takes.
+// The bytes that the copies of each rank take.
 data Usage { routine: Size = 0, urgent: Size = 0, own: Size = 0 }
 
 fn Usage.of(self, rank: Rank) -> edit Size {
@@ -58,8 +59,11 @@ pub type Inventory {
   pub readonly capacity: Size,
   pub readonly copies: Map<ReportId, Held> = Map(),
   usage: Usage = Usage {},
+  pub readonly parts: Parts = Parts(),
 }
-  claim @copies.values().sum(held => held.report.size) <= @capacity
+  claim @copies.values().sum(held => held.report.size)
+    <= @capacity - @parts.routine_bytes - @parts.urgent_bytes
+  claim every id, _ in @parts.by_id { not @copies.has(id) }
   claim @copies.values().sum(held => held.report.size)
     == @usage.routine + @usage.urgent + @usage.own
   claim @usage.routine == @copies.values().sum(held => size_in(:carried_routine, held, @owner))
@@ -78,14 +82,25 @@ pub fn Inventory.new(owner: StationId, capacity: Size) -> Inventory {
   Inventory { owner, capacity }
 }
 
-fn Inventory.free(self) -> Size { @capacity - @usage.routine - @usage.urgent - @usage.own }
+fn Inventory.left_by_copies(self) -> Size {
+  @capacity - @usage.routine - @usage.urgent - @usage.own
+}
+
+fn Inventory.free(self) -> Size {
+  @left_by_copies() - @parts.routine_bytes - @parts.urgent_bytes
+}
+
+pub spec fn Inventory.bytes_taken(self) -> Int {
+  @copies.values().sum(held => held.report.size) + @parts.by_id.values().sum(part => part.reserved)
+}
 
 // Returns the room that there is for other vehicles' reports.
 pub fn Inventory.room(self) -> Room {
-  // A routine report gets the free space, and an urgent one also what carried routine ones take.
-  claim result.routine == @capacity - @copies.values().sum(held => held.report.size)
+  // A routine report gets the free space, and an urgent one also what routine parts and carried
+  // routine copies take.
+  claim result.routine == @capacity - @bytes_taken()
   claim result.urgent
-    == result.routine + @copies.values().sum(held => {
+    == result.routine + @parts.routine_bytes + @copies.values().sum(held => {
       if held.report.id.author != @owner and held.report.urgency == :routine {
         held.report.size
       } else {
@@ -93,7 +108,7 @@ pub fn Inventory.room(self) -> Room {
       }
     })
 
-  Room { routine: @free(), urgent: @free() + @usage.routine }
+  Room { routine: @free(), urgent: @free() + @parts.routine_bytes + @usage.routine }
 }
 
 pub fn Inventory.own_bytes(self) -> Size {
@@ -105,48 +120,115 @@ pub fn Inventory.own_bytes(self) -> Size {
 }
 
 pub fn Inventory.has_room_for(self, report: Report) -> Bool {
+  if @has_reserved_for(report) { return true }
   if report.id.author != @owner { return @room().fits(report) }
   report.size <= @capacity - @own_bytes()
 }
 
+pub fn Inventory.has_reserved_for(self, report: Report) -> Bool {
+  @parts.get(report.id) is some(part) and report.size <= part.reserved
+}
+
 // The rules for what may be dropped from an inventory to make room for a newcomer.
 pub spec fn dropped_fairly(before: Inventory, newcomer: Report, dropped: [ReportId]) -> Bool {
-  had_room = before.copies.values().sum(held => held.report.size) + newcomer.size <= before.capacity
-  no_routine_is_left = every id, held in before.copies {
-    id.author == before.owner or held.report.urgency == :urgent or dropped.has(id)
-  }
+  had_room =
+    before.bytes_taken() + newcomer.size <= before.capacity or before.has_reserved_for(newcomer)
+  no_routine_is_left = no_part_is_left(:routine, before, newcomer, dropped)
+    and every id, held in before.copies {
+      id.author == before.owner or held.report.urgency == :urgent or dropped.has(id)
+    }
+
+  may_drop_urgent = no_routine_is_left and newcomer.id.author == before.owner
 
   every id in dropped {
     not had_room
-      and id.author != before.owner
-      and before.copies.get(id) is some(lost)
-      and if lost.report.urgency == :urgent {
-        no_routine_is_left and newcomer.id.author == before.owner
+      and if before.copies.get(id) is some(lost) {
+        id.author != before.owner
+          and no_part_is_left(lost.report.urgency, before, newcomer, dropped)
+          and (lost.report.urgency == :routine or may_drop_urgent)
+      } else {
+        id != newcomer.id
+          and before.parts.get(id) is some(lost)
+          and (lost.report.urgency == :routine or may_drop_urgent)
       }
   }
 }
 
-// Stores a copy, and returns the reports that were dropped to make room for it.
+spec fn no_part_is_left(
+  urgency: Urgency,
+  before: Inventory,
+  newcomer: Report,
+  dropped: [ReportId],
+) -> Bool {
+  every id, part in before.parts.by_id {
+    part.report.urgency != urgency or id == newcomer.id or dropped.has(id)
+  }
+}
+
+// Says that the dropped copies and parts are gone, and that all but the newcomer's are otherwise as
+// they were.
+pub spec fn has_made_way(
+  before: Inventory,
+  after: Inventory,
+  newcomer: ReportId,
+  dropped: [ReportId],
+) -> Bool {
+  every id: ReportId {
+    id == newcomer
+      or (after.copies.get(id) == (if dropped.has(id) { none } else { before.copies.get(id) })
+        and after.parts.get(id) == (if dropped.has(id) { none } else { before.parts.get(id) }))
+  }
+}
+
+// Stores a copy, in place of any part of it. Returns the other reports whose copies or parts were
+// dropped to make room.
 pub fn Inventory.add(edit self, held: Held) -> List<ReportId> {
   require not @copies.has(held.report.id) and @has_room_for(held.report)
 
-  claim @copies.get(held.report.id) == held
-  claim every id: ReportId {
-    id == held.report.id
-      or @copies.get(id) == if result.has(id) { none } else { (old @copies).get(id) }
-  }
-
+  claim @copies.get(held.report.id) == held and not @parts.has(held.report.id)
+  claim has_made_way(old self, self, held.report.id, result)
   claim dropped_fairly(old self, held.report, result)
 
   report = held.report
-  var dropped = @drop_oldest(:carried_routine, report.size)
-  dropped.append(@drop_oldest(:carried_urgent, report.size))
+  dropped = @make_room_for(report)
   @copies[report.id] = held
   @usage.of(rank_of(report, @owner)) += report.size
   dropped
 }
 
-// Drops reports of one rank until `needed` bytes are free or none is left. The oldest go first,
+// Stores a part, in place of any shorter one. Returns what was dropped, as `add` does.
+pub fn Inventory.add_part(edit self, part: Part) -> List<ReportId> {
+  require not @copies.has(part.report.id)
+  require part.reserved == 0 or (part.reserved == part.report.size and @has_room_for(part.report))
+
+  claim @parts.get(part.report.id) == part
+  claim has_made_way(old self, self, part.report.id, result)
+  claim dropped_fairly(old self, part.report, result)
+  claim part.reserved > 0 or result.is_empty()
+
+  dropped = if part.reserved > 0 { @make_room_for(part.report) } else { List<ReportId>() }
+  @parts.remove(part.report.id)
+  @parts.add(part)
+  dropped
+}
+
+// Frees as many bytes as a report takes, starting with those of its own part.
+fn Inventory.make_room_for(edit self, report: Report) -> List<ReportId> {
+  require not @copies.has(report.id) and @has_room_for(report)
+
+  claim @free() >= report.size and not @copies.has(report.id) and not @parts.has(report.id)
+  claim has_made_way(old self, self, report.id, result)
+  claim dropped_fairly(old self, report, result)
+
+  @parts.remove(report.id)
+  var dropped = @parts.drop_oldest(:routine, @left_by_copies() - report.size)
+  dropped.append(@drop_oldest(:carried_routine, report.size))
+  dropped.append(@parts.drop_oldest(:urgent, @left_by_copies() - report.size))
+  dropped.append(@drop_oldest(:carried_urgent, report.size))
+  dropped
+}
+
+// Drops copies of one rank until `needed` bytes are free or none is left. The oldest go first,
 // since they've had the longest to reach base by another way.
 fn Inventory.drop_oldest(edit self, rank: Rank, needed: Size) -> List<ReportId> {
   claim has_lost_only(old self, self, rank, result)
@@ -194,9 +276,10 @@ spec fn has_lost_only(
   rank: Rank,
   dropped: [ReportId],
 ) -> Bool {
-  (every id: ReportId {
-    after.copies.get(id) == if dropped.has(id) { none } else { before.copies.get(id) }
-  })
+  identical(after.parts, before.parts)
+    and (every id: ReportId {
+      after.copies.get(id) == if dropped.has(id) { none } else { before.copies.get(id) }
+    })
     and (every id in dropped {
       before.copies.get(id) is some(lost) and rank_of(lost.report, before.owner) == rank
     })
@@ -205,25 +288,30 @@ spec fn has_lost_only(
     }
 }
 
-// Removes a report, if it's here.
+// Removes a copy, if it's here.
 pub fn Inventory.remove(edit self, id: ReportId) {
   if @copies.swap_remove(id) is some(held) {
     @usage.of(rank_of(held.report, @owner)) -= held.report.size
   }
 }
 
-// Removes every report that has a receipt, and returns their ids.
+pub fn Inventory.remove_part(edit self, id: ReportId) { @parts.remove(id) }
+
+// Removes every copy and part whose report has a receipt, and returns their ids.
 pub fn Inventory.clear_delivered(edit self, receipts: Receipts) -> List<ReportId> {
   claim every id: ReportId {
     @copies.get(id) == if receipts.has(id) { none } else { (old @copies).get(id) }
   }
 
   claim every id: ReportId {
-    result.has(id) == (receipts.has(id) and (old @copies).has(id))
+    result.has(id) == (receipts.has(id) and ((old @copies).has(id) or (old @parts).has(id)))
   }
+
+  claim has_lost_just(old @parts, @parts, result)
 
   delivered = @copies.keys().filter(id => receipts.has(id))
   for at, id in delivered {
+    invariant identical(@parts, old @parts)
     invariant every each: ReportId {
       @copies.get(each) == if delivered[..at].has(each) { none } else { (old @copies).get(each) }
     }
@@ -231,7 +319,7 @@ pub fn Inventory.clear_delivered(edit self, receipts: Receipts) -> List<ReportId
     @remove(id)
   }
 
-  delivered
+  delivered + @parts.clear_delivered(receipts)
 }
 
 // Notes that a report has been sent, and takes the cost out of its allowance.
@@ -269,7 +357,9 @@ pub fn Inventory.refund(edit self, id: ReportId, cost: Size) {
 
 // Says that the two hold the same reports, and that only what's recorded about one copy may differ.
 pub spec fn has_same_copies_but(id: ReportId, before: Inventory, after: Inventory) -> Bool {
-  after.copies.get(id)?.report == before.copies.get(id)?.report and every other: ReportId {
-    other == id or after.copies.get(other) == before.copies.get(other)
-  }
+  identical(after.parts, before.parts)
+    and after.copies.get(id)?.report == before.copies.get(id)?.report
+    and every other: ReportId {
+      other == id or after.copies.get(other) == before.copies.get(other)
+    }
 }

@@ -50,3 +50,45 @@ test "removing a report frees its space, once" {
   expect inventory.room() == Room { routine: 20, urgent: 60 }
   expect inventory.add(copy_of(other, 9, :routine, 20)) == []
 }
+
+fn part_of(number: Int, urgency: Urgency, size: Int) -> Part {
+  Part { report: copy_of(other, number, urgency, size).report, arrived: 2000, reserved: size }
+}
+
+// Is full, with 5,000 bytes for each report. The copies are older than the parts.
+fn inventory_with_parts() -> Inventory {
+  var inventory = Inventory.new(me, 30_000)
+  _ = inventory.add(copy_of(other, 1, :urgent, 5000))
+  _ = inventory.add(copy_of(other, 2, :routine, 5000))
+  for number in [4, 3] { _ = inventory.add_part(part_of(number, :urgent, 5000)) }
+  for number in [6, 5] { _ = inventory.add_part(part_of(number, :routine, 5000)) }
+  inventory
+}
+
+test "routine parts give way first, then routine copies, urgent parts and urgent copies" {
+  var inventory = inventory_with_parts()
+  count = each(1..=6)
+  dropped = inventory.add(copy_of(me, 9, :routine, 5000 * count - each(0, 4999)))
+  expect dropped.map(id => id.number) == [5, 6, 2, 3, 4, 1][..count]
+}
+
+test "a first piece displaces just what its whole report would" {
+  var inventory = inventory_with_parts()
+  expect inventory.room() == Room { routine: 0, urgent: 15_000 }
+  expect inventory.add_part(part_of(9, :urgent, 10_001)).map(id => id.number) == [5, 6, 2]
+  expect inventory.room() == Room { routine: 4999, urgent: 4999 }
+}
+
+test "a part needs no more room to grow, or to become a copy" {
+  var inventory = inventory_with_parts()
+  expect inventory.add_part(Part { ..part_of(6, :routine, 5000), arrived: 4000 }) == []
+  expect inventory.add(copy_of(other, 6, :routine, 5000)) == []
+  expect inventory.parts.by_id.size == 3 and inventory.room() == inventory_with_parts().room()
+}
+
+test "a receipt clears a part, and frees its space" {
+  var inventory = inventory_with_parts(), receipts = Receipts {}
+  for number in [2, 3] { receipts.add(ReportId { author: other, number }) }
+  expect inventory.clear_delivered(receipts).map(id => id.number) == [2, 3]
+  expect inventory.room() == Room { routine: 10_000, urgent: 20_000 }
+}

@@ -3,6 +3,7 @@
 import bytes { Bytes }
 import ./habits { Standing }
 import ./inventory { Room }
+import ./parts { PieceStart, is_long, piece_size }
 import ./receipts { Receipts, ReceiptsV1 }
 import ./reports { Report, ReportId, StationId }
 import ./routing { Terms }
@@ -26,7 +27,22 @@ pub data Summary {
 pub data Parcel { from: StationId, to: StationId, ticket: Size, report: Report, terms: Terms }
   where terms.cost() <= report.first_allowance
 
-// What a station did with a parcel.
+// Carries some of a long report's body. It's safe to send one again.
+pub data Piece {
+  // Its terms are only paid, and only count, if this is the last piece.
+  parcel: Parcel,
+  start: PieceStart,
+  contents: List<u8>,
+  // The author's checksum of the whole body.
+  checksum: u32,
+}
+  where is_long(parcel.report)
+    and start < parcel.report.size
+    and contents.size == min(piece_size, parcel.report.size - start)
+
+pub fn Piece.is_last(self) -> Bool { @start + piece_size >= @parcel.report.size }
+
+// What a station did with a parcel or a piece.
 pub type Outcome =
   // A vehicle took the copy.
   | carried
@@ -37,8 +53,10 @@ pub type Outcome =
   | no_room
   // The parcel's ticket was used up, or is from an earlier meeting.
   | expired
+  // The piece didn't finish the report, of which the station now has this many bytes.
+  | partial(PieceStart)
 
-// Answers a parcel.
+// Answers a parcel or a piece.
 pub data Reply {
   from: StationId,
   to: StationId,
@@ -50,7 +68,7 @@ pub data Reply {
 
 pub fn Reply.is_receipt(self) -> Bool { @outcome is :delivered | :already_delivered }
 
-pub type Message = summary(Summary) | parcel(Parcel) | reply(Reply)
+pub type Message = summary(Summary) | parcel(Parcel) | reply(Reply) | piece(Piece)
 
 pub Message is Bytes
 

@@ -131,7 +131,7 @@ fn Fleet.hear(edit self, age: Int) {
   (at, peer) = match message {
     :summary(summary) => (summary.to, summary.from)
     :reply(reply) => (reply.to, reply.from)
-    :parcel(_) => return @handle(message)
+    :parcel(_) | :piece(_) => return @handle(message)
   }
 
   newest = @newest_heard.get((at, peer)) else -1
@@ -180,6 +180,7 @@ fn Fleet.handle(edit self, message: Message) {
 
       @air.push(:reply(arrival.reply))
     }
+    :piece(_) => panic("these reports are all short")
     :reply(reply) => {
       edit station = @stations[reply.to]
       if station.courier.finish_transfer(reply) is some(id) {

@@ -37,12 +37,21 @@ const third_saved_author: List<Text> = [
   "3bf2d6e0030282df3bf2d682d85d64db82766b2cf501010202e6298228",
 ]
 
-const saved_author: List<Text> = [
+// This is from before there were parts.
+const fourth_saved_author: List<Text> = [
   "892112c238c13fa269ba78d79fe2bf3bd327ea62028299d2f2d6000284fb60247091a5b3b983aa0a4321355a",
   "181e00006282766b2cf5010184a508502d2d7a84c700850c04ff09d85dd7eafcfa091e008098281765068276",
   "6b2cf50101c04321181e07001864010300830000e69a09f70262016162020060812c766400834f35c95c135d",
   "c004a91e008098281765061a90d00302834f35c95c135dc1e2f9001e008098281765061a90d0030902640082",
   "df3bf2d6e0030282df3bf2d682d85d64db82766b2cf5010102020a5d02e2",
+]
+
+const saved_author: List<Text> = [
+  "892112c238c13fa269ba78d79fe2bf3bd327ea62028299d2f2d6000285fb60247091a5b3b918fc83aa0a4321",
+  "355a181e00006282766b2cf5010184a508502d2d7a84c700850c04ff09d85dd7eafcfa091e00809828176506",
+  "82766b2cf50101c04321181e070018640183006a118e83ff0000600300830000e69a09f70262016162020060",
+  "812c766400834f35c95c135dc004a91e008098281765061a90d00302834f35c95c135dc1e2f9001e00809828",
+  "1765061a90d0030902640082df3bf2d6e0030282df3bf2d682d85d64db82766b2cf501010202de914a25",
 ]
 
 const sent_parcel: List<Text> = [
@@ -72,9 +81,8 @@ fn author_and_parcel() -> (Courier, Parcel) {
 test "the state and a message are written as they're pinned, and every earlier layout is read" {
   (author, parcel) = author_and_parcel()
   expect author.save() == bytes_of(saved_author)
-  for saved in [first_saved_author, second_saved_author, third_saved_author, saved_author] {
-    expect Courier.restore(bytes_of(saved)) == author
-  }
+  earlier = [first_saved_author, second_saved_author, third_saved_author, fourth_saved_author]
+  for saved in earlier[..] + [saved_author] { expect Courier.restore(bytes_of(saved)) == author }
 
   expect encode(:parcel(parcel)) == bytes_of(sent_parcel)
   expect decode(bytes_of(sent_parcel)) == :parcel(parcel)

@@ -27,6 +27,7 @@ fn Park.send(edit self, message: Message) {
     match message {
       :summary(summary) => _ = @stations[summary.to].hear_summary(summary, now)
       :parcel(parcel) => @send(:reply(@stations[parcel.to].receive(parcel).reply))
+      :piece(_) => panic("these reports are all short")
       :reply(reply) => _ = @stations[reply.to].finish_transfer(reply)
     }
   } catch problem {

@@ -188,6 +188,8 @@ impl Daemon {
                 self.commit(is_kept.then(|| (parcel.report.id, body.clone())), &arrival.dropped)?;
                 Packet::new(Message::Reply(arrival.reply), None).map(Some)
             }
+            // Nothing sends pieces yet.
+            Ok(Message::Piece(_)) => Ok(None),
             Ok(Message::Reply(reply)) => {
                 let cleared = self.courier.finish_transfer(&reply)?;
                 self.commit(None, cleared.as_slice())?;

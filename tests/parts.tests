@@ -1,0 +1,127 @@
+// Hands pieces straight to a vehicle or a base, and checks what becomes of its part.
+
+import ../courier { Arrival, Courier, Settings, body_checksum, decode, encode }
+import ../core/messages { Outcome, Parcel, Piece, Reply }
+import ../core/reports { Report, ReportId }
+
+const now = Moment.from_seconds(1_800_000_000)
+const photo = List.filled_by(5000, at => u8(at % 251))
+const id = ReportId { author: 1, number: 1 }
+const pump = Report { id, urgency: :urgent, size: 5000, written: now, first_allowance: 7 }
+
+fn vehicle() -> Courier { Courier.vehicle(2, Settings { capacity: 5000 }) }
+
+// Returns a piece from vehicle 1, on the station's good ticket.
+fn piece_for(station: Courier, start: Int, report: Report = pump) -> Piece {
+  ticket = station.gate(1).ticket
+  Piece {
+    parcel: Parcel { from: 1, to: station.id(), ticket, report, terms: :carry(3) },
+    start,
+    contents: photo[start..report.size].first_items(2000),
+    checksum: body_checksum(report.id, photo[..report.size]),
+  }
+}
+
+// Sends a piece to a station whose disk is sound.
+fn send(edit station: Courier, start: Int, report: Report = pump) -> Arrival {
+  station.receive_piece(piece_for(station, start, report), photo[..station.arrived(report.id)])
+}
+
+test "a part outlasts a restart, and is no copy and has no receipt until its last piece" {
+  var station = each(vehicle(), Courier.base(2))
+  for start in [0, 2000] {
+    arrival = send(edit station, start)
+    expect arrival.reply.outcome == :partial(start + 2000) and arrival.part == :extend
+
+    station = Courier.restore(station.save())
+    expect station.parts().map(part => (part.report, part.arrived)) == [(pump, start + 2000)]
+    expect not station.holds(id) and not station.has_receipt(id)
+  }
+
+  last = send(edit station, 4000)
+  expect last.reply.outcome == if station.is_base { :delivered } else { :carried }
+  expect last.part == :delete and station.parts() == []
+}
+
+test "a piece that doesn't begin where the part ends adds nothing, and is told where that is" {
+  var station = each(vehicle(), Courier.base(2))
+  (arrived, start) = (each(0, 2000, 4000), each(0, 2000, 4000))
+  if start == arrived { return }
+  for earlier in 0..arrived by 2000 { _ = send(edit station, earlier) }
+
+  arrival = send(edit station, start)
+  expect arrival.reply.outcome == :partial(arrived) and arrival.part == :leave
+  expect station.arrived(id) == arrived
+}
+
+test "base takes a piece from an earlier meeting, and a vehicle doesn't" {
+  var station = each(vehicle(), Courier.base(2))
+  late = piece_for(station, 0)
+  _ = station.encounter(1, now)
+  expect station.receive_piece(late, []).reply.outcome
+    == :partial(if station.is_base { 2000 } else { 0 })
+}
+
+test "a part takes its report's full size in a vehicle, and base has room for every part" {
+  var station = each(vehicle(), Courier.base(2))
+  _ = send(edit station, 0, Report { ..pump, id: ReportId { author: 1, number: 2 } })
+  expect send(edit station, 0).reply.outcome
+    == if station.is_base { :partial(2000) } else { :no_room }
+  expect station.parts().map(part => part.report.id.number)
+    == if station.is_base { [1, 2] } else { [2] }
+}
+
+test "a part that's missing, cut short or altered is thrown away" {
+  var station = each(vehicle(), Courier.base(2)), altered = copy photo[..4000]
+  for start in [0, 2000] { _ = send(edit station, start) }
+  altered[each(0, 3999)] ^= 1
+
+  stored = each(altered[..], photo[..3999], photo[..0])
+  arrival = station.receive_piece(piece_for(station, 4000), stored)
+  expect arrival.reply.outcome == :partial(0) and arrival.part == :delete
+  expect station.parts() == [] and not station.holds(id) and not station.has_receipt(id)
+}
+
+test "bytes that a crash left after the end of a part don't count" {
+  var station = vehicle()
+  for start in [0, 2000] { _ = send(edit station, start) }
+  arrival = station.receive_piece(piece_for(station, 4000), photo[..4000] + [1, 2, 3])
+  expect arrival.reply.outcome == :carried
+}
+
+test "a part isn't continued by another report that has its id" {
+  var station = each(vehicle(), Courier.base(2))
+  _ = send(edit station, 0, Report { ..pump, size: 3000 })
+  expect send(edit station, 2000).part == :delete and station.parts() == []
+}
+
+test "the whole report clears a part, and needs no more room" {
+  var station = each(vehicle(), Courier.base(2))
+  _ = send(edit station, 0)
+  arrival = station.receive(piece_for(station, 0).parcel)
+  expect arrival.reply.outcome == if station.is_base { :delivered } else { :carried }
+  expect arrival.part == :delete and arrival.dropped == [] and station.parts() == []
+}
+
+test "a receipt in a summary or a reply clears a part, and no new one begins" {
+  var station = each(vehicle(), Courier.base(2)), base = Courier.base(0)
+  _ = send(edit station, 0)
+  receipt = base.receive(piece_for(base, 0).parcel).reply
+  if each(true, false) {
+    expect station.hear_summary(base.encounter(2, now), now) == [id]
+  } else {
+    expect station.finish_transfer(Reply { ..receipt, to: 2 }) == id
+  }
+
+  expect send(edit station, 0).reply.outcome == :already_delivered and station.parts() == []
+}
+
+test "a piece with a flipped bit is refused, wherever that is" {
+  var sent = encode(:piece(piece_for(vehicle(), 0)))
+  expect decode(sent) succeeds
+  for at in 0..sent.size {
+    sent[at] ^= 1
+    expect decode(sent) fails :damaged
+    sent[at] ^= 1
+  }
+}
