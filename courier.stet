@@ -428,6 +428,10 @@ export fn Courier.encounter(edit self, peer: StationId, now: Moment) -> Summary 
     }
   }
 
+  claim if succeeds {
+    result.parts is some(parts) and every id: ReportId { parts.get(id) == @part(id)?.arrived }
+  }
+
   if peer == @id() { fail Problem.id_reused }
 
   // A parcel from an earlier meeting can't arrive after this, so the peer may take its cost back.
@@ -442,6 +446,7 @@ export fn Courier.encounter(edit self, peer: StationId, now: Moment) -> Summary 
     room: @inventory.room(),
     holds: Set.of(@inventory.copies.keys()),
     receipts: @receipts,
+    parts: @inventory.parts.progress(),
   }
 }
 
@@ -456,6 +461,9 @@ export fn Courier.hear_summary(edit self, summary: Summary, now: Moment) -> List
       and (every id: ReportId {
         if summary.receipts.has(id) { (old self).can_place(id) }
       })
+      and (if summary.parts is some(parts) {
+        every id, _ in parts { (old self).can_place(id) }
+      })
       and every id in summary.holds { (old self).can_place(id) })
 
   claim if succeeds { has_settled(old self, self, summary.from, summary.gate) }
@@ -467,6 +475,7 @@ export fn Courier.hear_summary(edit self, summary: Summary, now: Moment) -> List
         and (@is_base or (old self).standing(now) == :vehicle(meeting.own_reach))
         and meeting.peer_room == summary.room
         and identical(meeting.peer_holds, summary.holds)
+        and identical(meeting.peer_parts, summary.parts else Map())
     } else {
       identical(@meetings, old @meetings) and identical(@habits, old @habits)
     }
@@ -493,6 +502,7 @@ export fn Courier.hear_summary(edit self, summary: Summary, now: Moment) -> List
       peer: summary.standing,
       peer_room: summary.room,
       peer_holds: summary.holds,
+      peer_parts: summary.parts else Map(),
     }
 
     @habits.record(summary.from, summary.standing, now)
@@ -820,6 +830,13 @@ export fn Courier.finish_transfer(edit self, reply: Reply) -> ReportId? fails Pr
       }
   }
 
+  claim if succeeds and is_news and (old @meetings).get(reply.from) is some(was) {
+    told = if reply.outcome is :partial(arrived) { arrived } else { none }
+    @meetings.get(reply.from) is some(meeting) and every id: ReportId {
+      meeting.peer_parts.get(id) == if id == reply.report { told } else { was.peer_parts.get(id) }
+    }
+  }
+
   claim has_same_meetings_but(reply.from, old self, self)
   claim if succeeds {
     every id: ReportId {
@@ -837,6 +854,11 @@ export fn Courier.finish_transfer(edit self, reply: Reply) -> ReportId? fails Pr
   if @outbox(reply.from).is_news(reply.gate) and edit @meetings.get(reply.from) is some(meeting) {
     meeting.peer_room = reply.room
     if reply.outcome is :carried | :already_held { meeting.peer_holds.add(reply.report) }
+    if reply.outcome is :partial(arrived) {
+      meeting.peer_parts[reply.report] = arrived
+    } else {
+      meeting.peer_parts.swap_remove(reply.report)
+    }
   }
 
   @settle(reply.from, reply.gate)
@@ -940,4 +962,5 @@ fn Courier.has_forgotten_any(self, summary: Summary) -> Bool {
     or summary.receipts.highest_of(@id()) > @reports_written
     or @inventory.copies.any((id, _) => summary.receipts.has(id) and @is_forgotten(id))
     or summary.holds.any(id => @is_forgotten(id))
+    or summary.parts is some(parts) and parts.any((id, _) => @is_forgotten(id))
 }

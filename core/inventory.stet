@@ -10,7 +10,7 @@ pub data Held {
   report: Report,
   allowance: Allowance,
   // This is 0 until a transfer of the copy comes to nothing. After that it's higher than for each
-  // copy that stalled earlier.
+  // copy that stalled earlier. It only counts for a short report.
   stall_order: Size = 0,
   // Whether this is the author's copy, and has never been put in a parcel.
   is_unsent: Bool = false,

@@ -21,6 +21,8 @@ pub data Summary {
   // The reports that the sender already has.
   holds: Set<ReportId>,
   receipts: Receipts,
+  // How many bytes each of the sender's parts has. It's none from a build that can't take pieces.
+  parts: Map<ReportId, PieceStart>?,
 }
 
 // Goes with a report's body. It's safe to send one again.
@@ -72,7 +74,7 @@ pub type Message = summary(Summary) | parcel(Parcel) | reply(Reply) | piece(Piec
 
 pub Message is Bytes
 
-// A message as earlier builds write it. Only a summary's receipts differ.
+// A message from the builds that listed each receipt after a gap.
 pub type MessageV1 = summary(SummaryV1) | parcel(Parcel) | reply(Reply)
 
 pub MessageV1 is Bytes
@@ -106,5 +108,6 @@ fn SummaryV1.upgraded(self) -> Summary {
     room: @room,
     holds: @holds,
     receipts: @receipts.upgraded(),
+    parts: none,
   }
 }

@@ -44,6 +44,15 @@ pub fn Parts.has(self, id: ReportId) -> Bool { @by_id.has(id) }
 
 pub fn Parts.get(self, id: ReportId) -> Part? { @by_id.get(id) }
 
+// Returns how many bytes of each part have arrived.
+pub fn Parts.progress(self) -> Map<ReportId, PieceStart> {
+  claim every id: ReportId { result.get(id) == @get(id)?.arrived }
+
+  var progress = Map<ReportId, PieceStart>()
+  for id, part in @by_id { progress[id] = part.arrived }
+  progress
+}
+
 fn Parts.bytes_of(self, urgency: Urgency) -> edit Size {
   match urgency {
     :routine => @routine_bytes

@@ -3,6 +3,7 @@
 
 import ./habits { Score, Standing }
 import ./inventory { Held, Room }
+import ./parts { PieceStart, is_long }
 import ./reports { Allowance, Report, ReportId }
 
 // How a report is handed over.
@@ -29,11 +30,22 @@ pub data Meeting {
   peer: Standing,
   peer_room: Room,
   peer_holds: Set<ReportId>,
+  // How many bytes each of the peer's parts has.
+  peer_parts: Map<ReportId, PieceStart> = Map(),
+}
+
+// Returns how many bytes of a report the peer already has.
+pub fn Meeting.arrived(self, report: Report) -> PieceStart {
+  arrived = @peer_parts.get(report.id) else 0
+
+  // A part that's as long as the report is of another one, whose author lost its state.
+  if arrived < report.size { arrived } else { 0 }
 }
 
 // Says that nothing the peer has told of itself would make it refuse the report.
 pub spec fn Meeting.could_take(self, report: Report) -> Bool {
-  @peer == :base or (not @peer_holds.has(report.id) and @peer_room.fits(report))
+  @peer == :base
+    or (not @peer_holds.has(report.id) and (@arrived(report) > 0 or @peer_room.fits(report)))
 }
 
 // Returns none if the peer shouldn't get this report.
@@ -54,7 +66,8 @@ pub fn Meeting.terms_for(self, held: Held) -> Terms? {
   }
 
   :vehicle(peer_reach) = @peer else return :deliver
-  if @peer_holds.has(held.report.id) or not @peer_room.fits(held.report) { return none }
+  if @peer_holds.has(held.report.id) { return none }
+  if not @peer_room.fits(held.report) and @arrived(held.report) == 0 { return none }
   if not is_worth_a_copy(held, @own_reach, peer_reach) { return none }
   :carry(peer_share(held.allowance - 1, @own_reach, peer_reach))
 }
@@ -81,9 +94,19 @@ fn peer_share(spare: Allowance, own_reach: Score, peer_reach: Score) -> Allowanc
   Allowance((2 * Int(spare) * weight + total - 1) / (2 * total))
 }
 
-// Lists what the peer should get, with urgent reports first. Within each urgency the oldest go
-// first, but each one that stalls goes to the back, so that one that's too long for a brief meeting
-// doesn't use up every meeting.
+// Orders the reports of one urgency. Short ones go first, and each that stalls goes behind the
+// other short ones, so that it can't use up every brief meeting. A long one loses nothing by a
+// break, so the one that's nearest to its end goes first.
+fn Meeting.turn_of(self, held: Held) -> (Bool, Int) {
+  if is_long(held.report) {
+    (true, held.report.size - @arrived(held.report))
+  } else {
+    (false, held.stall_order)
+  }
+}
+
+// Lists what the peer should get, with urgent reports first. Of those whose turn is the same, the
+// oldest goes first.
 pub fn Meeting.offers(self, copies: [Held]) -> List<Offer> {
   claim is_urgent_first(result)
   claim every offer in result { @could_take(offer.report) }
@@ -101,7 +124,7 @@ pub fn Meeting.offers(self, copies: [Held]) -> List<Offer> {
 
   copies
     .sorted_by(held => {
-      (held.report.urgency != :urgent, held.stall_order, held.report.written, held.report.id)
+      (held.report.urgency != :urgent, @turn_of(held), held.report.written, held.report.id)
     })
     .filter_map(held => @terms_for(held).map(terms => Offer { report: held.report, terms }))
 }

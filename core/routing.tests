@@ -63,3 +63,35 @@ test "reports that were written at the same time go in order of their ids" {
   offers = meeting(0, :base).offers([other_author, copy_of(2, :urgent, 0)])
   expect offers.map(offer => offer.report.id.author) == [1, 2]
 }
+
+fn sized(number: Int, size: Int, written: Int = 0) -> Held {
+  var held = copy_of(number, :routine, 3, written)
+  held.report.size = size
+  held
+}
+
+test "long reports follow short ones, by the bytes left and then by age and id, whatever broke" {
+  copies = [
+    sized(6, 4000, written: 2),
+    Held { ..sized(5, 4000, written: 2), stall_order: 1 },
+    Held { ..sized(7, 6000, written: 1), stall_order: 2 },
+    sized(3, 2001),
+    Held { ..sized(2, 8001), stall_order: 3 },
+    Held { ..sized(9, 2000, written: 9), stall_order: 4 },
+  ]
+  peer_parts =
+    Map<ReportId, PieceStart>.of_pairs([(copies[2].report.id, 2000), (copies[4].report.id, 8000)])
+  offers = Meeting { ..meeting(0, :base), peer_parts }.offers(copies)
+  expect offers.map(offer => offer.report.id.number) == [9, 2, 3, 7, 5, 6]
+}
+
+test "a vehicle needs no room to be offered the rest of a part, but the other rules still hold" {
+  held = sized(1, 8000)
+  var full = meeting(0, :vehicle(0))
+  expect full.terms_for(held) is none
+
+  full.peer_parts[held.report.id] = 2000
+  expect full.terms_for(held) == :carry(1)
+  expect full.terms_for(Held { ..held, allowance: 0 }) is none
+  expect Meeting { ..full, own_reach: 1 }.terms_for(held) is none
+}

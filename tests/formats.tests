@@ -88,7 +88,7 @@ test "the state and a message are written as they're pinned, and every earlier l
   expect decode(bytes_of(sent_parcel)) == :parcel(parcel)
 }
 
-// Every build writes this for a base that has vehicle 1's reports 1 and 2.
+// Each build before parts wrote this for a base that has vehicle 1's reports 1 and 2.
 const sent_without_gaps: List<Text> = [
   "c1b757888705610ab8154f35223db770ba7872fd824321355a00000200c004a9006082e69a09f76062010282",
   "99d2f2d600021790aa36",
@@ -100,25 +100,35 @@ const first_sent_with_gaps: List<Text> = [
   "f5030182766b2cf5040182766b2cf5181e016201018299d2f2d6000284b8c5c5",
 ]
 
-const sent_with_gaps: List<Text> = [
+// This is from before there were parts.
+const second_sent_with_gaps: List<Text> = [
   "c1b757888705610ab8154f35223db770ba7872fd824321355a00000200c004a9006082e69a09f76201626203",
   "0162181e006201018299d2f2d60002d5fad806",
 ]
 
-fn summary_with(delivered: [ReportId]) -> Message {
+const sent_with_gaps: List<Text> = [
+  "c1b757898705610ab8154f35223db770ba7818fc72fd824321355a00000200c004a9006082e69a09f7620162",
+  "62030162181e00620101608299d2f2d600021fc34e93",
+]
+
+fn summary_with(delivered: [ReportId]) -> Summary {
   var base = Courier.base(0), receipts = Receipts {}
   for id in delivered { receipts.add(id) }
-  :summary(Summary { ..base.encounter(2, Moment.epoch()), receipts })
+  Summary { ..base.encounter(2, Moment.epoch()), receipts }
 }
 
-test "a summary is written as it's pinned, and the earlier layout is read" {
+fn without_parts(summary: Summary) -> Message { :summary(Summary { ..summary, parts: none }) }
+
+test "a summary is written as it's pinned, and every earlier layout is read" {
   without_gaps = summary_with([1, 2].map(number => ReportId { author: 1, number }))
-  expect encode(without_gaps) == bytes_of(sent_without_gaps)
-  expect decode(bytes_of(sent_without_gaps)) == without_gaps
+  expect decode(bytes_of(sent_without_gaps)) == without_parts(without_gaps)
 
   with_gaps = summary_with([1, 3, 4, 30].map(number => ReportId { author: 1, number }))
-  expect encode(with_gaps) == bytes_of(sent_with_gaps)
-  for sent in [first_sent_with_gaps, sent_with_gaps] { expect decode(bytes_of(sent)) == with_gaps }
+  expect encode(:summary(with_gaps)) == bytes_of(sent_with_gaps)
+  expect decode(bytes_of(sent_with_gaps)) == :summary(with_gaps)
+  for sent in [first_sent_with_gaps, second_sent_with_gaps] {
+    expect decode(bytes_of(sent)) == without_parts(with_gaps)
+  }
 }
 
 // Returns the summary that an earlier build would send, with the same receipts as `summary_with`.
@@ -141,20 +151,17 @@ fn decode_as_earlier(sent: [u8]) -> MessageV1? { bytes.try_decode<MessageV1>(try
 type Author = StationId where it <= 2
 type Early = ReportNumber where it <= 4
 
-test "no summary is longer than an earlier build's, which reads it exactly or refuses it" (
+test "with no parts, a summary is at most 3 bytes longer than an earlier build's, which refuses it" (
   early: List<(Author, Early)>,
   others: List<ReportId>,
 ) {
   delivered = early.map(((author, number)) => ReportId { author, number }) + others
   (current, earlier) = (summary_with(delivered), earlier_summary_with(delivered))
   sent_earlier = frame(bytes.encode(earlier))
-  expect decode(sent_earlier) == current
-  expect encode(current).size <= sent_earlier.size
+  expect decode(sent_earlier) == without_parts(current)
 
-  has_gap = delivered.any(
-    id => id.number > 1 and not delivered.has(ReportId { ..id, number: id.number - 1 })
-  )
-  expect decode_as_earlier(encode(current)) == if has_gap { none } else { earlier }
+  sent = encode(:summary(current))
+  expect sent.size <= sent_earlier.size + 3 and decode_as_earlier(sent) is none
 }
 
 // A build that listed each receipt after a gap wrote this for a base that had vehicle 1's reports 2

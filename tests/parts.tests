@@ -125,3 +125,22 @@ test "a piece with a flipped bit is refused, wherever that is" {
     sent[at] ^= 1
   }
 }
+
+test "a summary tells where each part ends, in a few bytes for each" {
+  var base = Courier.base(2)
+  without_parts = encode(:summary(base.encounter(3, now))).size
+  ids = List.filled_by(10, at => ReportId { author: 1, number: at + 1 })
+  for other in ids { _ = send(edit base, 0, Report { ..pump, id: other }) }
+  _ = send(edit base, 2000)
+
+  summary = base.encounter(3, now)
+  expect ids.map(other => summary.parts?.get(other) else 0) == [4000] + List.filled(9, 2000)
+  expect encode(:summary(summary)).size == without_parts + 10 * ids.size
+}
+
+test "a vehicle that lost its state doesn't go on with a part that it doesn't recall sending" {
+  var base = Courier.base(2), wiped = Courier.vehicle(1, Settings { capacity: 5000 })
+  _ = send(edit base, 0)
+  _ = wiped.write(:urgent, 5000, now)
+  expect wiped.hear_summary(base.encounter(1, now), now) fails :id_reused
+}
