@@ -37,10 +37,13 @@ pub type Problem =
   | id_reused
   // The report isn't among the peer's offers, or is no longer.
   | not_offered
-  // The last parcel to this peer has had no reply. Send it again, or wait for the next meeting.
+  // The last parcel or piece to this peer has had no reply. Send it again, or wait for the next
+  // meeting.
   | transfer_open
   // The bytes are cut short or altered, or aren't of the kind that was expected.
   | damaged
+  // An offer that goes in pieces was started whole, or the other way around.
+  | wrong_form
 
 Problem is Shown {
   fn text(self) -> Text {
@@ -52,6 +55,7 @@ Problem is Shown {
       :not_offered => "the report isn't on offer to this peer"
       :transfer_open => "the last parcel to this peer has had no reply"
       :damaged => "the bytes are damaged"
+      :wrong_form => "the report has to go whole or in pieces, as its offer says"
     }
   }
 }
@@ -84,7 +88,7 @@ pub type Courier {
     }
   }
   // No message, true or not, makes an author give up a report that it has never sent.
-  claim every method except [start_transfer] {
+  claim every method except [start_transfer, start_piece, open_transfer] {
     every id: ReportId {
       if id.author == @id() and (old self).holds_unsent(id) { @holds_unsent(id) }
     }
@@ -176,6 +180,31 @@ spec fn has_settled(before: Courier, after: Courier, peer: StationId, gate: Gate
     and every id: ReportId {
       gain = if refund is some(escrow) and escrow.id == id { escrow.cost } else { 0 }
       after.possible_copies(id) <= before.possible_copies(id) + gain
+    }
+}
+
+// Says that a report is on offer to a peer, and that no transfer to that peer is open.
+spec fn Courier.may_send(self, peer: StationId, id: ReportId) -> Bool {
+  @outbox(peer).escrow is none
+    and @meetings.get(peer) is some(meeting)
+    and @inventory.copies.get(id) is some(held)
+    and meeting.terms_for(held) is not none
+}
+
+// A parcel goes on its meeting's terms, and its cost leaves just its own report's allowance.
+spec fn has_sent(before: Courier, after: Courier, parcel: Parcel, cost: Int) -> Bool {
+  id = parcel.report.id
+
+  parcel.from == before.id()
+    and after.can_place(id)
+    and parcel.ticket == before.outbox(parcel.to).ticket
+    and before.inventory.copies.get(id) is some(held)
+    and parcel.report == held.report
+    and before.meetings.get(parcel.to) is some(meeting)
+    and parcel.terms == meeting.terms_for(held)
+    and after.possible_copies(id) == before.possible_copies(id) - cost
+    and every other: ReportId {
+      other == id or after.inventory.copies.get(other) == before.inventory.copies.get(other)
     }
 }
 
@@ -476,6 +505,7 @@ export fn Courier.hear_summary(edit self, summary: Summary, now: Moment) -> List
         and meeting.peer_room == summary.room
         and identical(meeting.peer_holds, summary.holds)
         and identical(meeting.peer_parts, summary.parts else Map())
+        and meeting.peer_takes_pieces == (summary.parts is not none)
     } else {
       identical(@meetings, old @meetings) and identical(@habits, old @habits)
     }
@@ -503,6 +533,7 @@ export fn Courier.hear_summary(edit self, summary: Summary, now: Moment) -> List
       peer_room: summary.room,
       peer_holds: summary.holds,
       peer_parts: summary.parts else Map(),
+      peer_takes_pieces: summary.parts is not none,
     }
 
     @habits.record(summary.from, summary.standing, now)
@@ -529,14 +560,12 @@ export fn Courier.offers(self, peer: StationId) -> List<Offer> {
 
   claim if @meetings.get(peer) is some(meeting) {
     every _, held in @inventory.copies {
-      if meeting.terms_for(held) is some(terms) { result.has(Offer { report: held.report, terms }) }
+      if meeting.terms_for(held) is some(terms) { result.has(meeting.offer_of(held.report, terms)) }
     }
   }
 
   claim if @meetings.get(peer) is some(meeting) and meeting.peer == :base {
-    every _, held in @inventory.copies {
-      result.has(Offer { report: held.report, terms: :deliver })
-    }
+    every _, held in @inventory.copies { result.has(meeting.offer_of(held.report, :deliver)) }
   }
 
   meeting = @meetings.get(peer) else return []
@@ -548,37 +577,76 @@ export fn Courier.offers(self, peer: StationId) -> List<Offer> {
 // copy.
 export fn Courier.start_transfer(edit self, peer: StationId, id: ReportId) -> Parcel fails Problem {
   claim if fails { identical(self, old self) }
+  claim succeeds == (old self).may_send(peer, id)
+  claim if succeeds {
+    result.to == peer
+      and result.report.id == id
+      and has_sent(old self, self, result, result.terms.cost())
+  }
+
+  parcel = @parcel_for(peer, id)
+  @open_transfer(parcel, parcel.terms.cost())
+  parcel
+}
+
+// Returns the next piece of an offer that goes in pieces, or fails with `damaged` if the body isn't
+// whole. Only the last piece has a cost, which is settled as a parcel's is.
+export fn Courier.start_piece(
+  edit self,
+  peer: StationId,
+  id: ReportId,
+  body: [u8],
+  checksum: u32,
+) -> Piece fails Problem {
+  claim if fails { identical(self, old self) }
   claim succeeds
-    == ((old self).outbox(peer).escrow is none
-      and (old @meetings).get(peer) is some(meeting)
-      and (old @inventory).copies.get(id) is some(held)
-      and meeting.terms_for(held) is not none)
+    == ((old self).may_send(peer, id)
+      and @meetings[peer].goes_in_pieces((old @inventory).copies[id].report)
+      and is_whole_body((old @inventory).copies[id].report, body, checksum))
 
   claim if succeeds {
-    result.from == @id()
-      and result.to == peer
-      and @can_place(id)
-      and result.ticket == (old self).outbox(peer).ticket
-      and result.report == (old @inventory).copies[id].report
-      and result.terms == @meetings[peer].terms_for((old @inventory).copies[id])
-      and @possible_copies(id) == (old self).possible_copies(id) - result.terms.cost()
+    result.parcel.to == peer
+      and result.parcel.report.id == id
+      and has_sent(
+        old self,
+        self,
+        result.parcel,
+        if result.is_last() { result.parcel.terms.cost() } else { 0 },
+      )
   }
 
-  claim every other: ReportId {
-    other == id or @inventory.copies.get(other) == (old @inventory).copies.get(other)
+  claim if succeeds {
+    result.start == @meetings[peer].arrived(result.parcel.report)
+      and result.contents == body[result.start..min(result.start + 2000, body.size)]
+      and result.checksum == checksum
   }
 
+  parcel = @parcel_for(peer, id)
+  if not @meetings[peer].goes_in_pieces(parcel.report) { fail Problem.wrong_form }
+  if not is_whole_body(parcel.report, body, checksum) { fail Problem.damaged }
+
+  start = @meetings[peer].arrived(parcel.report)
+  piece = Piece { parcel, start, contents: body[start..].first_items(piece_size), checksum }
+  @open_transfer(parcel, piece.cost())
+  piece
+}
+
+fn Courier.parcel_for(self, peer: StationId, id: ReportId) -> Parcel fails Problem {
   outbox = @outbox(peer)
   if outbox.escrow is not none { fail Problem.transfer_open }
 
   meeting = @meetings.get(peer) else fail Problem.not_offered
   held = @inventory.copies.get(id) else fail Problem.not_offered
   terms = meeting.terms_for(held) else fail Problem.not_offered
-  parcel = Parcel { from: @id(), to: peer, ticket: outbox.ticket, report: held.report, terms }
+  Parcel { from: @id(), to: peer, ticket: outbox.ticket, report: held.report, terms }
+}
 
-  @inventory.spend(id, terms.cost())
-  @outboxes[peer] = Outbox { ticket: parcel.ticket, escrow: Escrow { id, cost: terms.cost() } }
-  parcel
+fn Courier.open_transfer(edit self, parcel: Parcel, cost: Size) {
+  require @inventory.copies.get(parcel.report.id) is some(held) and cost <= held.allowance
+
+  id = parcel.report.id
+  @inventory.spend(id, cost)
+  @outboxes[parcel.to] = Outbox { ticket: parcel.ticket, escrow: Escrow { id, cost } }
 }
 
 // What the daemon has to do with its part of the report that a parcel or a piece was for.

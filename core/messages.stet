@@ -42,7 +42,16 @@ pub data Piece {
     and start < parcel.report.size
     and contents.size == min(piece_size, parcel.report.size - start)
 
-pub fn Piece.is_last(self) -> Bool { @start + piece_size >= @parcel.report.size }
+pub fn Piece.is_last(self) -> Bool {
+  claim result == (@start + @contents.size == @parcel.report.size)
+
+  @start + piece_size >= @parcel.report.size
+}
+
+// Returns what the sender's allowance pays for this piece.
+pub fn Piece.cost(self) -> Size {
+  if @is_last() { @parcel.terms.cost() } else { 0 }
+}
 
 // What a station did with a parcel or a piece.
 pub type Outcome =

@@ -21,7 +21,12 @@ pub fn Terms.cost(self) -> Size {
   }
 }
 
-pub data Offer { report: Report, terms: Terms }
+pub data Offer {
+  report: Report,
+  terms: Terms,
+  // Whether to send it with `start_piece`, and not with `start_transfer`.
+  is_in_pieces: Bool = false,
+}
 
 // What a vehicle knows about a peer that's in range.
 pub data Meeting {
@@ -32,6 +37,21 @@ pub data Meeting {
   peer_holds: Set<ReportId>,
   // How many bytes each of the peer's parts has.
   peer_parts: Map<ReportId, PieceStart> = Map(),
+  peer_takes_pieces: Bool = true,
+}
+
+// An earlier build is sent a long report whole. It would refuse the first piece at every meeting,
+// and that would hold up all the reports behind it.
+pub fn Meeting.goes_in_pieces(self, report: Report) -> Bool {
+  claim result == (report.size > 2000 and @peer_takes_pieces)
+
+  is_long(report) and @peer_takes_pieces
+}
+
+pub fn Meeting.offer_of(self, report: Report, terms: Terms) -> Offer {
+  claim result.report == report and result.terms == terms
+
+  Offer { report, terms, is_in_pieces: @goes_in_pieces(report) }
 }
 
 // Returns how many bytes of a report the peer already has.
@@ -115,18 +135,18 @@ pub fn Meeting.offers(self, copies: [Held]) -> List<Offer> {
   }
 
   claim every held in copies {
-    if @terms_for(held) is some(terms) { result.has(Offer { report: held.report, terms }) }
+    if @terms_for(held) is some(terms) { result.has(@offer_of(held.report, terms)) }
   }
 
   claim if @peer == :base {
-    every held in copies { result.has(Offer { report: held.report, terms: :deliver }) }
+    every held in copies { result.has(@offer_of(held.report, :deliver)) }
   }
 
   copies
     .sorted_by(held => {
       (held.report.urgency != :urgent, @turn_of(held), held.report.written, held.report.id)
     })
-    .filter_map(held => @terms_for(held).map(terms => Offer { report: held.report, terms }))
+    .filter_map(held => @terms_for(held).map(terms => @offer_of(held.report, terms)))
 }
 
 pub spec fn is_urgent_first(offers: [Offer]) -> Bool {
