@@ -572,12 +572,15 @@ export fn Courier.offers(self, peer: StationId) -> List<Offer> {
   meeting.offers(@inventory.copies.values())
 }
 
-// Starts to hand over one of the offers. Returns the parcel to send with the report's body. The
-// cost leaves the allowance now, and comes back only once the peer is known not to have taken the
-// copy.
+// Starts to hand over an offer that goes whole. Returns the parcel to send with the report's body.
+// The cost leaves the allowance now, and comes back only once the peer is known not to have taken
+// the copy.
 export fn Courier.start_transfer(edit self, peer: StationId, id: ReportId) -> Parcel fails Problem {
   claim if fails { identical(self, old self) }
-  claim succeeds == (old self).may_send(peer, id)
+  claim succeeds
+    == ((old self).may_send(peer, id)
+      and not @meetings[peer].goes_in_pieces((old @inventory).copies[id].report))
+
   claim if succeeds {
     result.to == peer
       and result.report.id == id
@@ -585,6 +588,8 @@ export fn Courier.start_transfer(edit self, peer: StationId, id: ReportId) -> Pa
   }
 
   parcel = @parcel_for(peer, id)
+  if @meetings[peer].goes_in_pieces(parcel.report) { fail Problem.wrong_form }
+
   @open_transfer(parcel, parcel.terms.cost())
   parcel
 }

@@ -110,8 +110,10 @@ test "no piece of a damaged body is sent, even if the damage is in another piece
   expect author.start_piece(2, id, altered, body_checksum(id, photo)) fails :damaged
 }
 
-test "a station that isn't updated is sent a long report whole" {
+test "only a station that isn't updated is sent a long report whole" {
   var (author, peer) = after_pieces(0)
+  expect author.start_transfer(2, id) fails :wrong_form
+
   _ = author.hear_summary(Summary { ..peer.encounter(1, now), parts: none }, now)
   expect author.offers(2).map(offer => offer.is_in_pieces) == [false]
   expect next_piece(edit author) fails :wrong_form

@@ -11,7 +11,7 @@ use stet_courier::ReportId;
 #[derive(Clone, Copy, Debug, PartialEq)]
 pub enum Progress {
     Nothing,
-    /// Only a body can be left half written.
+    /// Only a body or a piece can be left half written.
     Half,
     All,
 }
@@ -28,6 +28,7 @@ pub struct Fault {
 pub struct Disk {
     state: Vec<u8>,
     bodies: BTreeMap<ReportId, Body>,
+    parts: BTreeMap<ReportId, Vec<u8>>,
     is_retired: bool,
     writes: usize,
     pub fault: Option<Fault>,
@@ -41,6 +42,11 @@ impl Disk {
     /// In a vehicle, the reports that it holds. At base, all that have been delivered.
     pub fn bodies(&self) -> &BTreeMap<ReportId, Body> {
         &self.bodies
+    }
+
+    /// What has arrived of the long reports that aren't yet whole.
+    pub fn parts(&self) -> &BTreeMap<ReportId, Vec<u8>> {
+        &self.parts
     }
 
     /// Whether the station was told that its id is reused.
@@ -76,6 +82,29 @@ impl Disk {
         let (progress, result) = self.begin_write();
         if progress == Progress::All {
             self.bodies.remove(id);
+        }
+        result
+    }
+
+    /// Writes a piece into its part, over anything that a crash left there. Even if it fails, the
+    /// bytes before `start` have to stay as they are.
+    pub fn store_piece(&mut self, id: ReportId, start: usize, contents: &[u8]) -> io::Result<()> {
+        let (progress, result) = self.begin_write();
+        let written = match progress {
+            Progress::Nothing => return result,
+            Progress::Half => &contents[..contents.len() / 2],
+            Progress::All => contents,
+        };
+        let part = self.parts.entry(id).or_default();
+        part.resize(start, 0);
+        part.extend(written);
+        result
+    }
+
+    pub fn delete_part(&mut self, id: &ReportId) -> io::Result<()> {
+        let (progress, result) = self.begin_write();
+        if progress == Progress::All {
+            self.parts.remove(id);
         }
         result
     }

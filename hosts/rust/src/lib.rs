@@ -7,7 +7,8 @@ use disk::Disk;
 use std::collections::VecDeque;
 use std::time::{SystemTime, UNIX_EPOCH};
 use stet_courier::{body_checksum, decode, encode, is_whole_body, stet};
-use stet_courier::{Courier, Message, Outcome, Problem, Report, ReportId, Standing, Urgency};
+use stet_courier::{Arrival, Courier, Message, Offer, Outcome, PartChange, Piece, Problem};
+use stet_courier::{Report, ReportId, Standing, Urgency};
 
 pub type Result<T> = std::result::Result<T, Box<dyn std::error::Error>>;
 
@@ -25,7 +26,7 @@ impl Body {
     }
 }
 
-/// One transmission. Only a parcel has a body.
+/// One transmission. Only a parcel has a body, since a piece's contents are in its message.
 #[derive(Clone)]
 pub struct Packet {
     pub message: Vec<u8>,
@@ -43,6 +44,17 @@ impl Packet {
     }
 }
 
+/// What a step changes on the disk, besides the state.
+#[derive(Default)]
+struct Changes<'a> {
+    body: Option<(ReportId, Body)>,
+    piece: Option<&'a Piece>,
+    /// A part that was finished or damaged.
+    ended_part: Option<ReportId>,
+    /// The reports whose bodies or parts were dropped or cleared.
+    unwanted: &'a [ReportId],
+}
+
 pub struct Daemon {
     pub courier: Courier,
     pub disk: Disk,
@@ -56,7 +68,7 @@ impl Daemon {
     pub fn new(courier: Courier) -> Result<Daemon> {
         let mut daemon =
             Daemon { courier, disk: Disk::default(), is_in_doubt: false, is_retired: false };
-        daemon.commit(None, &[])?;
+        daemon.commit(Changes::default())?;
         Ok(daemon)
     }
 
@@ -93,7 +105,7 @@ impl Daemon {
         Ok(())
     }
 
-    /// Deletes the bodies that an unfinished commit left behind.
+    /// Deletes the bodies and parts that an unfinished commit left behind.
     fn delete_strays(&mut self) -> Result<()> {
         let is_base = self.courier.standing(UNIX_EPOCH)? == Standing::Base;
         for id in self.disk.bodies().keys().copied().collect::<Vec<_>>() {
@@ -103,19 +115,36 @@ impl Daemon {
                 self.disk.delete_body(&id)?;
             }
         }
+
+        let parts = self.courier.parts()?;
+        for id in self.disk.parts().keys().copied().collect::<Vec<_>>() {
+            if parts.binary_search_by_key(&id, |part| part.report.id).is_err() {
+                self.disk.delete_part(&id)?;
+            }
+        }
         Ok(())
     }
 
     /// The order matters. With these writes in this order, and a packet sent only after them, a crash
     /// at any point neither loses a report nor takes back something that a peer has heard.
-    fn commit(&mut self, new: Option<(ReportId, Body)>, unwanted: &[ReportId]) -> Result<()> {
+    fn commit(&mut self, changes: Changes) -> Result<()> {
         self.is_in_doubt = true;
-        if let Some((id, body)) = new {
+        if let Some((id, body)) = changes.body {
             self.disk.store_body(id, body)?;
         }
+        if let Some(piece) = changes.piece {
+            self.disk.store_piece(piece.parcel.report.id, piece.start, &piece.contents)?;
+        }
         self.disk.store_state(self.courier.save()?)?;
-        for id in unwanted {
-            self.disk.delete_body(id)?;
+        if let Some(id) = changes.ended_part {
+            self.disk.delete_part(&id)?;
+        }
+        for id in changes.unwanted {
+            if self.disk.parts().contains_key(id) {
+                self.disk.delete_part(id)?;
+            } else {
+                self.disk.delete_body(id)?;
+            }
         }
         self.is_in_doubt = false;
         Ok(())
@@ -131,8 +160,8 @@ impl Daemon {
         self.begin_step()?;
         let written = self.courier.write(urgency, contents.len(), now)?;
         let checksum = body_checksum(&written.id, contents)?;
-        let body = Body { contents: contents.to_vec(), checksum };
-        self.commit(Some((written.id, body)), &written.dropped)?;
+        let body = Some((written.id, Body { contents: contents.to_vec(), checksum }));
+        self.commit(Changes { body, unwanted: &written.dropped, ..Changes::default() })?;
         Ok(written.id)
     }
 
@@ -157,7 +186,7 @@ impl Daemon {
     pub fn greet(&mut self, peer: u32, now: SystemTime) -> Result<Packet> {
         self.begin_step()?;
         let summary = self.courier.encounter(peer, now)?;
-        self.commit(None, &[])?;
+        self.commit(Changes::default())?;
         Packet::new(Message::Summary(summary), None)
     }
 
@@ -174,8 +203,8 @@ impl Daemon {
         match decode(&packet.message) {
             Ok(Message::Summary(summary)) => {
                 let cleared = self.courier.hear_summary(&summary, now)?;
-                self.commit(None, &cleared)?;
-                self.next_parcel(summary.from)
+                self.commit(Changes { unwanted: &cleared, ..Changes::default() })?;
+                self.send_next(summary.from)
             }
             Ok(Message::Parcel(parcel)) => {
                 let body = match &packet.body {
@@ -183,43 +212,77 @@ impl Daemon {
                     _ => return Ok(None),
                 };
                 let arrival = self.courier.receive(&parcel)?;
-                let is_kept =
-                    matches!(arrival.reply.outcome, Outcome::Carried | Outcome::Delivered);
-                self.commit(is_kept.then(|| (parcel.report.id, body.clone())), &arrival.dropped)?;
-                Packet::new(Message::Reply(arrival.reply), None).map(Some)
+                self.reply(arrival, None, |_| body.clone())
             }
-            // Nothing sends pieces yet.
-            Ok(Message::Piece(_)) => Ok(None),
+            Ok(Message::Piece(piece)) => {
+                let id = piece.parcel.report.id;
+                let stored = self.disk.parts().get(&id).map_or(&[][..], Vec::as_slice);
+                let arrival = self.courier.receive_piece(&piece, stored)?;
+                self.reply(arrival, Some(&piece), |disk| Body {
+                    contents: [&disk.parts()[&id][..piece.start], &piece.contents].concat(),
+                    checksum: piece.checksum,
+                })
+            }
             Ok(Message::Reply(reply)) => {
                 let cleared = self.courier.finish_transfer(&reply)?;
-                self.commit(None, cleared.as_slice())?;
-                self.next_parcel(reply.from)
+                self.commit(Changes { unwanted: cleared.as_slice(), ..Changes::default() })?;
+                self.send_next(reply.from)
             }
             Err(stet::Error::Failed(Problem::Damaged)) => Ok(None),
             Err(other) => Err(other.into()),
         }
     }
 
-    fn next_parcel(&mut self, peer: u32) -> Result<Option<Packet>> {
-        let Some((id, body)) = self.best_offer(peer)? else { return Ok(None) };
-        let parcel = match self.courier.start_transfer(peer, &id) {
-            // What was heard was a repeat, and the current parcel's reply is still to come.
-            Err(stet::Error::Failed(Problem::TransferOpen)) => return Ok(None),
-            other => other?,
-        };
-        self.commit(None, &[])?;
-        Packet::new(Message::Parcel(parcel), Some(body)).map(Some)
+    /// Commits what a parcel or a piece has brought, and returns the reply to it.
+    fn reply(
+        &mut self,
+        arrival: Arrival,
+        piece: Option<&Piece>,
+        whole_body: impl FnOnce(&Disk) -> Body,
+    ) -> Result<Option<Packet>> {
+        let id = arrival.reply.report;
+        let is_kept = matches!(arrival.reply.outcome, Outcome::Carried | Outcome::Delivered);
+        self.commit(Changes {
+            body: is_kept.then(|| (id, whole_body(&self.disk))),
+            piece: piece.filter(|_| arrival.part == PartChange::Extend),
+            ended_part: (arrival.part == PartChange::Delete).then_some(id),
+            unwanted: &arrival.dropped,
+        })?;
+        Packet::new(Message::Reply(arrival.reply), None).map(Some)
     }
 
-    /// Passes over a body that the disk has lost or damaged. No peer would answer its parcel, so it
-    /// would hold up the reports behind it at every meeting.
-    fn best_offer(&self, peer: u32) -> Result<Option<(ReportId, Body)>> {
+    /// Starts on the best offer. It passes over a body that the disk has lost or damaged, which would
+    /// hold up the reports behind it at every meeting.
+    fn send_next(&mut self, peer: u32) -> Result<Option<Packet>> {
         for offer in self.courier.offers(peer)? {
-            if let Some(body) = self.whole_body(&offer.report)? {
-                return Ok(Some((offer.report.id, body.clone())));
+            match self.start(peer, &offer) {
+                Ok(packet) => {
+                    self.commit(Changes::default())?;
+                    return Ok(Some(packet));
+                }
+                Err(error) => match error.downcast_ref() {
+                    Some(stet::Error::Failed(Problem::Damaged)) => continue,
+                    // What was heard was a repeat, and the reply to what's open is still to come.
+                    Some(stet::Error::Failed(Problem::TransferOpen)) => break,
+                    _ => return Err(error),
+                },
             }
         }
         Ok(None)
+    }
+
+    /// Returns an offer's parcel or its next piece, or fails with `Damaged` if its body isn't whole.
+    fn start(&mut self, peer: u32, offer: &Offer) -> Result<Packet> {
+        let id = offer.report.id;
+        let damaged = stet::Error::Failed(Problem::Damaged);
+        if offer.is_in_pieces {
+            let body = self.disk.bodies().get(&id).ok_or(damaged)?;
+            let piece = self.courier.start_piece(peer, &id, &body.contents, body.checksum)?;
+            Packet::new(Message::Piece(piece), None)
+        } else {
+            let body = self.whole_body(&offer.report)?.ok_or(damaged)?.clone();
+            Packet::new(Message::Parcel(self.courier.start_transfer(peer, &id)?), Some(body))
+        }
     }
 
     /// Returns a report's body, unless the disk has lost or damaged it.

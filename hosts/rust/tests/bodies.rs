@@ -2,7 +2,7 @@
 
 use patrol::{meet, Body, Daemon, Packet, Result};
 use std::time::{SystemTime, UNIX_EPOCH};
-use stet_courier::{Courier, Settings, Urgency};
+use stet_courier::{decode, encode, Courier, Message, Settings, Summary, Urgency};
 
 const NOW: SystemTime = UNIX_EPOCH;
 const UNBROKEN: usize = usize::MAX;
@@ -74,6 +74,15 @@ fn a_body_that_a_carriers_disk_damaged_gets_no_receipt_and_holds_nothing_up() ->
     Ok(())
 }
 
+/// Returns a greeting that reads as an earlier build's does, so that long reports are sent whole.
+fn earlier_greeting(daemon: &mut Daemon, peer: u32) -> Result<Packet> {
+    let Message::Summary(summary) = decode(&daemon.greet(peer, NOW)?.message)? else {
+        panic!("a summary was sent")
+    };
+    let message = encode(&Message::Summary(Summary { parts: None, ..summary }))?;
+    Ok(Packet { message, body: None })
+}
+
 #[test]
 fn a_long_body_gets_a_receipt_if_it_arrives_whole_and_only_then() -> Result<()> {
     // A photo, and the longest report that fits in the vehicle.
@@ -82,7 +91,7 @@ fn a_long_body_gets_a_receipt_if_it_arrives_whole_and_only_then() -> Result<()> 
         let mut base = Daemon::new(Courier::base(0)?)?;
         let photo: Vec<u8> = (0..size).map(|at| (at % 251) as u8).collect();
         let id = ranger.write(Urgency::Routine, &photo, NOW)?;
-        let parcel = ranger.hear(&base.greet(1, NOW)?, NOW)?.expect("a parcel");
+        let parcel = ranger.hear(&earlier_greeting(&mut base, 1)?, NOW)?.expect("a parcel");
 
         let before = base.disk.writes();
         for at in [0, 4096, size - 1] {
