@@ -1,4 +1,4 @@
-//! Plays one story many times, and each time fails a different write to a disk. The daemon then
+//! Plays each story many times, and each time fails a different write to a disk. The daemon then
 //! either crashes or carries on. After each step, the rules have to hold of what's on the disks.
 
 use patrol::disk::{Fault, Progress};
@@ -20,7 +20,19 @@ enum Mishap {
     Failures(usize),
 }
 
+#[derive(Clone, Copy)]
+struct Story {
+    /// A report's body has this many of each byte of its text.
+    stretch: usize,
+    play: fn(&mut Park) -> Result<Vec<String>>,
+}
+
+const SHORT_REPORTS: Story = Story { stretch: 1, play: Park::play_story };
+const LONG_REPORTS: Story = Story { stretch: 200, play: Park::play_story };
+const PARTS: Story = Story { stretch: 200, play: Park::play_story_of_parts };
+
 struct Park {
+    stretch: usize,
     stations: Vec<Daemon>,
     mishap: Mishap,
     /// The reports that were saved, whether or not the ranger was told so.
@@ -31,21 +43,36 @@ struct Park {
 }
 
 impl Park {
-    fn new(mishap: Mishap) -> Result<Park> {
+    fn new(stretch: usize, mishap: Mishap) -> Result<Park> {
+        let settings = Settings::with_defaults(40 * stretch);
         let mut stations = vec![Daemon::new(Courier::base(BASE as u32)?)?];
         for id in [RANGER, COUNTER, TRUCK] {
-            stations.push(Daemon::new(Courier::vehicle(id as u32, &Settings::with_defaults(40))?)?);
+            stations.push(Daemon::new(Courier::vehicle(id as u32, &settings)?)?);
         }
-        Ok(Park { stations, mishap, written: BTreeMap::new(), sent: Vec::new(), failed_steps: 0 })
+        Ok(Park {
+            stretch,
+            stations,
+            mishap,
+            written: BTreeMap::new(),
+            sent: Vec::new(),
+            failed_steps: 0,
+        })
     }
 
     fn saved(&self, at: usize) -> Result<Courier> {
         Ok(Courier::restore(self.stations[at].disk.state())?)
     }
 
-    fn bodies_at(&self, at: usize) -> Vec<&str> {
-        let bodies = self.stations[at].disk.bodies().values();
-        bodies.map(|body| std::str::from_utf8(&body.contents).expect("text")).collect()
+    fn body_of(&self, text: &str) -> Vec<u8> {
+        text.bytes().map(|byte| vec![byte; self.stretch]).collect::<Vec<_>>().concat()
+    }
+
+    fn text_of(&self, bytes: &[u8]) -> String {
+        bytes.iter().step_by(self.stretch).map(|&byte| char::from(byte)).collect()
+    }
+
+    fn bodies_at(&self, at: usize) -> Vec<String> {
+        self.stations[at].disk.bodies().values().map(|body| self.text_of(&body.contents)).collect()
     }
 
     /// Takes one step of a daemon. Returns none if its disk failed.
@@ -75,7 +102,8 @@ impl Park {
         Ok(answer)
     }
 
-    /// Before a daemon sends anything, its state is saved, and it has no body that it shouldn't.
+    /// Before a daemon sends anything, its state is saved, and it has no body or part that it
+    /// shouldn't.
     fn check_is_tidy(&self, at: usize) -> Result<()> {
         let Daemon { courier, disk, .. } = &self.stations[at];
         assert!(courier.save()? == disk.state(), "station {at} is ahead of its disk");
@@ -84,6 +112,8 @@ impl Park {
                 if at == BASE { courier.has_receipt(id)? } else { courier.holds(id)? };
             assert!(is_wanted, "station {at} kept the body of {id:?}");
         }
+        let parts = courier.parts()?;
+        assert!(disk.parts().keys().eq(parts.iter().map(|part| &part.report.id)));
         Ok(())
     }
 
@@ -102,10 +132,16 @@ impl Park {
                 assert!(*total <= if report.urgency == Urgency::Urgent { 8 } else { 4 });
             }
 
+            for part in saved.parts()? {
+                let (id, arrived) = (part.report.id, part.arrived);
+                let confirmed = &self.body_of(self.written[&id])[..arrived];
+                assert!(self.stations[at].disk.parts()[&id].starts_with(confirmed));
+            }
+
             for (id, text) in &self.written {
                 let has_body = |at: usize| {
                     let body = self.stations[at].disk.bodies().get(id);
-                    body.is_some_and(|body| body.contents == text.as_bytes())
+                    body.is_some_and(|body| body.contents == self.body_of(text))
                 };
                 let (holds, has_receipt) = (saved.holds(id)?, saved.has_receipt(id)?);
                 assert!(!holds || has_body(at), "station {at} has lost the body of {id:?}");
@@ -120,7 +156,8 @@ impl Park {
         let author = at as u32;
         let number = 1 + self.written.keys().filter(|id| id.author == author).count();
         let id = ReportId { author, number };
-        let answer = self.step(at, |daemon| daemon.write(urgency, text.as_bytes(), NOW))?;
+        let body = self.body_of(text);
+        let answer = self.step(at, |daemon| daemon.write(urgency, &body, NOW))?;
         assert!(answer.is_none_or(|answer| answer == id));
         if answer.is_some() || self.saved(at)?.holds(&id)? {
             self.written.insert(id, text);
@@ -129,12 +166,18 @@ impl Park {
     }
 
     fn meet(&mut self, first: usize, second: usize) -> Result<()> {
+        self.meet_for(first, second, usize::MAX)
+    }
+
+    /// Has a meeting that ends after the summaries and `packets` more.
+    fn meet_for(&mut self, first: usize, second: usize, packets: usize) -> Result<()> {
         let mut air = VecDeque::new();
         for (at, peer) in [(first, second), (second, first)] {
             let greeting = self.step(at, |daemon| daemon.greet(peer as u32, NOW))?;
             air.extend(greeting.map(|packet| (peer, packet)));
         }
-        while let Some((at, packet)) = air.pop_front() {
+        for _ in 0..packets.saturating_add(air.len()) {
+            let Some((at, packet)) = air.pop_front() else { break };
             let answer = self.step(at, |daemon| daemon.hear(&packet, NOW))?.flatten();
             air.extend(answer.map(|packet| (first + second - at, packet)));
             self.sent.push((at, packet));
@@ -167,6 +210,29 @@ impl Park {
         events.into_iter().map(play).collect()
     }
 
+    /// Has a part stored or deleted in each way that one can be on a sound disk. Returns the truck's
+    /// parts after each event.
+    fn play_story_of_parts(&mut self) -> Result<Vec<String>> {
+        let events: [fn(&mut Park) -> Result<()>; 11] = [
+            |park| park.write(COUNTER, Urgency::Routine, "41 oryx at the north pan"),
+            |park| park.meet_for(COUNTER, TRUCK, 2),
+            |park| park.write(RANGER, Urgency::Urgent, "The pump at Okondeka is broken"),
+            |park| park.meet_for(RANGER, TRUCK, 1),
+            |park| park.meet_for(RANGER, TRUCK, 2),
+            |park| park.write(TRUCK, Urgency::Routine, "Snare found"),
+            |park| park.meet_for(COUNTER, TRUCK, 2),
+            |park| park.meet_for(COUNTER, BASE, 1),
+            |park| park.meet(COUNTER, BASE),
+            |park| park.meet(COUNTER, TRUCK),
+            |park| park.meet_for(RANGER, BASE, 1),
+        ];
+        let play = |event: fn(&mut Park) -> Result<()>| {
+            event(self)?;
+            Ok(self.stations[TRUCK].disk.parts().values().map(|part| self.text_of(part)).collect())
+        };
+        events.into_iter().map(play).collect()
+    }
+
     /// Mends the disks, repeats every packet, and brings each vehicle home.
     fn finish(&mut self) -> Result<()> {
         self.stations.iter_mut().for_each(|daemon| daemon.disk.fault = None);
@@ -185,7 +251,7 @@ impl Park {
 #[test]
 fn the_story_has_bodies_dropped_by_an_arrival_and_a_write_and_cleared_by_both_receipts(
 ) -> Result<()> {
-    let mut park = Park::new(Mishap::Crash)?;
+    let mut park = Park::new(1, Mishap::Crash)?;
     let mut truck = park.play_story()?;
     truck.dedup();
     assert_eq!(
@@ -203,9 +269,28 @@ fn the_story_has_bodies_dropped_by_an_arrival_and_a_write_and_cleared_by_both_re
     park.finish()
 }
 
+#[test]
+fn the_other_story_has_parts_dropped_by_a_piece_and_a_write_and_cleared_by_a_receipt() -> Result<()>
+{
+    let mut park = Park::new(PARTS.stretch, Mishap::Crash)?;
+    let mut truck = park.play_story_of_parts()?;
+    truck.dedup();
+    assert_eq!(
+        truck,
+        ["", "41 oryx at", "The pump a", "The pump at Okondeka", "", "41 oryx at", ""]
+    );
+    park.finish()
+}
+
 fn fail_each_write(mishap: Mishap) -> Result<()> {
-    let mut calm = Park::new(mishap)?;
-    calm.play_story()?;
+    [SHORT_REPORTS, LONG_REPORTS, PARTS]
+        .into_iter()
+        .try_for_each(|story| fail_each_write_of(story, mishap))
+}
+
+fn fail_each_write_of(Story { stretch, play }: Story, mishap: Mishap) -> Result<()> {
+    let mut calm = Park::new(stretch, mishap)?;
+    play(&mut calm)?;
     let length = if let Mishap::Failures(count) = mishap { count } else { 1 };
 
     for (at, daemon) in calm.stations.iter().enumerate() {
@@ -213,10 +298,10 @@ fn fail_each_write(mishap: Mishap) -> Result<()> {
         for first in 1..daemon.disk.writes() {
             for progress in [Progress::Nothing, Progress::Half, Progress::All] {
                 println!("station {at}, write {first}, {progress:?}");
-                let mut park = Park::new(mishap)?;
+                let mut park = Park::new(stretch, mishap)?;
                 park.stations[at].disk.fault =
                     Some(Fault { writes: first..first + length, progress });
-                park.play_story()?;
+                play(&mut park)?;
                 assert!(park.failed_steps > 0, "the failure went unnoticed");
                 park.finish()?;
             }
