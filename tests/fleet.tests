@@ -1,28 +1,57 @@
 // Runs a small fleet whose meetings overlap, over a radio that loses, delays and repeats messages.
-// Its stations restart now and then. The rules are checked from outside, against the bodies that
-// each daemon would be storing.
+// Its stations restart now and then. The rules are checked from outside, against the bodies and
+// parts that each daemon would be storing.
 
 import random
-import ../courier { Courier, Settings, decode, encode }
-import ../core/messages { Message }
+import ../courier { Arrival, Courier, Settings, body_checksum, decode, encode }
+import ../core/messages { Message, Parcel, Piece }
 import ../core/reports { Allowance, Report, ReportId, StationId, Urgency }
 
 const vehicle_count = 4
+
+data StoredPart {
+  report: Report,
+  confirmed: Int = 0,
+  bytes: List<u8> = [],
+  is_damaged: Bool = false,
+}
+
+fn body_of(report: Report) -> List<u8> {
+  List.filled_by(report.size, at => u8((at + 31 * Int(report.id.author) + report.id.number) % 251))
+}
+
+fn next_piece(edit sender: Courier, peer: StationId, report: Report) -> Piece {
+  body = body_of(report)
+  sender.start_piece(peer, report.id, body, body_checksum(report.id, body))
+}
 
 data Station {
   courier: Courier,
   // What a vehicle was started with. A base has none.
   settings: Settings?,
   bodies: Map<ReportId, Report> = Map(),
+  parts: Map<ReportId, StoredPart> = Map(),
   receipts: Set<ReportId> = Set(),
 }
 
 fn Station.capacity(self) -> Int { @settings?.capacity else 0 }
 
+fn Station.bytes_taken(self) -> Int {
+  @bodies.values().sum(body => body.size) + @parts.map((_, part) => part.report.size).sum()
+}
+
+fn Station.confirmed(self, id: ReportId) -> Int { @parts.get(id)?.confirmed else 0 }
+
+fn Station.delete(edit self, id: ReportId) {
+  expect (@bodies.swap_remove(id) is none) != (@parts.swap_remove(id) is none)
+}
+
 data Fleet {
   // The bases come first.
   stations: List<Station>,
   base_count: Int,
+  // Each report's size is from 1 to 40 times this.
+  unit: Int = 1,
   now: Moment = Moment.from_seconds(1_800_000_000),
   // Every message that was ever sent. Any of them can be heard at any time.
   air: List<Message> = [],
@@ -76,26 +105,35 @@ fn Fleet.write(edit self, author: StationId, urgency: Urgency, size: Int) {
 }
 
 fn Fleet.store(edit self, at: StationId, report: Report, dropped: [ReportId]) {
-  capacity = @stations[at].capacity()
-  edit bodies = @stations[at].bodies
-  bytes_missing = bodies.values().sum(body => body.size) + report.size - capacity
-  expect dropped.is_empty() == (bytes_missing <= 0)
-  expect dropped == drops_for(bytes_missing, bodies.values().filter(body => body.id.author != at))
-
-  loses_urgent = dropped.any(id => bodies[id].urgency == :urgent)
-  for id in dropped { bodies.swap_remove(id) }
-  expect bodies.put(report.id, report) is none
-  if loses_urgent {
-    expect bodies.all((id, body) => id.author == at or body.urgency == :urgent)
-  }
-
-  @thinned.extend(dropped)
+  @make_room(at, report, dropped)
+  expect @stations[at].bodies.put(report.id, report) is none
 }
 
-// Lists the carried reports that give way: routine ones first, the oldest first, and just enough.
-fn drops_for(bytes_missing: Int, carried: [Report]) -> List<ReportId> {
+fn Fleet.make_room(edit self, at: StationId, report: Report, dropped: [ReportId]) {
+  edit station = @stations[at]
+  bytes_missing = station.bytes_taken() + report.size - station.capacity()
+  carried = station.bodies.values().filter(body => body.id.author != at)
+  expect dropped.is_empty() == (bytes_missing <= 0)
+  expect dropped == drops_for(bytes_missing, station.parts.map((_, part) => part.report), carried)
+
+  copies = dropped.filter(id => station.bodies.has(id))
+  loses_urgent = copies.any(id => station.bodies[id].urgency == :urgent)
+  for id in dropped { station.delete(id) }
+  if loses_urgent {
+    expect station.bodies.all((id, body) => id.author == at or body.urgency == :urgent)
+  }
+
+  @thinned.extend(copies)
+}
+
+// Lists what gives way: routine before urgent, then parts before copies, then the oldest first, and
+// just enough.
+fn drops_for(bytes_missing: Int, parts: [Report], carried: [Report]) -> List<ReportId> {
   var dropped = List<ReportId>(), freed = 0
-  for report in carried.sorted_by(each => (each.urgency == :urgent, each.written, each.id)) {
+  in_order = (parts + carried).sorted_by(
+    each => (each.urgency == :urgent, carried.has(each), each.written, each.id)
+  )
+  for report in in_order {
     if freed >= bytes_missing { break }
     dropped.push(report.id)
     freed += report.size
@@ -114,14 +152,26 @@ fn Fleet.send(edit self, at: StationId, peer: StationId) -> Bool {
   expect offers.map(offer => offer.report.urgency == :routine).is_sorted()
 
   offer = offers.first() else return false
-  parcel = @stations[at].courier.start_transfer(peer, offer.report.id) catch problem {
+  message = @start(at, peer, offer.report) catch problem {
     expect problem == :transfer_open
     return false
   }
 
+  parcel = match message {
+    :parcel(whole) => whole
+    :piece(piece) => piece.parcel
+    else => panic("a transfer was started")
+  }
+
   expect parcel.terms == offer.terms and parcel.report == @stations[at].bodies[offer.report.id]
-  @air.push(:parcel(parcel))
+  @air.push(message)
   true
+}
+
+fn Fleet.start(edit self, at: StationId, peer: StationId, report: Report) -> Message {
+  edit courier = @stations[at].courier
+  if report.size > 2000 { return :piece(next_piece(edit courier, peer, report)) }
+  :parcel(courier.start_transfer(peer, report.id))
 }
 
 // Lets a message arrive. An age of 0 is the latest.
@@ -160,33 +210,87 @@ fn Fleet.handle(edit self, message: Message) {
   match message {
     :summary(summary) => {
       edit station = @stations[summary.to]
-      for id in station.courier.hear_summary(summary, @now) {
-        expect station.bodies.swap_remove(id) is not none
-      }
+      for id in station.courier.hear_summary(summary, @now) { station.delete(id) }
     }
     :parcel(parcel) => {
       is_news_at_base =
         parcel.to < @base_count and not @stations[parcel.to].courier.has_receipt(parcel.report.id)
       arrival = @stations[parcel.to].courier.receive(parcel)
       expect (arrival.reply.outcome == :delivered) == is_news_at_base
-      match arrival.reply.outcome {
-        :carried => {
-          @store(parcel.to, parcel.report, arrival.dropped)
-          @note_crossing(parcel.to, parcel.from, parcel.report.id)
-        }
-        :delivered => expect @deliveries.add((parcel.to, parcel.report.id))
-        else => expect arrival.dropped.is_empty()
-      }
-
-      @air.push(:reply(arrival.reply))
+      @answer(parcel, arrival)
     }
-    :piece(_) => panic("these reports are all short")
+    :piece(piece) => @handle_piece(piece)
     :reply(reply) => {
       edit station = @stations[reply.to]
-      if station.courier.finish_transfer(reply) is some(id) {
-        expect station.bodies.swap_remove(id) is not none
-      }
+      if station.courier.finish_transfer(reply) is some(id) { station.delete(id) }
     }
+  }
+}
+
+fn Fleet.handle_piece(edit self, piece: Piece) {
+  (at, report) = (piece.parcel.to, piece.parcel.report)
+  var part = @stations[at].parts.get(report.id) else StoredPart { report }
+  arrival = @stations[at].courier.receive_piece(piece, part.bytes)
+  if arrival.reply.outcome is :carried | :delivered {
+    expect part.bytes + piece.contents == body_of(report) and arrival.part == :delete
+  } else {
+    expect arrival.part != :delete or part.is_damaged
+  }
+
+  if arrival.part == :delete { @stations[at].delete(report.id) }
+  if arrival.part != :extend { return @answer(piece.parcel, arrival) }
+
+  expect piece.start == part.confirmed
+  if piece.start == 0 and at >= @base_count {
+    @make_room(at, report, arrival.dropped)
+  } else {
+    expect arrival.dropped.is_empty()
+  }
+
+  part.confirmed += 2000
+  part.bytes.extend(piece.contents)
+  @stations[at].parts[report.id] = part
+  @air.push(:reply(arrival.reply))
+}
+
+fn Fleet.answer(edit self, parcel: Parcel, arrival: Arrival) {
+  match arrival.reply.outcome {
+    :carried => {
+      @store(parcel.to, parcel.report, arrival.dropped)
+      @note_crossing(parcel.to, parcel.from, parcel.report.id)
+    }
+    :delivered => expect @deliveries.add((parcel.to, parcel.report.id))
+    else => expect arrival.dropped.is_empty()
+  }
+
+  @air.push(:reply(arrival.reply))
+}
+
+// Deletes or alters one of a station's parts, if it has any.
+fn Fleet.damage_part(edit self, at: StationId, edit rng: random.Rng) {
+  ids = @stations[at].parts.keys()
+  id = rng.choice(ids) else return
+  edit part = @stations[at].parts[id]
+  if part.is_damaged { return }
+
+  part.is_damaged = true
+  if rng.below(2) == 0 { part.bytes.clear() } else { part.bytes[rng.below(part.confirmed)] ^= 1 }
+}
+
+// Checks that a meeting that has just begun goes on from what the peer has confirmed.
+fn Fleet.check_resumes(self, at: StationId, peer: StationId) {
+  reports = @stations[at].courier.offers(peer).map(offer => offer.report)
+  expect reports.map(report => (report.urgency == :routine, report.size > 2000)).is_sorted()
+
+  long = reports.filter(report => report.size > 2000)
+  expect long == long.sorted_by(report => {
+    left = report.size - @stations[peer].confirmed(report.id)
+    (report.urgency == :routine, left, report.written, report.id)
+  })
+
+  if long.first() is some(report) {
+    var sender = copy @stations[at].courier
+    expect next_piece(edit sender, peer, report).start == @stations[peer].confirmed(report.id)
   }
 }
 
@@ -195,6 +299,7 @@ fn Fleet.greet(edit self, first: StationId, second: StationId) {
   @encounter(second, first)
   @hear(1)
   @hear(0)
+  @check_resumes(first, second)
 }
 
 fn Fleet.end_meeting(edit self, at: StationId, peer: StationId) {
@@ -239,6 +344,12 @@ fn Fleet.check_rules(edit self) {
     expect Map.of(station.courier.held(), held => (held.report.id, held.report)) == station.bodies
     expect station.courier.held().map(held => held.report.id).is_sorted()
     expect station.bodies.values().sum(body => body.size) <= station.capacity()
+    expect station.courier.is_base or station.bytes_taken() <= station.capacity()
+    expect station.courier.parts().map(part => (part.report, Int(part.arrived)))
+      == station.parts
+        .map((_, part) => (part.report, part.confirmed))
+        .sorted_by(((report, _)) => report.id)
+    expect not station.parts.any((id, _) => station.courier.has_receipt(id))
 
     receipts =
       Set.of(@written.map(report => report.id).filter(id => station.courier.has_receipt(id)))
@@ -251,19 +362,27 @@ fn Fleet.take_random_step(edit self, edit rng: random.Rng) {
   at = StationId(@base_count + rng.below(vehicle_count))
   peer = StationId((at + 1 + rng.below(@stations.size - 1)) % @stations.size)
   match rng.below(if @base_count > 1 { 18 } else { 17 }) {
-    0 | 1 => @write(at, Urgency.all[rng.below(2)], 1 + rng.below(40))
+    0 | 1 => @write(at, Urgency.all[rng.below(2)], (1 + rng.below(40)) * @unit)
     2 => @encounter(at, peer)
     3 | 4 => @greet(at, peer)
     5 => @end_meeting(at, peer)
     6 => @now += 1h * (rng.below(200) - 50)
     7 | 8 => if not @air.is_empty() { @hear(rng.below(min(@air.size, 6))) }
     9 => if not @air.is_empty() { @hear(rng.below(@air.size)) }
-    10 => @restart(peer)
+    10 => {
+      @restart(peer)
+      @damage_part(peer, edit rng)
+    }
     17 => @greet(0, 1)  // Two bases swap their receipts.
 
     // The radio carries neither the parcel nor its reply, or only the parcel, or both.
     else => if @send(at, peer) {
       for _ in 0..rng.below(3) { @hear(0) }
+
+      // A long report needs several pieces to get anywhere.
+      while @unit > 1 and rng.below(4) > 0 and @send(at, peer) {
+        for _ in 0..2 { @hear(0) }
+      }
     }
   }
 }
@@ -299,6 +418,13 @@ fn Fleet.run(edit self, edit rng: random.Rng) {
   @check_rules()
   expect @delivered().size == @written.size
   expect @stations.all(station => station.bodies.is_empty())
+
+  // Once the receipts have spread, no part is left.
+  for _ in 0..2 {
+    for other in 1..@stations.size { @greet(0, StationId(other)) }
+  }
+
+  expect @stations.all(station => station.parts.is_empty())
 }
 
 test "a fleet with one base and the usual settings keeps the rules, and recovers" (seed: u32) {
@@ -321,5 +447,13 @@ test "so does one with several bases, whose vehicles all have their own settings
   })
 
   var fleet = Fleet.new(2 + rng.below(2), vehicles)
+  fleet.run(edit rng)
+}
+
+test "so does one whose reports are mostly long, and whose disks damage parts" (seed: u32) {
+  set_time_limit(120s)
+  var rng = random.new(seed)
+  var fleet = Fleet.new(1 + rng.below(2), List.filled(vehicle_count, Settings { capacity: 25_000 }))
+  fleet.unit = 200
   fleet.run(edit rng)
 }
