@@ -80,6 +80,10 @@ pub type Courier {
   claim every id, _ in @inventory.copies {
     id.author != @inventory.owner or id.number <= @reports_written
   }
+  claim not @is_base or @inventory.capacity == 0
+  claim every _, part in @inventory.parts.by_id {
+    part.reserved == if @is_base { 0 } else { part.report.size }
+  }
   claim every method { keeps_promises(old self, self) }
   // A report's urgency, size and time never change while it's held.
   claim every method {
@@ -132,6 +136,10 @@ type Saved {
   claim every id, _ in @inventory.copies {
     id.author != @inventory.owner or id.number <= @reports_written
   }
+  claim not @is_base or @inventory.capacity == 0
+  claim every _, part in @inventory.parts.by_id {
+    part.reserved == if @is_base { 0 } else { part.report.size }
+  }
 
 // This records the version of the receipts, so that earlier ones are upgraded. A message leaves the
 // version out, since it would make every summary longer.
@@ -156,9 +164,12 @@ pub spec fn Courier.settings(self) -> Settings {
   }
 }
 
-// Adds up the sizes of the reports that a station holds.
+// Adds up the full sizes of the reports that a station holds or has a part of.
 pub spec fn Courier.bytes_held(self) -> Int {
+  claim @is_base or result <= @inventory.capacity
+
   @inventory.copies.values().sum(held => held.report.size)
+    + @inventory.parts.by_id.values().sum(part => part.report.size)
 }
 
 // Counts this station's copy of a report, and the further ones that it may make.
@@ -277,6 +288,7 @@ pub spec fn Courier.is_up_to_date_on(self, peer: Courier) -> Bool {
     and @meetings.get(peer.id()) is some(meeting)
     and (meeting.peer == :base) == peer.is_base
     and meeting.peer_room == peer.inventory.room()
+    and meeting.peer_takes_pieces
     and every id: ReportId {
       (if peer.holds(id) { meeting.peer_holds.has(id) })
         and not (peer.has_receipt(id) and @holds(id))
@@ -419,6 +431,7 @@ export fn Courier.write(edit self, urgency: Urgency, size: ReportSize, now: Mome
       and held.report
         == Report { id: result.id, urgency, size, written: now, first_allowance: allowed }
       and dropped_fairly(old @inventory, held.report, result.dropped)
+      and has_made_way(old @inventory, @inventory, result.id, result.dropped)
       and every id: ReportId {
         id == result.id or @holds(id) == ((old self).holds(id) and not result.dropped.has(id))
       }
@@ -849,6 +862,8 @@ fn makes_whole_body(piece: Piece, stored: [u8]) -> Bool {
 
 // Returns what to answer a piece that adds nothing, or none if it's to be taken.
 fn Courier.refusal_of(self, piece: Piece) -> Outcome? {
+  claim result is not none or not @holds(piece.parcel.report.id)
+
   arrived = @arrived(piece.parcel.report.id)
   as_whole = @outcome_for(piece.parcel)
   match as_whole {

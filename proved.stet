@@ -8,7 +8,7 @@
 // saves before it sends: either the call was never made, or its message is never heard.
 
 import ./courier { Courier, Problem, Settings, restarted }
-import ./core/messages { Parcel, Reply, Summary }
+import ./core/messages { Parcel, Piece, Reply, Summary }
 import ./core/reports { ReportId, ReportSize, StationId, Urgency }
 import ./core/tickets { Gate, Outbox }
 
@@ -21,6 +21,7 @@ pub type Fleet {
   settings: Map<StationId, Settings> = Map(),
   summaries: List<Summary> = [],
   parcels: List<Parcel> = [],
+  pieces: List<Piece> = [],
   replies: List<Reply> = [],
   // The author's copy and the allowance in its settings, or 0 until the report is written.
   budget: Size = 0,
@@ -55,9 +56,12 @@ pub type Fleet {
   // recall issuing. So one that has kept its state is never told that its id was reused.
   claim is_sent(@stations, @followed) or every summary in @summaries {
     not summary.receipts.has(@followed)
+      and (if summary.parts is some(parts) { not parts.has(@followed) })
       and (summary.to != @followed.author or not summary.holds.has(@followed))
   }
   claim is_sent(@stations, @followed) or every parcel in @parcels { parcel.report.id != @followed }
+  claim is_sent(@stations, @followed)
+    or every piece in @pieces { piece.parcel.report.id != @followed }
   claim is_sent(@stations, @followed) or every reply in @replies { reply.report != @followed }
   claim every summary in @summaries {
     summary.ticket_seen <= gate_at(@stations, summary.to, summary.from).ticket
@@ -65,10 +69,15 @@ pub type Fleet {
   claim every parcel in @parcels {
     parcel.ticket <= gate_at(@stations, parcel.to, parcel.from).ticket
   }
+  claim every piece in @pieces {
+    piece.parcel.ticket <= gate_at(@stations, piece.parcel.to, piece.parcel.from).ticket
+  }
 
   // The rest say why.
   claim is_sent(@stations, @followed) or every id, station in @stations {
-    not station.has_receipt(@followed) and (id == @followed.author or not station.holds(@followed))
+    not station.has_receipt(@followed)
+      and station.part(@followed) is none
+      and (id == @followed.author or not station.holds(@followed))
   }
   claim every id in @delivered_at {
     @stations.get(id) is some(base) and base.has_receipt(@followed)
@@ -104,8 +113,17 @@ pub type Fleet {
   claim every parcel in @parcels {
     is_paid_for(
       parcel,
+      parcel.terms.cost(),
       outbox_at(@stations, parcel.from, parcel.to),
       gate_at(@stations, parcel.to, parcel.from),
+    )
+  }
+  claim every piece in @pieces {
+    is_paid_for(
+      piece.parcel,
+      piece.cost(),
+      outbox_at(@stations, piece.parcel.from, piece.parcel.to),
+      gate_at(@stations, piece.parcel.to, piece.parcel.from),
     )
   }
 
@@ -138,13 +156,11 @@ spec fn is_past_gate(past: Gate, now: Gate) -> Bool {
   past.ticket <= now.ticket and (now.last_taken == past.last_taken or now.last_taken >= past.ticket)
 }
 
-// A parcel whose ticket is still good has its cost in escrow.
-spec fn is_paid_for(parcel: Parcel, outbox: Outbox, gate: Gate) -> Bool {
+// A parcel or a piece whose ticket is still good has its cost in escrow.
+spec fn is_paid_for(parcel: Parcel, cost: Int, outbox: Outbox, gate: Gate) -> Bool {
   parcel.ticket <= outbox.ticket
     and if parcel.ticket == gate.ticket {
-      outbox.escrow is some(escrow)
-        and escrow.id == parcel.report.id
-        and escrow.cost == parcel.terms.cost()
+      outbox.escrow is some(escrow) and escrow.id == parcel.report.id and escrow.cost == cost
     }
 }
 
@@ -208,6 +224,35 @@ pub fn Fleet.receive(edit self, at: StationId, position: Int) {
   @stations[at] = station
 }
 
+pub fn Fleet.start_piece(
+  edit self,
+  at: StationId,
+  peer: StationId,
+  id: ReportId,
+  body: [u8],
+  checksum: u32,
+) {
+  var station = copy (@stations.get(at) else return)
+  piece = station.start_piece(peer, id, body, checksum) catch _ { return }
+  if id == @followed { @under_way[(at, peer)] = piece.cost() }
+  @pieces.push(piece)
+  @stations[at] = station
+}
+
+// `stored` may be anything, so this covers a disk that damages parts.
+pub fn Fleet.receive_piece(edit self, at: StationId, position: Int, stored: [u8]) {
+  piece = @pieces.get(position) else return
+  var station = copy (@stations.get(at) else return)
+  arrival = station.receive_piece(piece, stored) catch _ { return }
+  if arrival.reply.outcome == :carried { @under_way[(piece.parcel.from, at)] = 0 }
+  if arrival.reply.outcome == :delivered and piece.parcel.report.id == @followed {
+    @delivered_at.push(at)
+  }
+
+  @replies.push(arrival.reply)
+  @stations[at] = station
+}
+
 pub fn Fleet.finish_transfer(edit self, at: StationId, position: Int) {
   reply = @replies.get(position) else return
   var station = copy (@stations.get(at) else return)
@@ -227,15 +272,26 @@ pub fn Fleet.restart(edit self, at: StationId) fails Problem {
   claim succeeds
 
   station = @stations.get(at) else return
+  spec before = @stations
   @stations[at] = restarted(station)
+  prove every first: StationId {
+    every second: StationId {
+      gate_at(@stations, first, second) == gate_at(before, first, second)
+        and outbox_at(@stations, first, second) == outbox_at(before, first, second)
+    }
+  }
 }
 
+// A report to try sending. The rest is what the two disks have of it, if it goes in pieces.
+pub data Attempt { id: ReportId, body: List<u8> = [], checksum: u32 = 0, stored: List<u8> = [] }
+
 // Proves that a brief meeting isn't wasted on parcels that are refused. The sender hears the
-// receiver's summary, and then tries any reports in any order, while nothing else happens.
+// receiver's summary, and then tries any reports in any order, while nothing else happens. A piece
+// may add nothing, since its part may be damaged, or may have been dropped since the summary.
 pub fn takes_every_parcel(
   take sender: Courier,
   take receiver: Courier,
-  ids: [ReportId],
+  attempts: [Attempt],
   now: Moment,
 ) -> Bool {
   // A Fleet's links are always like this.
@@ -244,10 +300,19 @@ pub fn takes_every_parcel(
   claim if succeeds { result } else { fails Problem.id_reused }
 
   _ = sender.hear_summary(receiver.encounter(sender.id(), now), now)
-  for id in ids {
+  for attempt in attempts {
     invariant sender.is_up_to_date_on(receiver)
 
-    parcel = sender.start_transfer(receiver.id(), id) catch :not_offered { continue }
+    parcel = sender.start_transfer(receiver.id(), attempt.id) catch problem {
+      match problem {
+        :not_offered => {}
+        :wrong_form => send_piece(edit sender, edit receiver, attempt)
+        else => fail problem
+      }
+
+      continue
+    }
+
     prove parcel.ticket == receiver.gate(parcel.from).ticket
     prove not receiver.has_receipt(parcel.report.id)
     reply = receiver.receive(parcel).reply
@@ -257,4 +322,45 @@ pub fn takes_every_parcel(
   }
 
   true
+}
+
+fn send_piece(edit sender: Courier, edit receiver: Courier, attempt: Attempt) {
+  proved require sender.is_up_to_date_on(receiver)
+
+  claim if succeeds { sender.is_up_to_date_on(receiver) } else { fails Problem.id_reused }
+
+  piece = sender.start_piece(
+    receiver.id(),
+    attempt.id,
+    attempt.body,
+    attempt.checksum,
+  ) catch problem {
+    if problem is :not_offered | :wrong_form | :damaged { return }
+    fail problem
+  }
+
+  reply = receiver.receive_piece(piece, attempt.stored).reply
+  prove reply.gate.ticket > sender.outbox(reply.from).ticket
+  _ = sender.finish_transfer(reply)
+}
+
+// Proves that progress isn't lost between meetings, whoever began the part.
+pub fn first_piece_of_meeting(
+  take sender: Courier,
+  edit receiver: Courier,
+  attempt: Attempt,
+  now: Moment,
+) -> Piece {
+  require sender.outbox(receiver.id()).ticket <= receiver.gate(sender.id()).ticket
+
+  claim if succeeds {
+    if (old receiver).part(attempt.id) is some(part) {
+      part.report != result.parcel.report or result.start == part.arrived
+    } else {
+      result.start == 0
+    }
+  }
+
+  _ = sender.hear_summary(receiver.encounter(sender.id(), now), now)
+  sender.start_piece(receiver.id(), attempt.id, attempt.body, attempt.checksum)
 }
