@@ -60,7 +60,7 @@ None.
 - A parcel whose body is cut short or altered counts as lost, and gets no reply.
 - The sample daemon's list of damaged reports has only the vehicle's own, lowest number first, so a
   base lists none. Asking changes nothing, and works even after `id_reused`.
-- One parcel at a time is open from a station to each peer. If the two never meet again, the
+- One parcel or piece at a time is open from a station to each peer. If the two never meet again, the
   allowance that was set aside for it stays there.
 - There may be several bases, and any one's receipt counts. Each reports a report as `delivered` once,
   so two bases may both get it. A base writes no reports.

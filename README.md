@@ -2,7 +2,7 @@
 A library for the Rust daemon in a ranger's vehicle. When two vehicles meet, it decides which field
 reports to hand over first, and how many further copies the other may make. It learns who tends to
 reach base, and clears old copies as receipts spread back. The daemon keeps the radio, the clock and
-the reports' bodies.
+the reports' bodies. A long report, such as one with a photo, goes in pieces that resume later.
 
 ## Try it
 ```sh
@@ -52,9 +52,9 @@ the radio, and `save` and `Courier::restore` do the same for the state.
 
 **Start a real daemon from [hosts/rust/src/lib.rs](hosts/rust/src/lib.rs),** since the rules below
 depend on it doing these things:
-- **Save before you send.** After each call that changes the courier, store any new body, then store
-  `save()`, and only then send the message and delete the bodies that the call named. If storing
-  fails, send nothing, and restore the last state that was saved.
+- **Save before you send.** After each call that changes the courier, store any new body or piece, then
+  store `save()`, and only then send the message and delete the bodies and parts that the call named.
+  If storing fails, send nothing, and restore the last state that was saved.
 - **Call `receive` only with a whole, checked body.** The author makes a `body_checksum`, which is
   stored and sent with the body from then on. Check `is_whole_body` before you send a body, and
   before you receive its parcel.
@@ -72,52 +72,84 @@ can't send them, so a real daemon has to show this list, and the ranger can then
 new report. Base may then get both, since a good copy may already be on its way. A damaged report stays
 held and listed, and keeps its space, until its own receipt arrives.
 
-The capacity counts only the bodies that are held. Leave room on the disk for the state, and for one
-more body, since a new one is stored before those that it displaces are deleted.
+The capacity counts only the bodies that are held, and each part as its whole body. Leave room on the
+disk for the state, and for one more body, since a new one is stored before its part, or whatever it
+displaces, is deleted.
 
 If a transfer breaks, there's nothing to do. Its allowance is set aside, and the next meeting of those
-two shows whether to give it back. The daemon may skip an offer, such as one that's too long to send.
+two shows whether to give it back. The daemon may skip an offer.
 Offers change as the peer fills up, so `start_transfer` can refuse one with `NotOffered`. The sample
 only looks at them when it hears a summary or a reply. A daemon that stays in range, as at base, should
 also look when it gets a new report.
 
+## Long reports
+A report of more than 2,000 bytes goes in pieces of 2,000, each with its own reply. What has arrived is
+a *part*. The receiver keeps it across meetings and restarts, and any station that may offer it the
+report goes on from its end. A part isn't offered to anyone and gets no receipt, and only the last piece
+costs any allowance.
+- **To send** an offer that `is_in_pieces`, give its body and checksum to `start_piece`, in place of
+  `start_transfer`. It returns the next piece, or `Damaged` if the body isn't whole. A piece's bytes are
+  inside its message, so `decode` refuses one that's damaged on the air. Give the reply to
+  `finish_transfer`, and look at the offers again.
+- **To receive** a piece, give it to `receive_piece`, with what the disk has of its part. `Arrival.part`
+  says whether to write the piece at its `start`, delete the part, or leave it. If the outcome is
+  `Carried` or `Delivered`, first store the body, which is the part up to `start` and then the piece. A
+  part that's missing, or fails its author's checksum, is thrown away, and the report starts again.
+- **To delete** a report that a call lists as dropped or cleared, delete its part if it has one, and
+  otherwise its body. No report has both. A whole parcel can end a part too, so heed its `Arrival.part`.
+- **To see what's coming,** call `parts`. It gives each part's report, and the bytes that have arrived.
+
+A piece and its reply take about 125 bytes besides the contents, so a meeting needs some 2,125 bytes after
+its summaries to move a long report on.
+
 ## While a fleet is partly updated
-This build reads every earlier state and message. An earlier build reads its parcels and replies, but
-**refuses its summary as `Damaged` whenever the sender's receipts have a gap,** which is common. It
-never reads a wrong receipt from one, and no report is lost. But in such a meeting:
-- The updated station still hands over its reports, and learns the other's receipts.
+**Update the vehicles first, and the bases last.** Every vehicle can then deliver to base throughout.
+
+This build reads every earlier state and message, including a long report that's sent whole. An earlier
+build reads its parcels and the replies to them, but **refuses all of its summaries and pieces as
+`Damaged`.** It never takes a piece for a report, and no report is lost. In a meeting of the two:
+- The updated station still hands over its reports, and learns the other's receipts. It sends long
+  reports whole, so those start from nothing if they break.
 - The other hands over nothing, even to base, and learns no receipts, so it frees no space.
 
-So **update the vehicles first, and the bases last.** A station's summary stays long until that station
-is updated, and is short from then on. An earlier build can't read the state that this one saves, so
-don't take a station back.
+An earlier build can't read the state that this one saves, so don't take a station back.
 
 ## What's proved
-For any number of vehicles and bases, with any settings, however their messages are lost, delayed,
-reordered or repeated, and whenever they restart (proved.stet):
+For any number of vehicles and bases, with any settings, however their messages and pieces are lost,
+delayed, reordered or repeated, whatever their disks do to parts, and whenever they restart (proved.stet):
 - A report's copies and allowances, in vehicles and on the air, never add up to more than the one copy
   and the allowance in its author's settings.
 - Until a base has answered `delivered` for a report, nobody has a receipt for it, and its author
   still holds it. Only a base gives that answer, and each does so at most once.
-- The reports in a vehicle never take more than the capacity in its settings.
+- The reports in a vehicle, with each part at its full size, never take more than the capacity in its
+  settings.
 - No message from another station tells one that has kept its state that its id was reused.
 
 For each call:
 - A new report begins with the allowance in the settings, and is accepted whenever it fits beside the
   vehicle's own. Its urgency, size and time never change.
 - An author keeps its report until it has the receipt, and no receipt is ever forgotten. No message
-  makes it give up a report that it has never put in a parcel, even if it has lost some of its state.
-  A report in a state that the first build saved counts as sent.
+  makes it give up a report that it has never put in a parcel or a piece, even if it has lost some of its
+  state. A report in a state that the first build saved counts as sent.
 - A copy leaves a vehicle only for a receipt, or for a new report that didn't fit, and the call names
-  it. An urgent carried report is dropped only if every routine carried one is too.
-- A summary tells just what the station holds and has receipts for. It and each reply tell the room
-  that's left. A station that accepts a summary gains just those receipts, so none for a report in a gap.
+  it. A copy is dropped only if every part of its urgency is too, and an urgent copy or part only if
+  every routine part and carried routine copy is.
+- A piece is taken exactly when its whole report would be, and it begins where a sound part ends, or at
+  0 if there's none. Only a first piece displaces anything, and never at base.
+- A part stays as it is until it grows by a piece, is dropped or found damaged, or is cleared by a
+  receipt or the whole report. The call says so. A piece that's sent straight after a fresh summary
+  begins where the peer's part ends, whoever began that, and is those bytes of the sender's body.
+- Pieces make a copy or earn a receipt only at the last, and only if the bytes that they add up to pass
+  `is_whole_body`, which is checked each time. No piece is made from a body that doesn't pass it.
+- A summary tells just what the station holds and has receipts for, and where its parts end. It and each
+  reply tell the room that's left. A station that accepts a summary gains just those receipts, so none
+  for a report in a gap.
 - Urgent reports are offered before routine ones, and base is offered everything that's held. A
   vehicle is offered just the reports that the rules in NOTES.md allow for the two scores, less those
   that it last said it has or has no room for, or has since sent. A summary or a reply whose ticket is
   no newer than one that was heard before doesn't change what an open meeting knows of that.
-- The outcome is `delivered` exactly when the receiver is a base that had no receipt for the report.
-  A vehicle carries a report exactly when it's new to it, fits, and comes on a good ticket.
+- A parcel's outcome is `delivered` exactly when the receiver is a base that had no receipt for the report.
+  A vehicle carries one exactly when it's new to it, fits, and comes on a good ticket.
 - Once it's decoded, a message is refused only if it's misaddressed or shows that an id was reused. A
   call that's refused changes nothing.
 - What `save` returns can be restored, and only the meetings are lost. A message decodes as it was
@@ -125,29 +157,33 @@ For each call:
 
 Once a sender has heard a summary, the receiver takes every parcel that it sends, as long as no message
 is lost, nothing else happens at either station, and neither finds that its id was reused. That leaves
-out the usual meeting, in which both send at once.
+out the usual meeting, in which both send at once. It leaves out pieces too, whose parts may have been
+damaged or dropped.
 
 **Where the proofs stop.** They're about the library, which never stores a body. They take it that the
 daemon does the four things above, and that each message that's decoded is one that was sent. They
 cover a crash only if the daemon saves before it sends.
 
 ## What's only tested
-- That the checksums catch an altered message, state or body. Each is a CRC-32, which misses about one
-  random change in four billion.
+- That the checksums catch an altered message, state, part or body, and so that a report that's put
+  together from pieces is what its author wrote. Each is a CRC-32, which misses about one random change
+  in four billion.
+- That no confirmed piece is sent again, over a whole series of meetings.
 - That a broken transfer's allowance does come back, and that reports do get through in the end, even
   past longer ones of their urgency when every meeting is brief.
-- The learning, the size of each share, the order of offers and of drops within an urgency, and that
-  dropping stops as soon as there's room.
+- The learning, the size of each share, the order of offers within an urgency, that the oldest is
+  dropped first, and that dropping stops as soon as there's room.
 - That an earlier build's states and summaries are still read, and that a parcel keeps its bytes. That
-  an earlier build reads a summary exactly or refuses it is tested with a copy of that build's types.
-- How many bytes a summary takes, and that it's never longer than an earlier build's.
+  an earlier build refuses a summary or a piece is tested with a copy of one such build's types.
+- How many bytes a summary takes, which is 3 more than an earlier build's, and about 10 for each part.
 - The Rust daemon, whose disk and radio are simulated. Its tests cut a meeting at every byte, and damage
-  bodies on the air and on a disk, and check which reports it then lists. The longest body that they
-  send is 1,000,000 bytes. They also fail each write of one story, with and without a crash, and check
-  that it stops after `IdReused`. A crash before it has marked that on its disk forgets it. The
-  simulated disk never fails a read, or loses a write that it has confirmed.
+  bodies, pieces and parts, and check which reports it then lists. The longest body that they send is
+  1,000,000 bytes. They also fail each write of three stories, two of them with pieces, with and without
+  a crash, and check that it stops after `IdReused`. A crash before it has marked that on its disk
+  forgets it. The simulated disk never fails a read, or loses a write that it has confirmed.
 
 Arguments' ranges are checked on every call. A summary, a list of offers and a saved state each grow
 with the number of reports held. A summary and the state also grow by a few bytes for each gap in an
 author's delivered reports, however many follow it. The largest backlog that's tested is 10,000
-reports, with 5,000 gaps.
+reports, with 5,000 gaps. A sender checks the whole body before each piece, so that work grows with the
+square of a report's size. It's about 13 ms in all for 1,000,000 bytes, and 1 s for 10,000,000.
