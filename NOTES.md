@@ -20,10 +20,17 @@ None.
    was dropped or damaged.
 9. A report that's put together from pieces is exactly what its author wrote, whoever sent them. Until
    then it's not a copy, and gets no receipt.
+10. Once I've raised a report, it stays urgent in my vehicle until its receipt arrives.
+11. A raised report is still the same report: one receipt clears every copy, routine or urgent.
 
 ## Other rules
 - An allowance counts further copies. Handing a report to a vehicle costs one, plus the allowance that
   goes with it. Routine reports begin with 3 and urgent ones with 7, unless the settings say otherwise.
+- Only its author raises a report, while it holds it. Just its urgency changes, so it keeps a routine
+  report's allowance. If its transfer broke while it was routine, that still counts in the order of offers.
+- Copies that were handed over before a raise stay routine, and so does a parcel that was on the air.
+- Routine and urgent pieces of one report go into the same part. The part is urgent from the first urgent
+  piece that it takes, and so is the copy that it becomes, even if a routine carrier finishes it.
 - Delivering to base costs nothing, so a copy with no allowance left waits for base.
 - A routine report goes only to a vehicle whose score is at least as good, and an urgent one to any.
   The last of an allowance is saved for a vehicle whose score is better.
@@ -67,7 +74,7 @@ None.
 - The daemon chooses a station's id. `id_reused` doesn't catch every loss of state under the same id.
 - A station that hears of a report of its own that it doesn't recall sending, or of a ticket that it
   doesn't recall issuing, refuses the message with `id_reused`. The sample daemon then refuses
-  every meeting and new report, and leaves its bodies on the disk.
+  every meeting, new report and raise, and leaves its bodies on the disk.
 - A report whose writing failed on a disk error may have been saved anyway, so a ranger who writes it
-  again may send it twice.
+  again may send it twice. A raise that failed may have been saved too, and is safe to repeat.
 - A vehicle's settings are fixed when it's first started.
