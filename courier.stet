@@ -702,7 +702,8 @@ export fn Courier.receive(edit self, parcel: Parcel) -> Arrival fails Problem {
 
   claim if succeeds and result.reply.outcome == :carried {
     parcel.terms is :carry(allowance)
-      and @inventory.copies.get(parcel.report.id) == Held { report: parcel.report, allowance }
+      and @inventory.copies.get(parcel.report.id)
+        == Held { report: (old self).report_to_keep(parcel.report), allowance }
   }
 
   claim if succeeds {
@@ -739,7 +740,7 @@ export fn Courier.receive(edit self, parcel: Parcel) -> Arrival fails Problem {
 
   @check_parcel(parcel)
 
-  report = parcel.report
+  report = @report_to_keep(parcel.report)
   outcome = @outcome_for(parcel)
   ends_part = outcome is :carried | :delivered and @inventory.parts.has(report.id)
   var dropped = List<ReportId>()
@@ -762,6 +763,7 @@ export fn Courier.receive(edit self, parcel: Parcel) -> Arrival fails Problem {
 // and then the piece's contents.
 export fn Courier.receive_piece(edit self, piece: Piece, stored: [u8]) -> Arrival fails Problem {
   spec id = piece.parcel.report.id
+  spec kept = (old self).report_to_keep(piece.parcel.report)
 
   claim if fails { identical(self, old self) }
   claim succeeds == (old self).will_answer(piece.parcel)
@@ -783,8 +785,18 @@ export fn Courier.receive_piece(edit self, piece: Piece, stored: [u8]) -> Arriva
       result.part == :delete and @part(id) is none and result.reply.outcome == as_whole
     } else {
       result.part == :extend
+        and @part(id)?.report == kept
         and @arrived(id) == piece.start + piece.contents.size
         and result.reply.outcome is :partial(_)
+    }
+  }
+
+  // A raise costs no piece that was confirmed, whichever urgency the part and the piece have.
+  claim if succeeds and (old self).part(id) is some(part) {
+    is_sound =
+      stored.size >= part.arrived and (not piece.is_last() or makes_whole_body(piece, stored))
+    if is_sound and part.report.is_same_as(piece.parcel.report) {
+      @arrived(id) >= part.arrived or result.reply.outcome is :carried | :delivered
     }
   }
 
@@ -796,7 +808,7 @@ export fn Courier.receive_piece(edit self, piece: Piece, stored: [u8]) -> Arriva
   claim if succeeds {
     if result.reply.outcome == :carried {
       piece.parcel.terms is :carry(allowance)
-        and @inventory.copies.get(id) == Held { report: piece.parcel.report, allowance }
+        and @inventory.copies.get(id) == Held { report: kept, allowance }
     } else {
       @inventory.copies.get(id) == (old @inventory).copies.get(id)
     }
@@ -825,7 +837,7 @@ export fn Courier.receive_piece(edit self, piece: Piece, stored: [u8]) -> Arriva
   }
 
   parcel = piece.parcel
-  report = parcel.report
+  report = @report_to_keep(parcel.report)
   @check_parcel(parcel)
 
   if @has_damaged_part(piece, stored) {
@@ -845,13 +857,26 @@ export fn Courier.receive_piece(edit self, piece: Piece, stored: [u8]) -> Arriva
   Arrival { reply: @reply_to(parcel, :partial(end)), dropped, part: :extend }
 }
 
+// Returns a report as this station would store it. One that was sent as routine is urgent if its
+// part is, since that shows that its author has raised it.
+fn Courier.report_to_keep(self, sent: Report) -> Report {
+  claim result.is_same_as(sent)
+  claim (result.urgency == :urgent)
+    == (sent.urgency == :urgent
+      or (@part(sent.id) is some(part)
+        and part.report.is_same_as(sent)
+        and part.report.urgency == :urgent))
+
+  if @part(sent.id)?.report == sent.raised() { sent.raised() } else { sent }
+}
+
 // Says whether a piece shows that this station's part of its report can never be finished. A crash
 // may leave more bytes on the disk than were confirmed, but never fewer.
 fn Courier.has_damaged_part(self, piece: Piece, stored: [u8]) -> Bool {
   part = @part(piece.parcel.report.id) else return false
 
   // Two reports can share an id if their author lost its state.
-  if part.report != piece.parcel.report or stored.size < part.arrived { return true }
+  if not part.report.is_same_as(piece.parcel.report) or stored.size < part.arrived { return true }
   piece.start == part.arrived and piece.is_last() and not makes_whole_body(piece, stored)
 }
 

@@ -355,7 +355,7 @@ pub fn first_piece_of_meeting(
 
   claim if succeeds {
     if (old receiver).part(attempt.id) is some(part) {
-      part.report != result.parcel.report or result.start == part.arrived
+      not part.report.is_same_as(result.parcel.report) or result.start == part.arrived
     } else {
       result.start == 0
     }

@@ -22,10 +22,24 @@ pub type ReportSize = Size where it >= 1
 // What travels with every copy of a report.
 pub data Report {
   id: ReportId,
+  // Its author may raise this, so two copies can differ in it.
   urgency: Urgency,
   size: ReportSize,
   // When it was written, by its author's clock.
   written: Moment,
   // The allowance that its author began with.
   first_allowance: Allowance,
+}
+
+pub fn Report.raised(self) -> Report { Report { ..self, urgency: :urgent } }
+
+// Says whether the two are one report, whether or not either has been raised.
+pub fn Report.is_same_as(self, other: Report) -> Bool {
+  claim result
+    == (@id == other.id
+      and @size == other.size
+      and @written == other.written
+      and @first_allowance == other.first_allowance)
+
+  @raised() == other.raised()
 }

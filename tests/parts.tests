@@ -2,7 +2,7 @@
 
 import ../courier { Arrival, Courier, Settings, body_checksum, decode, encode }
 import ../core/messages { Outcome, Parcel, Piece, Reply }
-import ../core/reports { Report, ReportId }
+import ../core/reports { Report, ReportId, Urgency }
 
 const now = Moment.from_seconds(1_800_000_000)
 const photo = List.filled_by(5000, at => u8(at % 251))
@@ -91,8 +91,42 @@ test "bytes that a crash left after the end of a part don't count" {
 
 test "a part isn't continued by another report that has its id" {
   var station = each(vehicle(), Courier.base(2))
-  _ = send(edit station, 0, Report { ..pump, size: 3000 })
+  other = each(
+    Report { ..pump, size: 3000 },
+    Report { ..pump, written: now - 1h },
+    Report { ..pump, urgency: :routine, first_allowance: 4 },
+  )
+
+  _ = send(edit station, 0, other)
   expect send(edit station, 2000).part == :delete and station.parts() == []
+}
+
+test "routine and urgent pieces make one part, which is urgent from its first urgent piece" {
+  var station = each(vehicle(), Courier.base(2)), expected = Report { ..pump, urgency: :routine }
+  for start in [0, 2000, 4000] {
+    urgency = each(Urgency.all)
+    if urgency == :urgent { expected = pump }
+
+    arrival = send(edit station, start, Report { ..pump, urgency })
+    expect arrival.dropped == []
+    if start < 4000 {
+      expect station.parts().map(part => (part.report, part.arrived)) == [(expected, start + 2000)]
+      expect arrival.reply.room.urgent == if station.is_base or expected == pump { 0 } else { 5000 }
+    } else if station.is_base {
+      expect arrival.reply.outcome == :delivered
+    } else {
+      expect station.held().map(held => held.report) == [expected]
+    }
+  }
+}
+
+test "a whole routine report takes the urgency of its own part, and not of another's with its id" {
+  var station = vehicle()
+  _ = send(edit station, 0)
+  size = each(5000, 3000)
+  _ = station.receive(piece_for(station, 0, Report { ..pump, urgency: :routine, size }).parcel)
+  expect station.held().map(held => held.report.urgency)
+    == [if size == pump.size { :urgent } else { :routine }]
 }
 
 test "the whole report clears a part, and needs no more room" {
