@@ -44,6 +44,8 @@ pub type Problem =
   | damaged
   // An offer that goes in pieces was started whole, or the other way around.
   | wrong_form
+  // The report to raise is someone else's, or isn't held here.
+  | not_raisable
 
 Problem is Shown {
   fn text(self) -> Text {
@@ -56,6 +58,7 @@ Problem is Shown {
       :transfer_open => "the last parcel to this peer has had no reply"
       :damaged => "the bytes are damaged"
       :wrong_form => "the report has to go whole or in pieces, as its offer says"
+      :not_raisable => "only a report that this vehicle wrote, and still holds, can be raised"
     }
   }
 }
@@ -85,8 +88,8 @@ pub type Courier {
     part.reserved == if @is_base { 0 } else { part.report.size }
   }
   claim every method { keeps_promises(old self, self) }
-  // A report's urgency, size and time never change while it's held.
-  claim every method {
+  // Only `raise` changes a report while it's held.
+  claim every method except [raise] {
     every id, held in @inventory.copies {
       if (old @inventory).copies.get(id) is some(was) { held.report == was.report }
     }
@@ -447,6 +450,32 @@ export fn Courier.write(edit self, urgency: Urgency, size: ReportSize, now: Mome
 
   @reports_written = number
   Written { id, dropped: @inventory.add(Held { report, allowance, is_unsent: true }) }
+}
+
+// Makes one of this vehicle's own reports urgent, for good. The copies that it has already handed
+// over stay as they are.
+export fn Courier.raise(edit self, id: ReportId) fails Problem {
+  claim if fails { identical(self, old self) }
+  claim if id.author == @id() and (old self).holds(id) {
+    succeeds
+  } else {
+    fails Problem.not_raisable
+  }
+
+  claim if @is_base { fails }
+
+  // Nothing changes but that one report's urgency.
+  claim if succeeds {
+    was = (old @inventory).copies[id]
+    @inventory.copies.get(id) == Held { ..was, report: Report { ..was.report, urgency: :urgent } }
+      and if was.report.urgency == :urgent { self == old self }
+  }
+
+  claim has_made_way(old @inventory, @inventory, id, [])
+  claim identical(self, Courier { ..old self, inventory: @inventory })
+
+  if id.author != @id() or not @holds(id) { fail Problem.not_raisable }
+  @inventory.raise(id)
 }
 
 // Reports that another station has come into range. Returns the summary to send to it.

@@ -322,6 +322,13 @@ pub fn Inventory.clear_delivered(edit self, receipts: Receipts) -> List<ReportId
   delivered + @parts.clear_delivered(receipts)
 }
 
+// Makes one of the owner's reports urgent. Its rank doesn't depend on that, so no usage changes.
+pub fn Inventory.raise(edit self, id: ReportId) {
+  require id.author == @owner and @copies.has(id)
+
+  @copies[id].report = @copies[id].report.raised()
+}
+
 // Notes that a report has been sent, and takes the cost out of its allowance.
 pub fn Inventory.spend(edit self, id: ReportId, cost: Size) {
   require @copies.get(id) is some(held) and cost <= held.allowance

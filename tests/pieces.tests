@@ -103,6 +103,17 @@ test "whoever sends the last piece pays, on that meeting's terms" {
   expect allowances([author, carrier, peer]) == [3, 1, 1]
 }
 
+test "a report that's raised between two pieces goes on from the same part" {
+  var author = vehicle(1), peer = vehicle(2)
+  _ = author.write(:routine, photo.size, now)
+  _ = meet(edit author, edit peer, 2)
+  author.raise(id)
+
+  expect meet(edit author, edit peer) == [4000, 6000, 8000]
+  expect peer.held().map(held => held.report.urgency) == [:urgent]
+  expect allowances([author, peer]) == [1, 1]
+}
+
 test "no piece of a damaged body is sent, even if the damage is in another piece" {
   var (author, _) = after_pieces(2)
   var altered = copy photo
