@@ -165,6 +165,14 @@ impl Daemon {
         Ok(written.id)
     }
 
+    /// Makes one of the vehicle's own reports urgent, even if its body is damaged. If the disk fails,
+    /// the raise may or may not have been saved, so the ranger should try again.
+    pub fn raise(&mut self, id: &ReportId) -> Result<()> {
+        self.begin_step()?;
+        self.courier.raise(id)?;
+        self.commit(Changes::default())
+    }
+
     /// Lists the vehicle's own reports whose bodies are missing or damaged, lowest number first. The
     /// vehicle can't send these, so show them to the ranger, who can write each again.
     pub fn damaged_reports(&self) -> Result<Vec<Report>> {

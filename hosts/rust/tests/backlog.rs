@@ -80,3 +80,21 @@ fn a_huge_backlog_is_delivered_and_cleared_with_a_gap_at_every_other_report() ->
     println!("took {:?}", started.elapsed());
     Ok(())
 }
+
+#[test]
+fn a_huge_backlog_is_raised_and_displaces_a_routine_one() -> Result<()> {
+    let started = Instant::now();
+    let mut counter = vehicle_full_of(1, Urgency::Routine)?;
+    let mut ranger = vehicle_full_of(2, Urgency::Routine)?;
+    let mut truck = Courier::vehicle(3, &Settings::with_defaults(REPORTS))?;
+    hand_over(&mut counter, &mut truck)?;
+    for number in 1..=REPORTS {
+        ranger.raise(&ReportId { author: 2, number })?;
+    }
+
+    hand_over(&mut Courier::restore(&ranger.save()?)?, &mut truck)?;
+    assert_eq!(truck.held()?.iter().filter(|held| held.report.id.author == 2).count(), REPORTS);
+
+    println!("took {:?}", started.elapsed());
+    Ok(())
+}

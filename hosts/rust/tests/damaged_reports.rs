@@ -152,3 +152,17 @@ fn after_a_failed_write_the_list_is_of_the_reports_that_were_saved() -> Result<(
     }
     Ok(())
 }
+
+#[test]
+fn a_damaged_report_can_be_raised_and_is_then_listed_as_urgent() -> Result<()> {
+    for how in DAMAGES {
+        let (mut ranger, written) = (vehicle(1)?, NOW + Duration::from_secs(60));
+        let pump = ranger.write(Urgency::Routine, PUMP, written)?;
+        damage(&mut ranger, pump, how)?;
+
+        ranger.raise(&pump)?;
+        assert_eq!(listed(&ranger)?, [(pump, Urgency::Urgent, written)]);
+        assert_eq!(listed(&Daemon::restart(ranger.disk)?)?, [(pump, Urgency::Urgent, written)]);
+    }
+    Ok(())
+}

@@ -3,7 +3,7 @@
 use patrol::disk::{Fault, Progress};
 use patrol::{meet, Daemon, Packet, Result};
 use std::time::{SystemTime, UNIX_EPOCH};
-use stet_courier::{stet, Courier, Problem, Settings, Urgency};
+use stet_courier::{stet, Courier, Problem, ReportId, Settings, Urgency};
 
 const NOW: SystemTime = UNIX_EPOCH;
 const UNBROKEN: usize = usize::MAX;
@@ -62,6 +62,7 @@ fn assert_has_stopped(daemon: &mut Daemon) -> Result<()> {
     assert!(is_id_reused(daemon.greet(3, NOW)));
     assert!(is_id_reused(daemon.hear(&vehicle(3)?.greet(1, NOW)?, NOW)));
     assert!(is_id_reused(daemon.write(Urgency::Routine, b"3 zebra", NOW)));
+    assert!(is_id_reused(daemon.raise(&ReportId { author: 1, number: 1 })));
     assert!(daemon.disk.state() == state && *daemon.disk.bodies() == bodies);
     Ok(())
 }

@@ -78,6 +78,45 @@ fn an_urgent_photo_reaches_base_in_three_brief_meetings_and_so_does_the_rest() -
 }
 
 #[test]
+fn a_raised_photo_goes_ahead_of_short_routine_reports() -> Result<()> {
+    let (mut ranger, mut base) = (vehicle(1)?, base(0)?);
+    let id = ranger.write(Urgency::Routine, &photo(10_000), NOW)?;
+    for filler in 0..5 {
+        ranger.write(Urgency::Routine, &[filler; 300], NOW)?;
+    }
+    let written = ranger.disk.bodies().clone();
+    ranger.raise(&id)?;
+
+    send(&mut ranger, &mut base, 2)?;
+    assert!(base.disk.bodies().is_empty());
+    assert_eq!(parts(&base)?, [(id, 4000)]);
+    let coming = &base.courier.parts()?[0].report;
+    assert_eq!((coming.urgency, coming.size), (Urgency::Urgent, 10_000));
+
+    meet([&mut ranger, &mut base], NOW, UNBROKEN)?;
+    assert!(*base.disk.bodies() == written && parts(&base)?.is_empty());
+    Ok(())
+}
+
+#[test]
+fn urgent_and_routine_copies_of_the_longest_report_take_turns_at_one_part() -> Result<()> {
+    let (mut ranger, mut truck, mut base) = (vehicle(1)?, vehicle(2)?, base(0)?);
+    let id = ranger.write(Urgency::Routine, &photo(1_000_000), NOW)?;
+    meet([&mut ranger, &mut truck], NOW, UNBROKEN)?;
+    ranger.raise(&id)?;
+
+    let mut pieces = send(&mut truck, &mut base, 100)?.pieces;
+    pieces.extend(send(&mut ranger, &mut base, 100)?.pieces);
+    pieces.extend(send(&mut truck, &mut base, 100)?.pieces);
+    assert_eq!(base.courier.parts()?[0].report.urgency, Urgency::Urgent);
+
+    pieces.extend(send(&mut truck, &mut base, UNBROKEN)?.pieces);
+    assert!(pieces.into_iter().eq((0..500).map(|piece| (piece * 2000, 2000))));
+    assert!(base.disk.bodies()[&id].contents == photo(1_000_000));
+    Ok(())
+}
+
+#[test]
 fn the_longest_report_that_fits_in_a_vehicle_reaches_base_in_one_meeting() -> Result<()> {
     let (mut ranger, mut base) = (vehicle(1)?, base(0)?);
     let id = ranger.write(Urgency::Routine, &photo(1_000_000), NOW)?;
