@@ -1,6 +1,6 @@
 // Runs a small fleet whose meetings overlap, over a radio that loses, delays and repeats messages.
-// Its stations restart now and then. The rules are checked from outside, against the bodies and
-// parts that each daemon would be storing.
+// Its stations restart and raise reports now and then. The rules are checked from outside, against
+// the bodies and parts that each daemon would be storing.
 
 import random
 import ../courier { Arrival, Courier, Settings, body_checksum, decode, encode }
@@ -102,6 +102,19 @@ fn Fleet.write(edit self, author: StationId, urgency: Urgency, size: Int) {
   report = Report { id: written.id, urgency, size, written: @now, first_allowance }
   @written.push(report)
   @store(author, report, written.dropped)
+}
+
+// Tries to raise one of the reports that a vehicle holds, whoever wrote it.
+fn Fleet.raise(edit self, at: StationId, edit rng: random.Rng) {
+  edit station = @stations[at]
+  ids = station.bodies.keys()
+  id = rng.choice(ids) else return
+  if id.author == at {
+    station.courier.raise(id)
+    station.bodies[id].urgency = :urgent
+  } else {
+    expect station.courier.raise(id) fails :not_raisable
+  }
 }
 
 fn Fleet.store(edit self, at: StationId, report: Report, dropped: [ReportId]) {
@@ -228,8 +241,11 @@ fn Fleet.handle(edit self, message: Message) {
 }
 
 fn Fleet.handle_piece(edit self, piece: Piece) {
-  (at, report) = (piece.parcel.to, piece.parcel.report)
+  at = piece.parcel.to
+  var report = piece.parcel.report
   var part = @stations[at].parts.get(report.id) else StoredPart { report }
+  if part.report.urgency == :urgent { report.urgency = :urgent }
+
   arrival = @stations[at].courier.receive_piece(piece, part.bytes)
   if arrival.reply.outcome is :carried | :delivered {
     expect part.bytes + piece.contents == body_of(report) and arrival.part == :delete
@@ -238,7 +254,7 @@ fn Fleet.handle_piece(edit self, piece: Piece) {
   }
 
   if arrival.part == :delete { @stations[at].delete(report.id) }
-  if arrival.part != :extend { return @answer(piece.parcel, arrival) }
+  if arrival.part != :extend { return @answer(Parcel { ..piece.parcel, report }, arrival) }
 
   expect piece.start == part.confirmed
   if piece.start == 0 and at >= @base_count {
@@ -247,6 +263,7 @@ fn Fleet.handle_piece(edit self, piece: Piece) {
     expect arrival.dropped.is_empty()
   }
 
+  part.report = report
   part.confirmed += 2000
   part.bytes.extend(piece.contents)
   @stations[at].parts[report.id] = part
@@ -350,6 +367,7 @@ fn Fleet.check_rules(edit self) {
         .map((_, part) => (part.report, part.confirmed))
         .sorted_by(((report, _)) => report.id)
     expect not station.parts.any((id, _) => station.courier.has_receipt(id))
+    expect not station.bodies.any((id, _) => station.courier.has_receipt(id))
 
     receipts =
       Set.of(@written.map(report => report.id).filter(id => station.courier.has_receipt(id)))
@@ -361,7 +379,7 @@ fn Fleet.check_rules(edit self) {
 fn Fleet.take_random_step(edit self, edit rng: random.Rng) {
   at = StationId(@base_count + rng.below(vehicle_count))
   peer = StationId((at + 1 + rng.below(@stations.size - 1)) % @stations.size)
-  match rng.below(if @base_count > 1 { 18 } else { 17 }) {
+  match rng.below(if @base_count > 1 { 19 } else { 18 }) {
     0 | 1 => @write(at, Urgency.all[rng.below(2)], (1 + rng.below(40)) * @unit)
     2 => @encounter(at, peer)
     3 | 4 => @greet(at, peer)
@@ -373,7 +391,8 @@ fn Fleet.take_random_step(edit self, edit rng: random.Rng) {
       @restart(peer)
       @damage_part(peer, edit rng)
     }
-    17 => @greet(0, 1)  // Two bases swap their receipts.
+    17 => @raise(at, edit rng)
+    18 => @greet(0, 1)  // Two bases swap their receipts.
 
     // The radio carries neither the parcel nor its reply, or only the parcel, or both.
     else => if @send(at, peer) {
