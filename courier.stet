@@ -94,6 +94,15 @@ pub type Courier {
       if (old @inventory).copies.get(id) is some(was) { held.report == was.report }
     }
   }
+  // Nothing lowers a report, whether it's a copy or a part, or goes from one to the other. `write`
+  // claims more: that each report but its new one is dropped, or stays as it was.
+  claim every method except [write] {
+    every id: ReportId {
+      if (old self).report(id) is some(was) and @report(id) is some(now) and now.is_same_as(was) {
+        was.urgency == :routine or now.urgency == :urgent
+      }
+    }
+  }
   // No message, true or not, makes an author give up a report that it has never sent.
   claim every method except [start_transfer, start_piece, open_transfer] {
     every id: ReportId {
@@ -173,6 +182,11 @@ pub spec fn Courier.bytes_held(self) -> Int {
 
   @inventory.copies.values().sum(held => held.report.size)
     + @inventory.parts.by_id.values().sum(part => part.report.size)
+}
+
+// A report as this station lists it, among its copies or its parts.
+pub spec fn Courier.report(self, id: ReportId) -> Report? {
+  @inventory.copies.get(id)?.report else @part(id)?.report
 }
 
 // Counts this station's copy of a report, and the further ones that it may make.

@@ -29,6 +29,8 @@ pub type Fleet {
   under_way: Map<(StationId, StationId), Size> = Map(),
   // The stations that have answered `delivered` for the report, and so have kept its body.
   delivered_at: List<StationId> = [],
+  // Whether a call to raise the report has succeeded.
+  is_raised: Bool = false,
 }
   // The copies and allowances in vehicles and on the air never add up to more than at the start.
   claim @stations.values().sum(station => station.possible_copies(@followed))
@@ -41,6 +43,19 @@ pub type Fleet {
   claim not @delivered_at.is_empty()
     or @budget == 0
     or @stations.get(@followed.author) is some(author) and author.holds(@followed)
+
+  // Once the report is raised, its author holds it as urgent until it has the receipt.
+  claim not @is_raised
+    or @stations.get(@followed.author) is some(author)
+      and (author.has_receipt(@followed)
+        or (author.holds(@followed) and author.report(@followed)?.urgency == :urgent))
+
+  // A station that has the receipt has no copy or part, of either urgency.
+  claim every _, station in @stations {
+    if station.has_receipt(@followed) {
+      not station.holds(@followed) and station.part(@followed) is none
+    }
+  }
 
   // Only a base answers `delivered`, and each does so at most once.
   claim every id in @delivered_at {
@@ -187,6 +202,13 @@ pub fn Fleet.write(edit self, at: StationId, urgency: Urgency, size: ReportSize,
   @stations[at] = station
 }
 
+pub fn Fleet.raise(edit self, at: StationId, id: ReportId) {
+  var station = copy (@stations.get(at) else return)
+  station.raise(id) catch _ { return }
+  if id == @followed { @is_raised = true }
+  @stations[at] = station
+}
+
 pub fn Fleet.encounter(edit self, at: StationId, peer: StationId, now: Moment) {
   var station = copy (@stations.get(at) else return)
   summary = station.encounter(peer, now) catch _ { return }
@@ -273,7 +295,12 @@ pub fn Fleet.restart(edit self, at: StationId) fails Problem {
 
   station = @stations.get(at) else return
   spec before = @stations
-  @stations[at] = restarted(station)
+  restored = restarted(station)
+  prove restored.has_receipt(@followed) == station.has_receipt(@followed)
+  prove restored.holds(@followed) == station.holds(@followed)
+  prove restored.part(@followed) == station.part(@followed)
+  prove restored.can_place(@followed) == station.can_place(@followed)
+  @stations[at] = restored
   prove every first: StationId {
     every second: StationId {
       gate_at(@stations, first, second) == gate_at(before, first, second)

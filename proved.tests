@@ -54,6 +54,16 @@ test "and a long one, in pieces" {
   expect fleet.delivered_at == [0]
 }
 
+test "and raises one" {
+  id = ReportId { author: 1, number: 1 }
+  var fleet = Fleet.new(id)
+  fleet.add_vehicle(1, Settings { capacity: 10 })
+  fleet.write(1, :routine, 10, Moment.epoch())
+  fleet.raise(1, id)
+  expect fleet.is_raised and fleet.budget == 4
+  expect fleet.stations[1].held().map(held => held.report.urgency) == [:urgent]
+}
+
 test "a vehicle and a base take all that they're offered" {
   now = Moment.epoch()
   var sender = Courier.vehicle(1, Settings { capacity: 10 })
