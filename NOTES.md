@@ -48,7 +48,7 @@ None.
   vehicle's routine ones until the peer has all of it.
 - A peer that has a part needs no room to be offered the rest. The other rules for an offer apply to
   every piece, though only the last is paid for.
-- A station that isn't updated is sent a long report whole, since it would refuse every piece.
+- A station whose build is from before pieces is sent a long report whole, since it would refuse each.
 - Someone else's routine report takes only free space, and their urgent one displaces only routine
   parts and routine carried reports. The oldest are dropped first, by their authors' clocks, and a
   dropped copy's allowance is gone for good.

@@ -80,7 +80,21 @@ If a transfer breaks, there's nothing to do. Its allowance is set aside, and the
 two shows whether to give it back. The daemon may skip an offer.
 Offers change as the peer fills up, so `start_transfer` can refuse one with `NotOffered`. The sample
 only looks at them when it hears a summary or a reply. A daemon that stays in range, as at base, should
-also look when it gets a new report.
+also look when it gets a new report, or raises one.
+
+## Raising a report
+`raise(&id)` makes one of the vehicle's own reports urgent, at any time while it holds it, even if its
+body is damaged. Save the state afterward, as the sample's `raise` does. From then on the vehicle lists
+and sends it as urgent, even in a meeting that's already open. Its id, body, size, time of writing and
+allowance stay as they are, and nothing lowers it again. Raising one that's already urgent changes
+nothing. Someone else's report, or one that isn't held, is refused with `NotRaisable`.
+
+**Base may still get a raised report as routine.** Copies that were already handed over stay routine,
+and their carriers aren't offered it again. It's still one report, which a base reports as delivered
+once, and one receipt clears every copy.
+
+A long report goes on from the part that a peer has. That part is urgent from the first urgent piece
+that it takes, and stays so even if a routine carrier sends the rest.
 
 ## Long reports
 A report of more than 2,000 bytes goes in pieces of 2,000, each with its own reply. What has arrived is
@@ -103,31 +117,42 @@ A piece and its reply take about 125 bytes besides the contents, so a meeting ne
 its summaries to move a long report on.
 
 ## While a fleet is partly updated
-**Update the vehicles first, and the bases last.** Every vehicle can then deliver to base throughout.
+This build reads every earlier state and message, including a long report that's sent whole.
 
-This build reads every earlier state and message, including a long report that's sent whole. An earlier
-build reads its parcels and the replies to them, but **refuses all of its summaries and pieces as
-`Damaged`.** It never takes a piece for a report, and no report is lost. In a meeting of the two:
+**From the build that has pieces but can't raise, update the bases first.** The two have the same states
+and messages, and that build takes a raised report as any urgent one. But it throws a part away when a
+piece differs from it in urgency. So a long report that's raised starts again there, each time that an
+urgent sender follows a routine one, or the other way around.
+
+**From a build before pieces, update the vehicles first, and the bases last.** Every vehicle can then
+deliver to base throughout. Such a build reads this one's parcels and the replies to them, but **refuses
+all of its summaries and pieces as `Damaged`.** It never takes a piece for a report, and no report is
+lost. In a meeting of the two:
 - The updated station still hands over its reports, and learns the other's receipts. It sends long
   reports whole, so those start from nothing if they break.
 - The other hands over nothing, even to base, and learns no receipts, so it frees no space.
 
-An earlier build can't read the state that this one saves, so don't take a station back.
+A build before pieces can't read the state that this one saves, so don't take a station back to one.
 
 ## What's proved
 For any number of vehicles and bases, with any settings, however their messages and pieces are lost,
-delayed, reordered or repeated, whatever their disks do to parts, and whenever they restart (proved.stet):
+delayed, reordered or repeated, whatever their disks do to parts, and whenever they restart or raise a
+report (proved.stet):
 - A report's copies and allowances, in vehicles and on the air, never add up to more than the one copy
   and the allowance in its author's settings.
 - Until a base has answered `delivered` for a report, nobody has a receipt for it, and its author
   still holds it. Only a base gives that answer, and each does so at most once.
+- Once a report is raised, its author holds it as urgent until it has the receipt.
+- A station that has a report's receipt has no copy or part of it, routine or urgent.
 - The reports in a vehicle, with each part at its full size, never take more than the capacity in its
   settings.
 - No message from another station tells one that has kept its state that its id was reused.
 
 For each call:
 - A new report begins with the allowance in the settings, and is accepted whenever it fits beside the
-  vehicle's own. Its urgency, size and time never change.
+  vehicle's own. Only a raise changes a held report's urgency, and its size and time never change.
+- A raise succeeds exactly when the station wrote the report and holds it, so never at base. It makes
+  that report urgent, and changes nothing else. No call lowers a copy or a part.
 - An author keeps its report until it has the receipt, and no receipt is ever forgotten. No message
   makes it give up a report that it has never put in a parcel or a piece, even if it has lost some of its
   state. A report in a state that the first build saved counts as sent.
@@ -139,6 +164,8 @@ For each call:
 - A part stays as it is until it grows by a piece, is dropped or found damaged, or is cleared by a
   receipt or the whole report. The call says so. A piece that's sent straight after a fresh summary
   begins where the peer's part ends, whoever began that, and is those bytes of the sender's body.
+- A difference in urgency never makes a piece throw a part away. The part, or the copy that it becomes,
+  is urgent exactly if it already was, or the piece that it takes is.
 - Pieces make a copy or earn a receipt only at the last, and only if the bytes that they add up to pass
   `is_whole_body`, which is checked each time. No piece is made from a body that doesn't pass it.
 - A summary tells just what the station holds and has receipts for, and where its parts end. It and each
@@ -174,13 +201,14 @@ cover a crash only if the daemon saves before it sends.
 - The learning, the size of each share, the order of offers within an urgency, that the oldest is
   dropped first, and that dropping stops as soon as there's room.
 - That an earlier build's states and summaries are still read, and that a parcel keeps its bytes. That
-  an earlier build refuses a summary or a piece is tested with a copy of one such build's types.
-- How many bytes a summary takes, which is 3 more than an earlier build's, and about 10 for each part.
+  a build before pieces refuses a summary or a piece is tested with a copy of one such build's types.
+- How many bytes a summary takes, which is 3 more than before pieces, and about 10 for each part.
 - The Rust daemon, whose disk and radio are simulated. Its tests cut a meeting at every byte, and damage
   bodies, pieces and parts, and check which reports it then lists. The longest body that they send is
   1,000,000 bytes. They also fail each write of three stories, two of them with pieces, with and without
-  a crash, and check that it stops after `IdReused`. A crash before it has marked that on its disk
-  forgets it. The simulated disk never fails a read, or loses a write that it has confirmed.
+  a crash. They fail a raise's write in the same ways, and check that the daemon stops after `IdReused`.
+  A crash before it has marked that on its disk forgets it. The simulated disk never fails a read, or
+  loses a write that it has confirmed.
 
 Arguments' ranges are checked on every call. A summary, a list of offers and a saved state each grow
 with the number of reports held. A summary and the state also grow by a few bytes for each gap in an
