@@ -135,9 +135,9 @@ lost. In a meeting of the two:
 A build before pieces can't read the state that this one saves, so don't take a station back to one.
 
 ## What's proved
-For any number of vehicles and bases, with any settings, however their messages and pieces are lost,
-delayed, reordered or repeated, whatever their disks do to parts, and whenever they restart or raise a
-report (proved.stet):
+These hold for any number of vehicles and bases, with any settings (proved.stet). Messages and pieces may
+be lost, delayed, reordered or repeated, disks may damage parts, and stations may restart or raise a
+report at any time.
 - A report's copies and allowances, in vehicles and on the air, never add up to more than the one copy
   and the allowance in its author's settings.
 - Until a base has answered `delivered` for a report, nobody has a receipt for it, and its author
@@ -146,55 +146,66 @@ report (proved.stet):
 - A station that has a report's receipt has no copy or part of it, routine or urgent.
 - The reports in a vehicle, with each part at its full size, never take more than the capacity in its
   settings.
-- No message from another station tells one that has kept its state that its id was reused.
+- No message falsely tells a station that its id was reused.
 
-For each call:
-- A new report begins with the allowance in the settings, and is accepted whenever it fits beside the
-  vehicle's own. Only a raise changes a held report's urgency, and its size and time never change.
+The rest are proved of each call.
+
+**Writing and keeping reports**
+- A ranger can write a report whenever it fits beside the vehicle's own, and it begins with the allowance
+  in the settings. A held report's size and time never change, and only a raise changes its urgency.
 - A raise succeeds exactly when the station wrote the report and holds it, so never at base. It makes
-  that report urgent, and changes nothing else. No call lowers a copy or a part.
-- An author keeps its report until it has the receipt, and no receipt is ever forgotten. No message
-  makes it give up a report that it has never put in a parcel or a piece, even if it has lost some of its
-  state. A report in a state that the first build saved counts as sent.
-- A copy leaves a vehicle only for a receipt, or for a new report that didn't fit, and the call names
-  it. A copy is dropped only if every part of its urgency is too, and an urgent copy or part only if
-  every routine part and carried routine copy is.
-- A piece is taken exactly when its whole report would be, and it begins where a sound part ends, or at
-  0 if there's none. Only a first piece displaces anything, and never at base.
-- A part stays as it is until it grows by a piece, is dropped or found damaged, or is cleared by a
-  receipt or the whole report. The call says so. A piece that's sent straight after a fresh summary
-  begins where the peer's part ends, whoever began that, and is those bytes of the sender's body.
-- A difference in urgency never makes a piece throw a part away. The part, or the copy that it becomes,
-  is urgent exactly if it already was, or the piece that it takes is.
-- Pieces make a copy or earn a receipt only at the last, and only if the bytes that they add up to pass
-  `is_whole_body`, which is checked each time. No piece is made from a body that doesn't pass it.
+  that report urgent, and changes nothing else. No call makes an urgent copy or part routine.
+- An author keeps its report until it has the receipt, and no receipt is ever forgotten.
+- No message makes an author give up a report that it has never started to send, even if it has lost
+  some of its state. That leaves out reports saved by the first build, which didn't record this.
+- A copy leaves a vehicle only for a receipt, or for a new report that didn't fit, and the call names it.
+- Parts are dropped before copies of the same urgency. Nothing urgent is dropped while a routine part or
+  a carried routine copy is left.
+
+**Meetings**
 - A summary tells just what the station holds and has receipts for, and where its parts end. It and each
   reply tell the room that's left. A station that accepts a summary gains just those receipts, so none
   for a report in a gap.
-- Urgent reports are offered before routine ones, and base is offered everything that's held. A
-  vehicle is offered just the reports that the rules in NOTES.md allow for the two scores, less those
-  that it last said it has or has no room for, or has since sent. A summary or a reply whose ticket is
-  no newer than one that was heard before doesn't change what an open meeting knows of that.
-- A parcel's outcome is `delivered` exactly when the receiver is a base that had no receipt for the report.
-  A vehicle carries one exactly when it's new to it, fits, and comes on a good ticket.
+- Urgent reports are offered before routine ones, and base is offered everything that's held.
+- A vehicle is offered just the reports that NOTES.md allows for the two scores, less those that it's
+  known to have or to have no room for. A summary or a reply that's a repeat, or is older than one
+  that was already heard, doesn't change what an open meeting knows.
+- A base answers a parcel with `delivered` exactly when it had no receipt for the report. A vehicle
+  carries one exactly when the report is new to it and fits, unless it has already answered that parcel,
+  or the parcel is from an earlier meeting.
+- After a sender has heard a summary, the receiver takes every parcel that it sends, if no message is
+  lost, no id was reused, and nothing else happens at either station. That leaves out pieces, and the
+  usual meeting, in which both send at once.
+
+**Pieces.** The code checks a part for damage at each piece, and the whole body at the last. The proofs
+take that check's word. That it passes good pieces and catches bad bodies is only tested.
+- Unless the check finds damage, a piece is taken exactly when its whole report would be, and it begins
+  where the part ends, or at 0 if there's none. Only a first piece displaces anything, and never at base.
+- Pieces make a copy or earn a receipt only at the last, and only if the check passes. No piece is made
+  from a body that fails `is_whole_body`.
+- A part stays as it is until it grows by a piece, is dropped, fails the check, or is cleared by a
+  receipt or the whole report. The call says which part has changed.
+- A piece that's sent straight after a fresh summary begins where the peer's part ends, whoever began
+  that, and is those bytes of the sender's body.
+- Routine and urgent pieces of one report go into the same part. The part, or the copy that it becomes,
+  is urgent exactly if it already was, or the piece that it takes is.
+
+**Refusals and saving**
 - Once it's decoded, a message is refused only if it's misaddressed or shows that an id was reused. A
   call that's refused changes nothing.
 - What `save` returns can be restored, and only the meetings are lost. A message decodes as it was
   encoded. A body of the wrong length never passes `is_whole_body`.
 
-Once a sender has heard a summary, the receiver takes every parcel that it sends, as long as no message
-is lost, nothing else happens at either station, and neither finds that its id was reused. That leaves
-out the usual meeting, in which both send at once. It leaves out pieces too, whose parts may have been
-damaged or dropped.
-
-**Where the proofs stop.** They're about the library, which never stores a body. They take it that the
-daemon does the four things above, and that each message that's decoded is one that was sent. They
-cover a crash only if the daemon saves before it sends.
+**Where the proofs stop.** They're about the library, which never stores a body, so a report is "held"
+even if the disk has lost it. They assume that the daemon follows the four rules under "Use it", and that
+each message that's decoded is one that was sent. The rules for a whole fleet also assume that every
+station has always run this build, so they don't cover an update.
 
 ## What's only tested
 - That the checksums catch an altered message, state, part or body, and so that a report that's put
   together from pieces is what its author wrote. Each is a CRC-32, which misses about one random change
   in four billion.
+- That a long report's first piece is taken, and that a good part is never thrown away as damaged.
 - That no confirmed piece is sent again, over a whole series of meetings.
 - That a broken transfer's allowance does come back, and that reports do get through in the end, even
   past longer ones of their urgency when every meeting is brief.
@@ -206,9 +217,9 @@ cover a crash only if the daemon saves before it sends.
 - The Rust daemon, whose disk and radio are simulated. Its tests cut a meeting at every byte, and damage
   bodies, pieces and parts, and check which reports it then lists. The longest body that they send is
   1,000,000 bytes. They also fail each write of three stories, two of them with pieces, with and without
-  a crash. They fail a raise's write in the same ways, and check that the daemon stops after `IdReused`.
-  A crash before it has marked that on its disk forgets it. The simulated disk never fails a read, or
-  loses a write that it has confirmed.
+  a crash. They fail a raise's write in the same ways, and check that the daemon stops after a message
+  is refused with `IdReused`. A crash before it has marked that on its disk forgets it. The simulated
+  disk never fails a read, or loses a write that it has confirmed.
 
 Arguments' ranges are checked on every call. A summary, a list of offers and a saved state each grow
 with the number of reports held. A summary and the state also grow by a few bytes for each gap in an
