@@ -63,3 +63,66 @@ Each follows from README.md or NOTES.md, and I saw each happen.
    library alone, base confirms two pieces, and the sender ends the meeting without starting a third.
    Base's summary from that meeting then arrives again, and `start_piece` gives the piece at 0. Base's
    reply says to go on from 4,000, so one piece is wasted. Is that acceptable?
+
+## 2027-01-09, second review, of e45e02c
+One more bug, and seven more gaps. The code is the same as in the review above, whose findings still
+stand. Vehicles are as they were there. "The truck" has met base every other day for 60 days.
+
+### What I tried
+I looked at what the first review didn't: replaced states, the learning, long stays in range, the oldest
+builds and the Rust boundary. All from callers that aren't committed. These found nothing wrong:
+- `stet release --lib rust` passes, and the demo prints what README.md shows.
+- 1,200 states and 1,200 summaries from each of the two oldest builds (928fb6c and a0b9199), after random
+  broken meetings. This build read the same reports, allowances, receipts and scores, and every fleet drained.
+- Bodies of 13 sizes from 1 to 1,000,000 bytes, most at a piece's edge, through a carrier to base. They were
+  all zeros, all ones, or filled with the library's own summary or saved state. An empty one is refused.
+- Four fleets at once, on threads with 128 KB of stack, with 60,000 reports each and a restart every 100.
+  Memory stayed under 6 MB, and each author's state ended at 177 bytes.
+
+### Bugs
+**1. When a station's state is replaced, the sample daemon deletes reports that exist nowhere else.**
+- **Input.** Vehicle 1 delivers "41 oryx", and later the urgent "The pump is broken". The receipts clear
+  its copies. A bit of base's state is then flipped, so `Daemon::restart` fails with `Damaged`. As README.md
+  says, base gets a new id: `Courier::base(100).save()` is stored as the state on the same disk, and the
+  daemon is restarted.
+- **Right answer.** Both bodies stay on the disk, or the daemon refuses to start. They're whole, they're the
+  only copies, and their receipts are out. README.md tells a station in this position to take a new id, and
+  doesn't say to move its bodies away first.
+- **What it did.** The restart succeeded, and deleted both, with no warning. Vehicle 1's next meeting with
+  base succeeded too. Neither report is on any disk.
+- **With a backup of the state,** taken between the two deliveries, the restart deleted the pump report. Base
+  stopped with `IdReused` at its next meeting, too late to leave "its bodies on the disk" as NOTES.md says.
+- **In a vehicle,** either kind of restart deleted an urgent report that was never sent, and `damaged_reports`
+  was empty. So there's nothing from which to "write its own reports again".
+
+### Gaps for the owner to decide
+Each follows from README.md or NOTES.md, and I saw each happen.
+1. **One break can keep a short urgent report from base for as long as newer ones keep coming.** A report of
+   1,800 bytes breaks once. Before each of the next 50 meetings with base, of 2,500 bytes each, the ranger
+   writes an urgent one of 600. Base got all 50, and never the first, which goes behind even those written
+   after its break. Without that break, it arrives at the first of them. Should it get its turn back?
+2. **One broken transfer can tie up a whole allowance.** A new vehicle's urgent report of 1,500 bytes breaks
+   on its way to the truck, in a meeting of 1,000. All 7 are set aside, and the truck has no copy. Three
+   vehicles that had just been at base then got nothing. The report waits for the truck or base. Should a
+   sender always keep some back?
+3. **One piece of an urgent report can empty every vehicle that it meets.** Twenty vehicles each carry ten
+   routine reports of 60,000 bytes. The author of an urgent one of 950,000 meets each for 4,000 bytes. All 200
+   copies were dropped, each vehicle then had no room for an urgent report of 60,000, and the author still had
+   its allowance of 7. Should anything limit how many parts a report has, or how long an idle one keeps space?
+4. **A patrol that has just stayed at base rates itself above the truck.** It's parked there for two days,
+   and the radio reconnects every 6 hours. A day after leaving it scores 874,084, and the truck 794,108. It
+   met the truck on days 1, 3 and 5, and handed over its routine report only on day 5. After a stay that
+   counted as one meeting, it did so on day 1. Should one stay count as several visits?
+5. **One meeting with base under a wrong clock wipes what was learned.** The truck's clock says 1970 for one
+   such meeting, and is then right again. Its score fell from 764,697 to 0, so a patrol that was last at base
+   12 days before kept a routine report from it. It took eight more visits, or 16 days, to get back above
+   764,697. Should a wild date be ignored?
+6. **The sample goes silent while it's still in range.** A vehicle's urgent parcel to base is lost. The daemon
+   has no call that sends it again. It greets base three more times, and once more after a restart, and base
+   answers none of them. Nothing moves until base's daemon greets it, which README.md never tells a daemon
+   to do for a peer that hasn't left. It says that after a break "there's nothing to do". Should it say to
+   start the meeting again after a silence?
+7. **A crash can undo the stop after `IdReused`, and then a report is lost.** README.md names the crash, but not
+   the loss. Vehicle 1 delivers a report, is wiped, and writes an urgent one under the same id. Base's summary
+   stops it, but the write of that mark fails, and it restarts. It then meets a new vehicle and base, with no
+   error, and the old receipt clears the new report, which base never had. Is that rare enough to accept?
