@@ -5,12 +5,33 @@ pub mod season;
 
 use disk::Disk;
 use std::collections::VecDeque;
+use std::fmt;
 use std::time::{SystemTime, UNIX_EPOCH};
 use stet_courier::{body_checksum, decode, encode, is_whole_body, stet};
 use stet_courier::{Arrival, Courier, Message, Offer, Outcome, PartChange, Piece, Problem};
 use stet_courier::{Report, ReportId, Standing, Urgency};
 
 pub type Result<T> = std::result::Result<T, Box<dyn std::error::Error>>;
+
+/// Why a daemon won't start: its state has been replaced, and doesn't account for some bodies on the
+/// disk. They may be the only copies.
+#[derive(Debug, PartialEq)]
+pub struct UnknownBodies {
+    /// In order, by author and then by number.
+    pub ids: Vec<ReportId>,
+}
+
+impl fmt::Display for UnknownBodies {
+    fn fmt(&self, out: &mut fmt::Formatter) -> fmt::Result {
+        write!(out, "the state doesn't account for these bodies, so move them off the disk:")?;
+        for id in &self.ids {
+            write!(out, "\nvehicle {}'s report {}", id.author, id.number)?;
+        }
+        Ok(())
+    }
+}
+
+impl std::error::Error for UnknownBodies {}
 
 /// What a ranger wrote, and the checksum that the author made of it. The two stay together all the
 /// way to base.

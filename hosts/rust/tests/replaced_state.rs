@@ -1,0 +1,92 @@
+//! Replaces the state on a disk with a backup or a new station's, and restarts the daemon.
+
+use patrol::disk::{Disk, Fault, Progress};
+use patrol::{meet, Daemon, Result, UnknownBodies};
+use std::time::{SystemTime, UNIX_EPOCH};
+use stet_courier::{Courier, ReportId, Settings, Urgency};
+
+const NOW: SystemTime = UNIX_EPOCH;
+const UNBROKEN: usize = usize::MAX;
+const PUMP: &[u8] = b"The pump is broken";
+
+fn vehicle(id: u32) -> Result<Courier> {
+    Ok(Courier::vehicle(id, &Settings::with_defaults(1_000_000))?)
+}
+
+/// Returns a ranger who has delivered one report, the base, and the report's id.
+fn after_one_delivery() -> Result<(Daemon, Daemon, ReportId)> {
+    let (mut ranger, mut base) = (Daemon::new(vehicle(1)?)?, Daemon::new(Courier::base(0)?)?);
+    let count = ranger.write(Urgency::Routine, b"41 oryx", NOW)?;
+    meet([&mut ranger, &mut base], NOW, UNBROKEN)?;
+    Ok((ranger, base, count))
+}
+
+/// Returns the bodies that a refusal to start lists. Any write before it fails the test.
+fn refusal(disk: &Disk) -> Vec<ReportId> {
+    let mut read_only = disk.clone();
+    read_only.fault = Some(Fault { writes: 0..usize::MAX, progress: Progress::Nothing });
+    let error = Daemon::restart(read_only).err().expect("it should refuse to start");
+    error.downcast::<UnknownBodies>().expect("it should write nothing").ids
+}
+
+#[test]
+fn a_base_with_a_replaced_state_starts_only_once_its_reports_are_moved_away() -> Result<()> {
+    let (mut ranger, mut base, count) = after_one_delivery()?;
+    let backup = base.disk.state().to_vec();
+    let pump = ranger.write(Urgency::Urgent, PUMP, NOW)?;
+    meet([&mut ranger, &mut base], NOW, UNBROKEN)?;
+
+    let mut disk = base.disk;
+    disk.store_state(backup)?;
+    assert_eq!(refusal(&disk), [pump]);
+    disk.store_state(Courier::base(100)?.save()?)?;
+    assert_eq!(refusal(&disk), [count, pump]);
+
+    disk.delete_body(&count)?;
+    assert_eq!(refusal(&disk), [pump]);
+    disk.delete_body(&pump)?;
+    meet([&mut ranger, &mut Daemon::restart(disk)?], NOW, UNBROKEN)?;
+    Ok(())
+}
+
+#[test]
+fn a_vehicle_with_a_replaced_state_keeps_the_report_that_it_never_sent() -> Result<()> {
+    let (mut ranger, ..) = after_one_delivery()?;
+    let backup = ranger.disk.state().to_vec();
+    let pump = ranger.write(Urgency::Urgent, PUMP, NOW)?;
+
+    for state in [backup, vehicle(11)?.save()?] {
+        ranger.disk.store_state(state)?;
+        assert_eq!(refusal(&ranger.disk), [pump]);
+    }
+    Ok(())
+}
+
+#[test]
+fn a_vehicle_that_crashes_at_any_point_in_writing_a_report_starts_and_clears_up() -> Result<()> {
+    for progress in [Progress::Nothing, Progress::Half, Progress::All] {
+        for failing in 0.. {
+            let (mut ranger, ..) = after_one_delivery()?;
+            let first = ranger.disk.writes() + failing;
+            ranger.disk.fault = Some(Fault { writes: first..first + 1, progress });
+            if ranger.write(Urgency::Urgent, PUMP, NOW).is_ok() {
+                break;
+            }
+
+            let Daemon { courier, disk, .. } = Daemon::restart(ranger.disk)?;
+            assert!(disk.bodies().keys().eq(courier.held()?.iter().map(|held| &held.report.id)));
+        }
+    }
+    Ok(())
+}
+
+#[test]
+fn the_refusal_says_which_bodies_to_move() {
+    let ids = vec![ReportId { author: 1, number: 2 }, ReportId { author: 3, number: 1 }];
+    assert_eq!(
+        UnknownBodies { ids }.to_string(),
+        "the state doesn't account for these bodies, so move them off the disk:\n\
+         vehicle 1's report 2\n\
+         vehicle 3's report 1"
+    );
+}
