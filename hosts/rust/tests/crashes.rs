@@ -2,10 +2,10 @@
 //! either crashes or carries on. After each step, the rules have to hold of what's on the disks.
 
 use patrol::disk::{Fault, Progress};
-use patrol::{Daemon, Packet, Result};
-use std::collections::{BTreeMap, VecDeque};
+use patrol::{Daemon, Packet, Result, UnknownBodies};
+use std::collections::{BTreeMap, BTreeSet, VecDeque};
 use std::time::{SystemTime, UNIX_EPOCH};
-use stet_courier::{Courier, ReportId, Settings, Urgency};
+use stet_courier::{Courier, ReportId, Settings, Standing, Urgency};
 
 const NOW: SystemTime = UNIX_EPOCH;
 const BASE: usize = 0;
@@ -40,6 +40,8 @@ struct Park {
     /// Every packet that was sent, and who it was for.
     sent: Vec<(usize, Packet)>,
     failed_steps: usize,
+    /// Each state that a station has had before a step, and which station that was.
+    backups: BTreeSet<(usize, Vec<u8>)>,
 }
 
 impl Park {
@@ -56,6 +58,7 @@ impl Park {
             written: BTreeMap::new(),
             sent: Vec::new(),
             failed_steps: 0,
+            backups: BTreeSet::new(),
         })
     }
 
@@ -81,8 +84,9 @@ impl Park {
         at: usize,
         step: impl FnOnce(&mut Daemon) -> Result<T>,
     ) -> Result<Option<T>> {
-        let daemon = &mut self.stations[at];
-        let answer = match step(daemon) {
+        let before = self.stations[at].disk.state().to_vec();
+        self.backups.insert((at, before.clone()));
+        let answer = match step(&mut self.stations[at]) {
             Ok(answer) => Some(answer),
             Err(error) if error.is::<std::io::Error>() => None,
             Err(other) => return Err(other),
@@ -91,12 +95,17 @@ impl Park {
         if answer.is_none() {
             self.failed_steps += 1;
             if self.mishap == Mishap::Crash {
+                // To put back the state from just before this step is only to have crashed sooner.
+                self.check_replacing_state(at, Some(&before))?;
+
+                let daemon = &mut self.stations[at];
                 daemon.disk.fault = None;
                 *daemon = Daemon::restart(daemon.disk.clone())?;
             }
         }
         if answer.is_some() || self.mishap == Mishap::Crash {
             self.check_is_tidy(at)?;
+            self.check_replacing_state(at, None)?;
         }
         self.check_rules()?;
         Ok(answer)
@@ -114,6 +123,38 @@ impl Park {
         }
         let parts = courier.parts()?;
         assert!(disk.parts().keys().eq(parts.iter().map(|part| &part.report.id)));
+        Ok(())
+    }
+
+    /// Tries a station's disk with each of its backups, and with a new base's and a new vehicle's
+    /// state. It has to start with every body kept, or refuse and list just those that are unknown.
+    fn check_replacing_state(&self, at: usize, except: Option<&[u8]>) -> Result<()> {
+        let settings = Settings::with_defaults(1000);
+        let new = [Courier::base(100)?.save()?, Courier::vehicle(11, &settings)?.save()?];
+        let backups = self.backups.iter().filter(|(of, _)| *of == at).map(|(_, state)| state);
+
+        for state in backups.chain(&new).filter(|state| Some(&state[..]) != except) {
+            let courier = Courier::restore(state)?;
+            let is_base = courier.standing(NOW)? == Standing::Base;
+            let mut disk = self.stations[at].disk.clone();
+            let mut ids = Vec::new();
+            for id in disk.bodies().keys() {
+                if !(courier.holds(id)? || is_base && courier.has_receipt(id)?) {
+                    ids.push(*id);
+                }
+            }
+
+            disk.fault = None;
+            disk.store_state(state.clone())?;
+            if ids.is_empty() {
+                assert!(Daemon::restart(disk)?.disk.bodies() == self.stations[at].disk.bodies());
+            } else {
+                // A write before the refusal would give another error.
+                disk.fault = Some(Fault { writes: 0..usize::MAX, progress: Progress::Nothing });
+                let error = Daemon::restart(disk).err().expect("it should refuse to start");
+                assert_eq!(error.downcast_ref(), Some(&UnknownBodies { ids }));
+            }
+        }
         Ok(())
     }
 
