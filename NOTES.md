@@ -22,6 +22,7 @@ None.
    then it's not a copy, and gets no receipt.
 10. Once I've raised a report, it stays urgent in my vehicle until its receipt arrives.
 11. A raised report is still the same report: one receipt clears every copy, routine or urgent.
+12. Restarting a station never deletes the only copy of a report that it had accepted.
 
 ## Other rules
 - An allowance counts further copies. Handing a report to a vehicle costs one, plus the allowance that
@@ -75,6 +76,8 @@ None.
 - A station that hears of a report of its own that it doesn't recall sending, or of a ticket that it
   doesn't recall issuing, refuses the message with `id_reused`. The sample daemon then refuses
   every meeting, new report and raise, and leaves its bodies on the disk.
+- A vehicle's state accounts for the bodies that it holds, and a base's for those that it has receipts
+  for. Parts never stop a daemon from starting. It deletes those that its state doesn't list.
 - A report whose writing failed on a disk error may have been saved anyway, so a ranger who writes it
   again may send it twice. A raise that failed may have been saved too, and is safe to repeat.
 - A vehicle's settings are fixed when it's first started.

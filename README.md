@@ -55,6 +55,9 @@ depend on it doing these things:
 - **Save before you send.** After each call that changes the courier, store any new body or piece, then
   store `save()`, and only then send the message and delete the bodies and parts that the call named.
   If storing fails, send nothing, and restore the last state that was saved.
+- **At a restart, delete only what a crash left behind.** Any other body that the state doesn't account
+  for may be the only copy. So before the sample stores or deletes a body, it lists it on the disk, with
+  the checksum of the state that would leave it over. It empties that list before it answers anyone.
 - **Call `receive` only with a whole, checked body.** The author makes a `body_checksum`, which is
   stored and sent with the body from then on. Check `is_whole_body` before you send a body, and
   before you receive its parcel.
@@ -81,6 +84,19 @@ two shows whether to give it back. The daemon may skip an offer.
 Offers change as the peer fills up, so `start_transfer` can refuse one with `NotOffered`. The sample
 only looks at them when it hears a summary or a reply. A daemon that stays in range, as at base, should
 also look when it gets a new report, or raises one.
+
+## Replacing a station's state
+If a new state or a backup doesn't account for every body on the disk, `Daemon::restart` changes nothing,
+and fails with `UnknownBodies`, which lists those bodies in order of their ids. To replace a state:
+1. Stop the daemon, and keep a copy of its whole disk.
+2. Store the `save()` of a new `Courier::vehicle` or `Courier::base` as the state, with an id that no
+   station has had. A backup starts too, but it's unsafe, since it has the old id.
+3. Restart, and move each body that the refusal lists to somewhere safe. At base they're delivered
+   reports, which nobody will send again.
+4. Restart again. It now starts, and deletes any parts that the state doesn't know. A disk that was marked
+   after `IdReused` stays marked, so in that case start on an empty one, with `Daemon::new`.
+5. In a vehicle, write again each moved report that has the old id as its author. The others are still
+   with their own authors. Base may get some twice.
 
 ## Raising a report
 `raise(&id)` makes one of the vehicle's own reports urgent, at any time while it holds it, even if its
@@ -197,7 +213,7 @@ take that check's word. That it passes good pieces and catches bad bodies is onl
   encoded. A body of the wrong length never passes `is_whole_body`.
 
 **Where the proofs stop.** They're about the library, which never stores a body, so a report is "held"
-even if the disk has lost it. They assume that the daemon follows the four rules under "Use it", and that
+even if the disk has lost it. They assume that the daemon follows the five rules under "Use it", and that
 each message that's decoded is one that was sent. The rules for a whole fleet also assume that every
 station has always run this build, so they don't cover an update.
 

@@ -336,7 +336,8 @@ export fn Courier.base(id: StationId) -> Courier {
   }
 }
 
-// Returns the bytes to restart from. No meeting outlasts a restart, but open transfers do.
+// Returns the bytes to restart from, whose last four are a checksum of the rest. No meeting
+// outlasts a restart, but open transfers do.
 export fn Courier.save(self) -> List<u8> {
   claim is_saved_as(result, @to_saved())
 

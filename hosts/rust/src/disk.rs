@@ -1,8 +1,9 @@
 //! A disk that's simulated in memory, and can be made to fail. A real daemon replaces this with
-//! files. It has to sync each write before it returns, and replace the state atomically.
+//! files. It has to sync each write before it returns, and replace the state and the list of
+//! strays atomically.
 
 use crate::Body;
-use std::collections::BTreeMap;
+use std::collections::{BTreeMap, BTreeSet};
 use std::io;
 use std::ops::Range;
 use stet_courier::ReportId;
@@ -23,12 +24,26 @@ pub struct Fault {
     pub progress: Progress,
 }
 
+/// A body that's left over if a commit stops with a certain state on the disk.
+#[derive(Clone, Copy, PartialEq, Eq, PartialOrd, Ord)]
+pub struct Stray {
+    pub id: ReportId,
+    pub state_checksum: [u8; 4],
+}
+
+impl Stray {
+    pub fn new(id: ReportId, state: &[u8]) -> Stray {
+        Stray { id, state_checksum: *state.last_chunk().expect("a state ends with its checksum") }
+    }
+}
+
 /// What outlasts a restart.
 #[derive(Clone, Default)]
 pub struct Disk {
     state: Vec<u8>,
     bodies: BTreeMap<ReportId, Body>,
     parts: BTreeMap<ReportId, Vec<u8>>,
+    strays: BTreeSet<Stray>,
     is_retired: bool,
     writes: usize,
     pub fault: Option<Fault>,
@@ -47,6 +62,11 @@ impl Disk {
     /// What has arrived of the long reports that aren't yet whole.
     pub fn parts(&self) -> &BTreeMap<ReportId, Vec<u8>> {
         &self.parts
+    }
+
+    /// What an unfinished commit may have left over. It's empty between commits.
+    pub fn strays(&self) -> &BTreeSet<Stray> {
+        &self.strays
     }
 
     /// Whether the station was told that its id is reused.
@@ -105,6 +125,14 @@ impl Disk {
         let (progress, result) = self.begin_write();
         if progress == Progress::All {
             self.parts.remove(id);
+        }
+        result
+    }
+
+    pub fn store_strays(&mut self, strays: BTreeSet<Stray>) -> io::Result<()> {
+        let (progress, result) = self.begin_write();
+        if progress == Progress::All {
+            self.strays = strays;
         }
         result
     }

@@ -3,8 +3,8 @@
 pub mod disk;
 pub mod season;
 
-use disk::Disk;
-use std::collections::VecDeque;
+use disk::{Disk, Stray};
+use std::collections::{BTreeSet, VecDeque};
 use std::fmt;
 use std::time::{SystemTime, UNIX_EPOCH};
 use stet_courier::{body_checksum, decode, encode, is_whole_body, stet};
@@ -93,7 +93,8 @@ impl Daemon {
         Ok(daemon)
     }
 
-    /// Starts again from the disk, after a crash at any point.
+    /// Starts again from the disk, after a crash at any point. If the state has been replaced, and
+    /// doesn't account for every body, this fails with `UnknownBodies` and writes nothing.
     pub fn restart(disk: Disk) -> Result<Daemon> {
         let (courier, is_retired) = (Courier::restore(disk.state())?, disk.is_retired());
         let mut daemon = Daemon { courier, disk, is_in_doubt: false, is_retired };
@@ -126,15 +127,25 @@ impl Daemon {
         Ok(())
     }
 
-    /// Deletes the bodies and parts that an unfinished commit left behind.
+    /// Deletes the bodies and parts that an unfinished commit left behind. Any other body that the
+    /// state doesn't account for shows that the state was replaced, and then nothing is deleted.
     fn delete_strays(&mut self) -> Result<()> {
         let is_base = self.courier.standing(UNIX_EPOCH)? == Standing::Base;
-        for id in self.disk.bodies().keys().copied().collect::<Vec<_>>() {
+        let mut unknown = Vec::new();
+        for id in self.disk.bodies().keys() {
             let is_wanted =
-                if is_base { self.courier.has_receipt(&id)? } else { self.courier.holds(&id)? };
+                if is_base { self.courier.has_receipt(id)? } else { self.courier.holds(id)? };
             if !is_wanted {
-                self.disk.delete_body(&id)?;
+                unknown.push(*id);
             }
+        }
+
+        let is_stray = |&id| self.disk.strays().contains(&Stray::new(id, self.disk.state()));
+        if !unknown.iter().all(is_stray) {
+            return Err(UnknownBodies { ids: unknown }.into());
+        }
+        for id in &unknown {
+            self.disk.delete_body(id)?;
         }
 
         let parts = self.courier.parts()?;
@@ -143,6 +154,15 @@ impl Daemon {
                 self.disk.delete_part(&id)?;
             }
         }
+        self.forget_strays()
+    }
+
+    /// This has to come before a report is confirmed to anyone, or a backup from just before that
+    /// report would look like a crash.
+    fn forget_strays(&mut self) -> Result<()> {
+        if !self.disk.strays().is_empty() {
+            self.disk.store_strays(BTreeSet::new())?;
+        }
         Ok(())
     }
 
@@ -150,13 +170,23 @@ impl Daemon {
     /// at any point neither loses a report nor takes back something that a peer has heard.
     fn commit(&mut self, changes: Changes) -> Result<()> {
         self.is_in_doubt = true;
+        let state = self.courier.save()?;
+
+        // A new body is a stray until the new state is stored, and an unwanted one from then on.
+        let mut strays = BTreeSet::new();
+        strays.extend(changes.body.iter().map(|&(id, _)| Stray::new(id, self.disk.state())));
+        strays.extend(changes.unwanted.iter().map(|&id| Stray::new(id, &state)));
+        if !strays.is_empty() {
+            self.disk.store_strays(strays)?;
+        }
+
         if let Some((id, body)) = changes.body {
             self.disk.store_body(id, body)?;
         }
         if let Some(piece) = changes.piece {
             self.disk.store_piece(piece.parcel.report.id, piece.start, &piece.contents)?;
         }
-        self.disk.store_state(self.courier.save()?)?;
+        self.disk.store_state(state)?;
         if let Some(id) = changes.ended_part {
             self.disk.delete_part(&id)?;
         }
@@ -167,6 +197,7 @@ impl Daemon {
                 self.disk.delete_body(id)?;
             }
         }
+        self.forget_strays()?;
         self.is_in_doubt = false;
         Ok(())
     }

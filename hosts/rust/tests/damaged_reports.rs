@@ -138,8 +138,8 @@ fn whatever_is_damaged_each_of_a_rangers_reports_reaches_base_or_is_listed() -> 
 #[test]
 fn after_a_failed_write_the_list_is_of_the_reports_that_were_saved() -> Result<()> {
     for progress in [Progress::Nothing, Progress::Half, Progress::All] {
-        // A report takes two writes: its body, and then the state.
-        for failing in 0..2 {
+        // A report takes four writes: the list of strays, its body, the state, and the list again.
+        for failing in 0..4 {
             let mut ranger = vehicle(1)?;
             let pump = ranger.write(Urgency::Urgent, PUMP, NOW)?;
             damage(&mut ranger, pump, Damage::Flipped)?;

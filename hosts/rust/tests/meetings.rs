@@ -65,9 +65,10 @@ fn a_meeting_cut_at_any_byte_and_then_a_restart_neither_makes_nor_loses_allowanc
 fn a_restart_deletes_a_body_whose_state_was_never_saved() -> Result<()> {
     let mut ranger = vehicle(1)?;
     let kept = ranger.write(Urgency::Routine, b"41 oryx", NOW)?;
-    let state = ranger.disk.state().to_vec();
-    ranger.write(Urgency::Routine, b"3 zebra", NOW)?;
-    ranger.disk.store_state(state)?;
+    let state = ranger.disk.writes() + 2; // It follows the list of strays and the body.
+    ranger.disk.fault = Some(Fault { writes: state..state + 1, progress: Progress::Nothing });
+    assert!(ranger.write(Urgency::Routine, b"3 zebra", NOW).is_err());
+    assert_eq!(ranger.disk.bodies().len(), 2);
 
     let restarted = Daemon::restart(ranger.disk)?;
     assert_eq!(restarted.disk.bodies().keys().collect::<Vec<_>>(), [&kept]);
@@ -79,8 +80,8 @@ fn a_base_that_failed_to_store_a_body_gives_no_receipt_until_it_has() -> Result<
     let (mut ranger, mut base) = (vehicle(1)?, Daemon::new(Courier::base(0)?)?);
     let id = ranger.write(Urgency::Routine, b"41 oryx", NOW)?;
     let parcel = ranger.hear(&base.greet(1, NOW)?, NOW)?.expect("a parcel");
-    let next = base.disk.writes();
-    base.disk.fault = Some(Fault { writes: next..next + 1, progress: Progress::Half });
+    let body = base.disk.writes() + 1; // It follows the list of strays.
+    base.disk.fault = Some(Fault { writes: body..body + 1, progress: Progress::Half });
     assert!(base.hear(&parcel, NOW).is_err());
 
     let reply = base.hear(&parcel, NOW)?.expect("a reply");
