@@ -1,4 +1,4 @@
-//! Wipes a ranger's vehicle, and starts it again under its old id.
+//! Wipes a ranger's vehicle, and starts it again under its old id, or gives two vehicles one id.
 
 use patrol::disk::{Fault, Progress};
 use patrol::{meet, Daemon, Packet, Result};
@@ -32,6 +32,21 @@ fn a_vehicle_that_was_told_its_id_is_reused_lets_no_old_receipt_clear_a_report()
     let _ = meet([&mut wiped, &mut vehicle(2)?], NOW, UNBROKEN);
     let _ = meet([&mut wiped, &mut base], NOW, UNBROKEN);
     assert!(wiped.disk.bodies().contains_key(&id), "the report is gone, and base never had it");
+    Ok(())
+}
+
+#[test]
+fn two_vehicles_with_one_id_both_stop_once_they_have_greeted_each_other() -> Result<()> {
+    let (mut first, mut second) = (vehicle(1)?, vehicle(1)?);
+    let id = first.write(Urgency::Urgent, PUMP, NOW)?;
+    second.write(Urgency::Routine, b"41 oryx", NOW)?;
+    assert!(is_id_reused(meet([&mut first, &mut second], NOW, UNBROKEN)));
+
+    for (mut twin, contents) in [(first, PUMP), (second, b"41 oryx")] {
+        assert_has_stopped(&mut Daemon::restart(twin.disk.clone())?)?;
+        assert_has_stopped(&mut twin)?;
+        assert_eq!(twin.disk.bodies()[&id].contents, contents);
+    }
     Ok(())
 }
 
