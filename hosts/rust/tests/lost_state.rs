@@ -3,7 +3,7 @@
 use patrol::disk::{Fault, Progress};
 use patrol::{meet, Daemon, Packet, Result};
 use std::time::{SystemTime, UNIX_EPOCH};
-use stet_courier::{stet, Courier, Problem, ReportId, Settings, Urgency};
+use stet_courier::{encode, stet, Courier, Message, Problem, ReportId, Settings, Summary, Urgency};
 
 const NOW: SystemTime = UNIX_EPOCH;
 const UNBROKEN: usize = usize::MAX;
@@ -71,6 +71,11 @@ fn warnings() -> Result<[Packet; 3]> {
     Ok([truck.greet(1, NOW)?, parcel, reply])
 }
 
+fn summary_from_twin() -> Result<Packet> {
+    let summary = Summary { from: 1, ..vehicle(2)?.courier.encounter(1, NOW)? };
+    Ok(Packet { message: encode(&Message::Summary(summary))?, body: None })
+}
+
 /// Tries each step that a daemon has, with a peer that knows nothing against it.
 fn assert_has_stopped(daemon: &mut Daemon) -> Result<()> {
     let (state, bodies) = (daemon.disk.state().to_vec(), daemon.disk.bodies().clone());
@@ -84,7 +89,14 @@ fn assert_has_stopped(daemon: &mut Daemon) -> Result<()> {
 
 #[test]
 fn after_any_warning_a_daemon_sends_and_deletes_nothing_even_once_it_restarts() -> Result<()> {
-    for warning in warnings()? {
+    let warned_steps: [fn(&mut Daemon) -> Result<()>; 5] = [
+        |daemon| daemon.hear(&warnings()?[0], NOW).map(drop),
+        |daemon| daemon.hear(&warnings()?[1], NOW).map(drop),
+        |daemon| daemon.hear(&warnings()?[2], NOW).map(drop),
+        |daemon| daemon.hear(&summary_from_twin()?, NOW).map(drop),
+        |daemon| daemon.greet(1, NOW).map(drop),
+    ];
+    for step in warned_steps {
         for failures in [0, 1] {
             let mut wiped = vehicle(1)?;
             wiped.write(Urgency::Urgent, PUMP, NOW)?;
@@ -92,7 +104,7 @@ fn after_any_warning_a_daemon_sends_and_deletes_nothing_even_once_it_restarts() 
             wiped.disk.fault =
                 Some(Fault { writes: next..next + failures, progress: Progress::Nothing });
 
-            assert!(is_id_reused(wiped.hear(&warning, NOW)));
+            assert!(is_id_reused(step(&mut wiped)));
             if failures > 0 {
                 assert_has_stopped(&mut wiped)?;
             }
