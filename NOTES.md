@@ -74,8 +74,9 @@ None.
   so two bases may both get it. A base writes no reports.
 - The daemon chooses a station's id. `id_reused` doesn't catch every loss of state under the same id.
 - A station that hears of a report of its own that it doesn't recall sending, or of a ticket that it
-  doesn't recall issuing, refuses the message with `id_reused`. The sample daemon then refuses
-  every meeting, new report and raise, and leaves its bodies on the disk.
+  doesn't recall issuing, refuses the message with `id_reused`. A greeting to its own id fails in the
+  same way. The sample daemon then refuses every meeting, new report and raise, and leaves its bodies on
+  the disk.
 - A vehicle's state accounts for the bodies that it holds, and a base's for those that it has receipts
   for. Parts never stop a daemon from starting. It deletes those that its state doesn't list.
 - A report whose writing failed on a disk error may have been saved anyway, so a ranger who writes it

@@ -62,8 +62,8 @@ depend on it doing these things:
   stored and sent with the body from then on. Check `is_whole_body` before you send a body, and
   before you receive its parcel.
 - **Give each station its own id.** One that loses its state, or goes back to an older one, needs a
-  new id, and has to write its own reports again. If a message is refused with `IdReused`, stop for
-  good, even across a restart, since a later one may be accepted and clear the wrong report.
+  new id, and has to write its own reports again. If any call fails with `IdReused`, stop for
+  good, even across a restart, since a later message may be accepted and clear the wrong report.
   **`IdReused` doesn't catch every loss of state.** If such a vehicle first hands a new report to a
   peer that has never heard of the old one with that number, the old one's receipt can clear the new
   one, and nobody is told.
@@ -234,8 +234,8 @@ station has always run this build, so they don't cover an update.
   bodies, pieces and parts, and check which reports it then lists. The longest body that they send is
   1,000,000 bytes. They also fail each write of three stories, two of them with pieces, with and without
   a crash. They fail a raise's write in the same ways, and check that the daemon stops after a message
-  is refused with `IdReused`. A crash before it has marked that on its disk forgets it. The simulated
-  disk never fails a read, or loses a write that it has confirmed.
+  or a greeting fails with `IdReused`. A crash before it has marked that on its disk forgets it. The
+  simulated disk never fails a read, or loses a write that it has confirmed.
 
 Arguments' ranges are checked on every call. A summary, a list of offers and a saved state each grow
 with the number of reports held. A summary and the state also grow by a few bytes for each gap in an

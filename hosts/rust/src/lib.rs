@@ -113,9 +113,10 @@ impl Daemon {
         Err(stet::Error::Failed(Problem::IdReused).into())
     }
 
-    /// Goes back to the saved state if a commit failed. Every step begins with this, or its own commit
-    /// could save a report, or a receipt, whose body was never stored.
-    fn begin_step(&mut self) -> Result<()> {
+    /// Runs a step, and stops for good if it's told that the id is reused. If a commit failed, it first
+    /// goes back to the saved state, or the step could save a report, or a receipt, whose body was
+    /// never stored. Everything that changes the courier goes through this.
+    fn step<T>(&mut self, step: impl FnOnce(&mut Daemon) -> Result<T>) -> Result<T> {
         if self.is_retired {
             return self.retire();
         }
@@ -124,7 +125,10 @@ impl Daemon {
             self.delete_strays()?;
             self.is_in_doubt = false;
         }
-        Ok(())
+        step(self).or_else(|error| match error.downcast_ref() {
+            Some(stet::Error::Failed(Problem::IdReused)) => self.retire(),
+            _ => Err(error),
+        })
     }
 
     /// Deletes the bodies and parts that an unfinished commit left behind. Any other body that the
@@ -209,20 +213,22 @@ impl Daemon {
         contents: &[u8],
         now: SystemTime,
     ) -> Result<ReportId> {
-        self.begin_step()?;
-        let written = self.courier.write(urgency, contents.len(), now)?;
-        let checksum = body_checksum(&written.id, contents)?;
-        let body = Some((written.id, Body { contents: contents.to_vec(), checksum }));
-        self.commit(Changes { body, unwanted: &written.dropped, ..Changes::default() })?;
-        Ok(written.id)
+        self.step(|daemon| {
+            let written = daemon.courier.write(urgency, contents.len(), now)?;
+            let checksum = body_checksum(&written.id, contents)?;
+            let body = Some((written.id, Body { contents: contents.to_vec(), checksum }));
+            daemon.commit(Changes { body, unwanted: &written.dropped, ..Changes::default() })?;
+            Ok(written.id)
+        })
     }
 
     /// Makes one of the vehicle's own reports urgent, even if its body is damaged. If the disk fails,
     /// the raise may or may not have been saved, so the ranger should try again.
     pub fn raise(&mut self, id: &ReportId) -> Result<()> {
-        self.begin_step()?;
-        self.courier.raise(id)?;
-        self.commit(Changes::default())
+        self.step(|daemon| {
+            daemon.courier.raise(id)?;
+            daemon.commit(Changes::default())
+        })
     }
 
     /// Lists the vehicle's own reports whose bodies are missing or damaged, lowest number first. The
@@ -244,19 +250,16 @@ impl Daemon {
 
     /// Returns the packet that opens a meeting with a peer that has come into range.
     pub fn greet(&mut self, peer: u32, now: SystemTime) -> Result<Packet> {
-        self.begin_step()?;
-        let summary = self.courier.encounter(peer, now)?;
-        self.commit(Changes::default())?;
-        Packet::new(Message::Summary(summary), None)
+        self.step(|daemon| {
+            let summary = daemon.courier.encounter(peer, now)?;
+            daemon.commit(Changes::default())?;
+            Packet::new(Message::Summary(summary), None)
+        })
     }
 
     /// Handles a packet, and returns the one to send next, if any. A damaged one counts as lost.
     pub fn hear(&mut self, packet: &Packet, now: SystemTime) -> Result<Option<Packet>> {
-        self.begin_step()?;
-        self.answer(packet, now).or_else(|error| match error.downcast_ref() {
-            Some(stet::Error::Failed(Problem::IdReused)) => self.retire(),
-            _ => Err(error),
-        })
+        self.step(|daemon| daemon.answer(packet, now))
     }
 
     fn answer(&mut self, packet: &Packet, now: SystemTime) -> Result<Option<Packet>> {
@@ -358,8 +361,10 @@ impl Daemon {
 /// out. Returns how many bytes arrived.
 pub fn meet(pair: [&mut Daemon; 2], now: SystemTime, airtime: usize) -> Result<usize> {
     let ids = [pair[0].courier.id()?, pair[1].courier.id()?];
-    let mut air =
-        VecDeque::from([(1, pair[0].greet(ids[1], now)?), (0, pair[1].greet(ids[0], now)?)]);
+
+    // Each greets even if the other can't, since that's how two with one id both find out.
+    let (first, second) = (pair[0].greet(ids[1], now), pair[1].greet(ids[0], now));
+    let mut air = VecDeque::from([(1, first?), (0, second?)]);
 
     let mut carried = 0;
     while let Some((listener, packet)) = air.pop_front() {
