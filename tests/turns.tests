@@ -1,0 +1,116 @@
+// Checks the order of a vehicle's short reports against a plain queue. A new report joins the back,
+// and so does one whose transfer breaks or is refused.
+
+import random
+import ../courier { Courier, Settings }
+import ../core/messages { Parcel }
+import ../core/reports { ReportId, StationId, Urgency }
+
+const settings = Settings { capacity: 1_000_000 }
+const ranger: StationId = 5
+
+// A parcel whose sender doesn't yet know what became of it.
+data Transfer { parcel: Parcel, is_taken: Bool = false, has_moved: Bool = false }
+
+data Patrol {
+  courier: Courier = Courier.vehicle(ranger, settings),
+  // Each is at its id.
+  peers: List<Courier>,
+  // Their ids are on either side of the ranger's.
+  authors: List<Courier>,
+  now: Moment = Moment.from_seconds(1_800_000_000),
+  queue: List<ReportId> = [],
+  transfers: Map<StationId, Transfer> = Map(),
+}
+
+fn Patrol.write(edit self, urgency: Urgency) { @queue.push(@courier.write(urgency, 10, @now).id) }
+
+fn Patrol.carry_new_report(edit self, from: Int, urgency: Urgency) {
+  edit author = @authors[from]
+  id = author.write(urgency, 10, @now + 1h).id
+  @now += 2h
+  _ = author.hear_summary(@courier.encounter(author.id(), @now), @now)
+  _ = @courier.receive(author.start_transfer(ranger, id))
+  @queue.push(id)
+}
+
+fn Patrol.count_break(edit self, peer: StationId) {
+  edit transfer = @transfers.get(peer) else return
+  if not transfer.has_moved and @queue.find(transfer.parcel.report.id) is some(at) {
+    @queue.push(@queue.remove(at))
+  }
+
+  transfer.has_moved = true
+}
+
+fn Patrol.close_transfer(edit self, peer: StationId) {
+  if @transfers.get(peer)?.is_taken == false { @count_break(peer) }
+  @transfers.swap_remove(peer)
+}
+
+fn Patrol.hear_summary(edit self, peer: StationId) {
+  _ = @courier.hear_summary(@peers[peer].encounter(ranger, @now), @now)
+  @close_transfer(peer)
+}
+
+fn Patrol.send(edit self, peer: StationId, edit rng: random.Rng) {
+  if @transfers.has(peer) { return }
+  offers = @courier.offers(peer)
+  offer = rng.choice(offers) else return
+  @transfers[peer] = Transfer { parcel: @courier.start_transfer(peer, offer.report.id) }
+}
+
+// Lets the parcel to a peer arrive, perhaps late or for a second time.
+fn Patrol.arrive(edit self, peer: StationId, is_reply_lost: Bool) {
+  edit transfer = @transfers.get(peer) else return
+  reply = @peers[peer].receive(transfer.parcel).reply
+  if reply.outcome == :carried { transfer.is_taken = true }
+  if is_reply_lost { return }
+
+  _ = @courier.finish_transfer(reply)
+  @close_transfer(peer)
+}
+
+fn Patrol.take_random_step(edit self, edit rng: random.Rng) {
+  peer = StationId(rng.below(@peers.size))
+  urgency = Urgency.all[rng.below(2)]
+  match rng.below(14) {
+    0 => @write(urgency)
+    1 => @carry_new_report(rng.below(@authors.size), urgency)
+    2 => @now += 1h
+    3 => if rng.choice(@queue) is some(id) {
+      @courier.raise(id) catch :not_raisable {}
+    }
+    4 | 5 => @hear_summary(peer)
+    6 => _ = @peers[peer].encounter(ranger, @now)  // It's lost, so a vehicle refuses what comes.
+    7 => @arrive(peer, rng.below(3) == 0)
+    8 | 9 => {
+      @courier.end_meeting(peer)
+      @count_break(peer)
+    }
+    10 => @courier = Courier.restore(@courier.save())
+    else => @send(peer, edit rng)
+  }
+}
+
+fn Patrol.check_order(self) {
+  var courier = copy @courier, base = Courier.base(100)
+  _ = courier.hear_summary(base.encounter(ranger, @now), @now)
+
+  held = Map.of(courier.held(), each => (each.report.id, each.report))
+  expect courier.offers(100).map(offer => offer.report.id)
+    == @queue.filter(id => held.has(id)).sorted_by(id => held[id].urgency == :routine)
+}
+
+test "short reports of one urgency take their turns as in a queue" (seed: u32) {
+  var rng = random.new(seed)
+  var patrol = Patrol {
+    peers: [Courier.base(0), Courier.vehicle(1, settings), Courier.vehicle(2, settings)],
+    authors: [Courier.vehicle(4, settings), Courier.vehicle(6, settings)],
+  }
+
+  for _ in 0..120 {
+    patrol.take_random_step(edit rng)
+    patrol.check_order()
+  }
+}
