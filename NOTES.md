@@ -42,7 +42,11 @@ None.
 - If the clock is set back, a meeting that's now dated in the future fades as if it were that far in
   the past.
 - Within an urgency, short reports are offered first, the oldest first by its author's clock. Each time
-  that a short one's transfer breaks or is refused, it goes behind the other short ones of its urgency.
+  that a short one's transfer breaks or is refused, it goes behind the short ones that the vehicle then
+  holds, but stays ahead of any that's written afterward.
+- A transfer has broken, for offers to every station, once its meeting is ended with no reply, even if the
+  peer took the copy. If its meeting is never ended, as after a restart, it counts when the two next meet,
+  and only if the peer didn't. One break moves a report once.
 - Long reports follow: the fewest bytes still to send to this peer first, then the oldest, then the
   lowest id. A break doesn't move one back.
 - Urgent reports stay ahead of routine ones, however often they break. So a long one holds up that

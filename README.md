@@ -79,11 +79,16 @@ The capacity counts only the bodies that are held, and each part as its whole bo
 disk for the state, and for one more body, since a new one is stored before its part, or whatever it
 displaces, is deleted.
 
-If a transfer breaks, there's nothing to do. Its allowance is set aside, and the next meeting of those
-two shows whether to give it back. The daemon may skip an offer.
-Offers change as the peer fills up, so `start_transfer` can refuse one with `NotOffered`. The sample
-only looks at them when it hears a summary or a reply. A daemon that stays in range, as at base, should
-also look when it gets a new report, or raises one.
+When a peer goes out of range, call `end_meeting` and save the state, as the sample's `end_meeting` does.
+A transfer that has had no reply then counts as broken. Its allowance stays set aside, and the next meeting
+of those two shows whether to give it back. Within its urgency, a short report that breaks or is refused
+goes behind the short ones that are then held, and stays ahead of those written afterward. **That relies
+on the authors' clocks.** A later report still goes ahead of it if it's dated before one that was held at
+the break, or has the same date and a lower id.
+
+The daemon may skip an offer. Offers change as the peer fills up, so `start_transfer` can refuse one with
+`NotOffered`. The sample only looks at them when it hears a summary or a reply. A daemon that stays in
+range, as at base, should also look when it gets a new report, or raises one.
 
 ## Replacing a station's state
 If a new state or a backup doesn't account for every body on the disk, `Daemon::restart` changes nothing,
@@ -133,10 +138,11 @@ A piece and its reply take about 125 bytes besides the contents, so a meeting ne
 its summaries to move a long report on.
 
 ## While a fleet is partly updated
-This build reads every earlier state and message, including a long report that's sent whole.
+This build reads every earlier state and message, including a long report that's sent whole. No earlier
+build can read the state that this one saves, so don't take a station back to one.
 
-**From the build that has pieces but can't raise, update the bases first.** The two have the same states
-and messages, and that build takes a raised report as any urgent one. But it throws a part away when a
+**From the build that has pieces but can't raise, update the bases first.** The two have the same
+messages, and that build takes a raised report as any urgent one. But it throws a part away when a
 piece differs from it in urgency. So a long report that's raised starts again there, each time that an
 urgent sender follows a routine one, or the other way around.
 
@@ -147,8 +153,6 @@ lost. In a meeting of the two:
 - The updated station still hands over its reports, and learns the other's receipts. It sends long
   reports whole, so those start from nothing if they break.
 - The other hands over nothing, even to base, and learns no receipts, so it frees no space.
-
-A build before pieces can't read the state that this one saves, so don't take a station back to one.
 
 ## What's proved
 These hold for any number of vehicles and bases, with any settings (proved.stet). Messages and pieces may
@@ -186,6 +190,9 @@ The rest are proved of each call.
 - A vehicle is offered just the reports that NOTES.md allows for the two scores, less those that it's
   known to have or to have no room for. A summary or a reply that's a repeat, or is older than one
   that was already heard, doesn't change what an open meeting knows.
+- Ending a meeting sends the report of its open transfer behind every short one that's held, and changes
+  no allowance. Ending it again, or settling that transfer, doesn't move the report again, and none of
+  these moves any other report.
 - A base answers a parcel with `delivered` exactly when it had no receipt for the report. A vehicle
   carries one exactly when the report is new to it and fits, unless it has already answered that parcel,
   or the parcel is from an earlier meeting.

@@ -7,7 +7,7 @@ import bytes { Bytes }
 import crc
 import ./core/frames { frame, unframe }
 import ./core/habits { Habits, Standing }
-import ./core/inventory { Held, Inventory, dropped_fairly, has_made_way }
+import ./core/inventory { Held, Inventory, dropped_fairly, has_gone_to_back, has_made_way }
 import ./core/messages { Message, MessageV1, Outcome, Parcel, Piece, Reply, Summary }
 import ./core/parts { Part, PieceStart, piece_size }
 import ./core/receipts { Receipts }
@@ -153,9 +153,49 @@ type Saved {
     part.reserved == if @is_base { 0 } else { part.report.size }
   }
 
-// This records the version of the receipts, so that earlier ones are upgraded. A message leaves the
-// version out, since it would make every summary longer.
-Saved is Bytes { is_saved = true }
+// This records its version and that of the receipts, so that earlier ones are upgraded. A message
+// leaves the version out, since it would make every summary longer.
+Saved is Bytes {
+  is_saved = true
+  version = 2
+  fn upgrade(take old: SavedV1) -> Saved {
+    var inventory = take old.inventory
+    inventory.place_earlier_stalls()
+    Saved {
+      is_base: old.is_base,
+      inventory,
+      routine_allowance: old.routine_allowance,
+      urgent_allowance: old.urgent_allowance,
+      reports_written: old.reports_written,
+      receipts: old.receipts,
+      habits: old.habits,
+      gates: old.gates,
+      outboxes: old.outboxes,
+    }
+  }
+}
+
+// The state from the builds in which a stalled copy had no `waits_behind`.
+type SavedV1 {
+  is_base: Bool,
+  inventory: Inventory,
+  routine_allowance: Allowance,
+  urgent_allowance: Allowance,
+  reports_written: Size = 0,
+  receipts: Receipts = Receipts {},
+  habits: Habits = Habits {},
+  gates: Map<StationId, Gate> = Map(),
+  outboxes: Map<StationId, Outbox> = Map(),
+}
+  claim every id, _ in @inventory.copies {
+    id.author != @inventory.owner or id.number <= @reports_written
+  }
+  claim not @is_base or @inventory.capacity == 0
+  claim every _, part in @inventory.parts.by_id {
+    part.reserved == if @is_base { 0 } else { part.report.size }
+  }
+
+SavedV1 is Bytes
 
 // An author keeps its report until it has a receipt, and no receipt is ever forgotten.
 spec fn keeps_promises(before: Courier, after: Courier) -> Bool {
@@ -209,6 +249,18 @@ spec fn has_settled(before: Courier, after: Courier, peer: StationId, gate: Gate
       gain = if refund is some(escrow) and escrow.id == id { escrow.cost } else { 0 }
       after.possible_copies(id) <= before.possible_copies(id) + gain
     }
+}
+
+// A transfer that came to nothing sends its report to the back, unless it has already done so. No
+// other report moves.
+spec fn has_counted_break(before: Courier, after: Courier, lost: Escrow?) -> Bool {
+  every id, held in after.inventory.copies {
+    if lost is some(escrow) and escrow.id == id and not escrow.is_broken {
+      has_gone_to_back(id, before.inventory, after.inventory)
+    } else {
+      before.inventory.copies.get(id) is some(was) and held.place() == was.place()
+    }
+  }
 }
 
 // Says that a report is on offer to a peer, and that no transfer to that peer is open.
@@ -1028,11 +1080,23 @@ export fn Courier.finish_transfer(edit self, reply: Reply) -> ReportId? fails Pr
   if had_bytes { reply.report } else { none }
 }
 
-// Reports that a peer has gone out of range. An open transfer is settled at the next meeting.
+// Reports that a peer has gone out of range. An open transfer now counts as broken, so its report
+// loses its turn. Its cost is settled at the next meeting.
 export fn Courier.end_meeting(edit self, peer: StationId) {
+  spec was = (old self).outbox(peer)
+
   claim not @meetings.has(peer) and has_same_meetings_but(peer, old self, self)
+  claim has_counted_break(old self, self, was.escrow)
+  claim @outbox(peer)
+    == Outbox { ..was, escrow: was.escrow.map(open => Escrow { ..open, is_broken: true }) }
+  claim every id: ReportId { @possible_copies(id) == (old self).possible_copies(id) }
 
   @meetings.swap_remove(peer)
+  escrow = @outbox(peer).escrow else return
+  if escrow.is_broken { return }
+
+  @outboxes[peer].escrow = Escrow { ..escrow, is_broken: true }
+  @inventory.send_to_back(escrow.id)
 }
 
 // Turns a message into bytes for the radio.
@@ -1079,8 +1143,14 @@ pub fn Courier.outbox(self, peer: StationId) -> Outbox { @outboxes.get(peer) els
 
 // Closes the open transfer to a peer, if the peer's gate shows how it ended.
 fn Courier.settle(edit self, peer: StationId, gate: Gate) {
-  refund = @outboxes.get_or_insert(peer, Outbox {}).settle(gate)
-  if refund is some(escrow) { @inventory.refund(escrow.id, escrow.cost) }
+  spec was = (old self).outbox(peer)
+  spec is_lost = gate.last_taken < was.ticket < gate.ticket
+
+  claim has_counted_break(old self, self, if is_lost { was.escrow } else { none })
+
+  escrow = @outboxes.get_or_insert(peer, Outbox {}).settle(gate) else return
+  @inventory.refund(escrow.id, escrow.cost)
+  if not escrow.is_broken { @inventory.send_to_back(escrow.id) }
 }
 
 fn Courier.check_address(self, from: StationId, to: StationId) fails Problem {

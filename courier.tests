@@ -380,8 +380,7 @@ test "nor is a long one, whichever of its bits is flipped" (size: PhotoSize, pic
 test "a restart keeps everything but the meetings, so an open transfer is still settled" {
   var (author, peer, parcel) = transfer_under_way()
   var restarted = Courier.restore(author.save())
-  author.end_meeting(2)
-  expect restarted == author
+  expect restarted == Courier { ..author, meetings: Map() }
   expect restarted.start_transfer(2, parcel.report.id) fails :transfer_open
 
   greet(edit restarted, edit peer)

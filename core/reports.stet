@@ -31,6 +31,13 @@ pub data Report {
   first_allowance: Allowance,
 }
 
+// Orders reports from the oldest, by their authors' clocks and then by their ids.
+pub data Stamp { written: Moment, id: ReportId }
+
+Stamp is Ordered
+
+pub fn Report.stamp(self) -> Stamp { Stamp { written: @written, id: @id } }
+
 pub fn Report.raised(self) -> Report { Report { ..self, urgency: :urgent } }
 
 // Says whether the two are one report, whether or not either has been raised.

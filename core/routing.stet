@@ -4,7 +4,7 @@
 import ./habits { Score, Standing }
 import ./inventory { Held, Room }
 import ./parts { PieceStart, is_long }
-import ./reports { Allowance, Report, ReportId }
+import ./reports { Allowance, Report, ReportId, Stamp }
 
 // How a report is handed over.
 pub type Terms =
@@ -116,17 +116,16 @@ fn peer_share(spare: Allowance, own_reach: Score, peer_reach: Score) -> Allowanc
 
 // Orders the reports of one urgency. Short ones go first, and each that stalls goes behind the
 // other short ones, so that it can't use up every brief meeting. A long one loses nothing by a
-// break, so the one that's nearest to its end goes first.
-fn Meeting.turn_of(self, held: Held) -> (Bool, Int) {
+// break, so the one that's nearest to its end goes first, and then the oldest.
+fn Meeting.turn_of(self, held: Held) -> (Int, (Stamp, Size)) {
   if is_long(held.report) {
-    (true, held.report.size - @arrived(held.report))
+    (held.report.size - @arrived(held.report), (held.report.stamp(), 0))
   } else {
-    (false, held.stall_order)
+    (0, held.place())
   }
 }
 
-// Lists what the peer should get, with urgent reports first. Of those whose turn is the same, the
-// oldest goes first.
+// Lists what the peer should get, with urgent reports first.
 pub fn Meeting.offers(self, copies: [Held]) -> List<Offer> {
   claim is_urgent_first(result)
   claim every offer in result { @could_take(offer.report) }
@@ -143,9 +142,7 @@ pub fn Meeting.offers(self, copies: [Held]) -> List<Offer> {
   }
 
   copies
-    .sorted_by(held => {
-      (held.report.urgency != :urgent, @turn_of(held), held.report.written, held.report.id)
-    })
+    .sorted_by(held => (held.report.urgency != :urgent, @turn_of(held)))
     .filter_map(held => @terms_for(held).map(terms => @offer_of(held.report, terms)))
 }
 

@@ -24,7 +24,12 @@ pub fn Gate.admit(edit self) {
 }
 
 // The allowance that has left with a parcel.
-pub data Escrow { id: ReportId, cost: Size }
+pub data Escrow {
+  id: ReportId,
+  cost: Size,
+  // Whether its meeting has ended with no reply, so that the report has already lost its turn.
+  is_broken: Bool = false,
+}
 
 // A sender's record of one receiver.
 pub data Outbox {

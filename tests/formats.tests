@@ -46,12 +46,22 @@ const fourth_saved_author: List<Text> = [
   "df3bf2d6e0030282df3bf2d682d85d64db82766b2cf5010102020a5d02e2",
 ]
 
-const saved_author: List<Text> = [
+// This is from when a stalled copy waited behind even the reports that came later.
+const fifth_saved_author: List<Text> = [
   "892112c238c13fa269ba78d79fe2bf3bd327ea62028299d2f2d6000285fb60247091a5b3b918fc83aa0a4321",
   "355a181e00006282766b2cf5010184a508502d2d7a84c700850c04ff09d85dd7eafcfa091e00809828176506",
   "82766b2cf50101c04321181e070018640183006a118e83ff0000600300830000e69a09f70262016162020060",
   "812c766400834f35c95c135dc004a91e008098281765061a90d00302834f35c95c135dc1e2f9001e00809828",
   "1765061a90d0030902640082df3bf2d6e0030282df3bf2d682d85d64db82766b2cf501010202de914a25",
+]
+
+const saved_author: List<Text> = [
+  "8a00002112c238c13fa269ba78d79fe2bf3bd327ea0262028299d2f2d6000285fb60247091a5b3b918fc83aa",
+  "0a4321355a181e00006282766b2cf5010185a508011f502d2d7a84c700e0850c04ff09d85dd7eafcfa091e00",
+  "80982817650682766b2cf50101c04321181e070018640183006a118e83ff0000600300830000e69a09f70262",
+  "016162020060812c766400834f35c95c135dc004a91e008098281765061a90d00302834f35c95c135dc1e2f9",
+  "001e008098281765061a90d0030902640082df3bf2d6e0030282df3bf2d6832455d85d64db0082766b2cf501",
+  "010202f56f4123",
 ]
 
 const sent_parcel: List<Text> = [
@@ -74,18 +84,46 @@ fn author_and_parcel() -> (Courier, Parcel) {
   _ = author.encounter(2, now)
   _ = author.hear_summary(peer.encounter(1, now), now)
   parcel = author.start_transfer(2, waiting)
-  for station in [StationId(0), 2] { author.end_meeting(station) }
-  (author, parcel)
+  (Courier.restore(author.save()), parcel)
 }
 
 test "the state and a message are written as they're pinned, and every earlier layout is read" {
   (author, parcel) = author_and_parcel()
   expect author.save() == bytes_of(saved_author)
-  earlier = [first_saved_author, second_saved_author, third_saved_author, fourth_saved_author]
+  earlier = [
+    first_saved_author,
+    second_saved_author,
+    third_saved_author,
+    fourth_saved_author,
+    fifth_saved_author,
+  ]
   for saved in earlier[..] + [saved_author] { expect Courier.restore(bytes_of(saved)) == author }
 
   expect encode(:parcel(parcel)) == bytes_of(sent_parcel)
   expect decode(bytes_of(sent_parcel)) == :parcel(parcel)
+}
+
+// The fifth layout's build wrote this for an author of four reports, an hour apart. Its meetings
+// with base had ended during report 2, then 1 and then 3, and it had yet to count that last break.
+const saved_with_stalls: List<Text> = [
+  "892112c238c13fa269ba78d79fe2bf3bd327ea6085fb60247091a5b3b918fc83aa0a4321355a182800006882",
+  "766b2cf5010184a508502d2d7a84c700850c04ff09d85dd7eafcfa071e0080982817650682766b2cf50101c0",
+  "43210a070282766b2cf5020184a508502d2d7a84c700850c04ff09d85dd7eafcfa071e00242cff1765068276",
+  "6b2cf50201c043210a070182766b2cf5030184a508502d2d7a84c700850c04ff09d85dd7eafcfa071e00c8bf",
+  "d518650682766b2cf50301c043210a070082766b2cf5040184a508502d2d7a84c701850c04ff09d85dd7eafc",
+  "fa071e006c53ac19650682766b2cf50401c043210a070018640183006a118e83ff0000600300830000e69a09",
+  "f7026060812c766200834f35c95c135dc004a91e0010e7821a65061a90d0030704620082df3bf2d682d85d64",
+  "db82766b2cf503010004fb6ca13d",
+]
+
+test "reports that stalled in an earlier build keep their order, ahead of those written since" {
+  now = Moment.from_seconds(1_800_000_000) + 5h
+  var author = Courier.restore(bytes_of(saved_with_stalls)), other_base = Courier.base(9)
+  _ = author.write(:urgent, 10, now)
+  if each(false, true) { author = Courier.restore(author.save()) }
+
+  _ = author.hear_summary(other_base.encounter(1, now), now)
+  expect author.offers(9).map(offer => offer.report.id.number) == [3, 4, 2, 1, 5]
 }
 
 // Each build before parts wrote this for a base that has vehicle 1's reports 1 and 2.

@@ -262,6 +262,14 @@ impl Daemon {
         self.step(|daemon| daemon.answer(packet, now))
     }
 
+    /// Reports that a peer has gone out of range, and saves that any open transfer to it broke.
+    pub fn end_meeting(&mut self, peer: u32) -> Result<()> {
+        self.step(|daemon| {
+            daemon.courier.end_meeting(peer)?;
+            daemon.commit(Changes::default())
+        })
+    }
+
     fn answer(&mut self, packet: &Packet, now: SystemTime) -> Result<Option<Packet>> {
         match decode(&packet.message) {
             Ok(Message::Summary(summary)) => {
@@ -378,8 +386,7 @@ pub fn meet(pair: [&mut Daemon; 2], now: SystemTime, airtime: usize) -> Result<u
         }
     }
 
-    pair[0].courier.end_meeting(ids[1])?;
-    pair[1].courier.end_meeting(ids[0])?;
+    pair[0].end_meeting(ids[1]).and(pair[1].end_meeting(ids[0]))?;
     Ok(carried)
 }
 

@@ -223,8 +223,9 @@ impl Park {
             air.extend(answer.map(|packet| (first + second - at, packet)));
             self.sent.push((at, packet));
         }
-        self.stations[first].courier.end_meeting(second as u32)?;
-        self.stations[second].courier.end_meeting(first as u32)?;
+        for (at, peer) in [(first, second), (second, first)] {
+            self.step(at, |daemon| daemon.end_meeting(peer as u32))?;
+        }
         Ok(())
     }
 

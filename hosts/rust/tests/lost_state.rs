@@ -81,6 +81,7 @@ fn assert_has_stopped(daemon: &mut Daemon) -> Result<()> {
     let (state, bodies) = (daemon.disk.state().to_vec(), daemon.disk.bodies().clone());
     assert!(is_id_reused(daemon.greet(3, NOW)));
     assert!(is_id_reused(daemon.hear(&vehicle(3)?.greet(1, NOW)?, NOW)));
+    assert!(is_id_reused(daemon.end_meeting(3)));
     assert!(is_id_reused(daemon.write(Urgency::Routine, b"3 zebra", NOW)));
     assert!(is_id_reused(daemon.raise(&ReportId { author: 1, number: 1 })));
     assert!(daemon.disk.state() == state && *daemon.disk.bodies() == bodies);
