@@ -114,6 +114,10 @@ pub type Courier {
       if (old self).can_place(id) { @can_place(id) }
     }
   }
+  // A summary or a reply that has been heard is never news again, and nor is an older one.
+  claim every method {
+    every peer: StationId { @outbox(peer).ticket >= (old self).outbox(peer).ticket }
+  }
   claim every method { @settings() == (old self).settings() }
   claim every method except [hear_summary, receive, receive_piece, finish_transfer] {
     identical(@receipts, old @receipts)
@@ -607,7 +611,7 @@ export fn Courier.hear_summary(edit self, summary: Summary, now: Moment) -> List
   claim if succeeds { has_settled(old self, self, summary.from, summary.gate) }
   claim if succeeds {
     is_news = summary.gate.ticket > (old self).outbox(summary.from).ticket
-    if is_news or not (old @meetings).has(summary.from) {
+    if is_news {
       @meetings.get(summary.from) is some(meeting)
         and meeting.peer == summary.standing
         and (@is_base or (old self).standing(now) == :vehicle(meeting.own_reach))
@@ -616,7 +620,10 @@ export fn Courier.hear_summary(edit self, summary: Summary, now: Moment) -> List
         and identical(meeting.peer_parts, summary.parts else Map())
         and meeting.peer_takes_pieces == (summary.parts is not none)
     } else {
-      identical(@meetings, old @meetings) and identical(@habits, old @habits)
+      // Old news changes neither the score nor what's to be sent, but for what its receipts clear.
+      identical(@meetings, old @meetings)
+        and identical(@habits, old @habits)
+        and every id, held in @inventory.copies { (old @inventory).copies.get(id) == held }
     }
   }
 

@@ -198,14 +198,16 @@ fn Fleet.hear(edit self, age: Int) {
   }
 
   newest = @newest_heard.get((at, peer)) else -1
-  is_old_news = position <= newest and @meetings.has((at, peer))
+  is_old_news = position <= newest
   offers = @stations[at].courier.offers(peer)
+  standing = @stations[at].courier.standing(@now)
   @handle(message)
   @newest_heard[(at, peer)] = max(position, newest)
 
-  // Old news changes nothing about a meeting, unless its receipts clear some reports.
+  // Old news changes neither the score nor the offers, unless its receipts clear some reports.
   if is_old_news {
     station = @stations[at]
+    expect station.courier.standing(@now) == standing
     expect station.courier.offers(peer)
       == offers.filter(offer => station.bodies.has(offer.report.id))
   } else if message is :reply(reply) {
