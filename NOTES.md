@@ -23,6 +23,7 @@ None.
 10. Once I've raised a report, it stays urgent in my vehicle until its receipt arrives.
 11. A raised report is still the same report: one receipt clears every copy, routine or urgent.
 12. Restarting a station never deletes the only copy of a report that it had accepted.
+13. Hearing a summary again changes neither my score nor what I'm to send.
 
 ## Other rules
 - An allowance counts further copies. Handing a report to a vehicle costs one, plus the allowance that

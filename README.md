@@ -188,8 +188,10 @@ The rest are proved of each call.
   for a report in a gap.
 - Urgent reports are offered before routine ones, and base is offered everything that's held.
 - A vehicle is offered just the reports that NOTES.md allows for the two scores, less those that it's
-  known to have or to have no room for. A summary or a reply that's a repeat, or is older than one
-  that was already heard, doesn't change what an open meeting knows.
+  known to have or to have no room for.
+- A summary or a reply that's a repeat, or is older than one that was already heard from its station,
+  opens no meeting, and doesn't change what an open one knows. That holds after the meeting has ended, and
+  after a restart. Such a summary's receipts count, but it changes no score, allowance or turn.
 - Ending a meeting sends the report of its open transfer behind every short one that's held, and changes
   no allowance. Ending it again, or settling that transfer, doesn't move the report again, and none of
   these moves any other report.

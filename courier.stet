@@ -593,7 +593,7 @@ export fn Courier.encounter(edit self, peer: StationId, now: Moment) -> Summary 
 }
 
 // Takes in a peer's summary. Returns the reports that its receipts cleared. Delete each one's body
-// or part.
+// or part. It only opens a meeting if it's newer than each summary and reply heard from that peer.
 export fn Courier.hear_summary(edit self, summary: Summary, now: Moment) -> List<ReportId>
     fails Problem {
   claim if fails { identical(self, old self) }
@@ -641,8 +641,8 @@ export fn Courier.hear_summary(edit self, summary: Summary, now: Moment) -> List
   @check_address(summary.from, summary.to)
   if @has_forgotten_any(summary) { fail Problem.id_reused }
 
-  // A late or repeated summary mustn't undo what a meeting has learned since.
-  if @outbox(summary.from).is_news(summary.gate) or not @meetings.has(summary.from) {
+  // A late or repeated summary isn't another visit, and mustn't undo what's been learned since.
+  if @outbox(summary.from).is_news(summary.gate) {
     @meetings[summary.from] = Meeting {
       own_reach: @habits.reach(now),
       peer: summary.standing,
@@ -660,8 +660,8 @@ export fn Courier.hear_summary(edit self, summary: Summary, now: Moment) -> List
   @inventory.clear_delivered(summary.receipts)
 }
 
-// Lists the reports to hand to a peer, with the most important first. It's empty until the peer's
-// summary has been heard.
+// Lists the reports to hand to a peer, with the most important first. It's empty until a new
+// summary has been heard from the peer.
 export fn Courier.offers(self, peer: StationId) -> List<Offer> {
   claim is_urgent_first(result)
   claim every offer in result {
@@ -767,7 +767,7 @@ fn Courier.open_transfer(edit self, parcel: Parcel, cost: Size) {
 
   id = parcel.report.id
   @inventory.spend(id, cost)
-  @outboxes[parcel.to] = Outbox { ticket: parcel.ticket, escrow: Escrow { id, cost } }
+  @outboxes[parcel.to] = Outbox { ..@outbox(parcel.to), escrow: Escrow { id, cost } }
 }
 
 // What the daemon has to do with its part of the report that a parcel or a piece was for.
