@@ -1,0 +1,32 @@
+// Has the supply truck visit base once while its clock is years out.
+
+import ../courier { Courier, Settings }
+
+const settings = Settings { capacity: 1_000_000 }
+
+fn day(number: Int) -> Moment { Moment.from_seconds(1_800_000_000) + 24h * number }
+
+fn visit(edit vehicle: Courier, edit base: Courier, number: Int, own_clock: Moment) {
+  _ = vehicle.hear_summary(base.encounter(vehicle.id(), day(number)), own_clock)
+  vehicle.end_meeting(base.id())
+}
+
+test "the truck's visits count again once its clock is right, even after a restart" {
+  var truck = Courier.vehicle(2, settings), patrol = Courier.vehicle(1, settings)
+  var base = Courier.base(0)
+  visit(edit patrol, edit base, 51, day(51))
+  for number in 0..=60 by 2 { visit(edit truck, edit base, number, day(number)) }
+  expect truck.standing(day(60)) == :vehicle(823_519)
+
+  visit(edit truck, edit base, 62, each(Moment.epoch(), day(62 + 3653)))
+  if each(false, true) { truck = Courier.restore(truck.save()) }
+  expect truck.standing(day(63)) == :vehicle(735_285)
+
+  id = patrol.write(:routine, 300, day(63)).id
+  _ = truck.hear_summary(patrol.encounter(2, day(63)), day(63))
+  _ = patrol.hear_summary(truck.encounter(1, day(63)), day(63))
+  expect truck.receive(patrol.start_transfer(2, id)).reply.outcome == :carried
+
+  visit(edit truck, edit base, 64, day(64))
+  expect truck.standing(day(64)) == :vehicle(779_405)
+}
