@@ -97,3 +97,78 @@ test "a score halves for each 14 days that no meeting is dated within, in whatev
   nearest = meetings.map(((_, _, number)) => (number - today).abs()).min() else return
   expect habits.reach(day(today)) <= full_score >> min(nearest / 14, 20)
 }
+
+type Hours = Int where 0 <= it <= 1000
+
+// A meeting with station 5, some hours after the one before.
+data Visit { wait: Hours, standing: Standing }
+
+type Visits = List<Visit> where 1 <= it.size <= 30
+type FewVisits = List<Visit> where 1 <= it.size <= 3
+
+// Returns the time of the last visit.
+fn Habits.visit(edit self, visits: [Visit], after: Moment) -> Moment {
+  var now = after
+  for visit in visits {
+    now += 1h * visit.wait
+    @record(5, visit.standing, now)
+  }
+
+  now
+}
+
+// Tries jumps of just over 365 days, of 400 days and of 57 years, both ways.
+fn each_jump() -> Duration { each(8760h + 1s, 9600h, 500_000h) * each(1, -1) }
+
+test "once the clock is back from a jump, it's as if the meetings in between had never been" (
+  stretches: List<(Visits, FewVisits)>,
+  wait: Hours,
+) {
+  jump = each_jump()
+  var habits = Habits {}, steady = Habits {}, now = day(0)
+  for (right, wrong) in stretches {
+    _ = steady.visit(right, now)
+    now = habits.visit(right, now)
+    expect habits.reach(now) == steady.reach(now)
+
+    error = jump - 1h * wrong[0].wait
+    now = habits.visit(wrong, now + error) - error
+    expect habits.reach(now + 1h * wait) == steady.reach(now + 1h * wait)
+  }
+}
+
+test "a clock that stays at its new date learns afresh, even as it passes the old dates" (
+  earlier: Visits,
+  later: Visits,
+) {
+  jump = each_jump()
+  var habits = Habits {}, fresh = Habits {}
+  var now = habits.visit(earlier, day(0)) + jump - 1h * later[0].wait
+  for visit in later {
+    _ = fresh.visit([visit], now)
+    now = habits.visit([visit], now)
+    for days in [0, 20, 200, 365] {
+      expect habits.reach(now + 24h * days) == fresh.reach(now + 24h * days)
+    }
+  }
+}
+
+// Returns the score at the end of a stay at base, after a meeting that's dated this far from then.
+fn after_jump(jump: Duration) -> Score {
+  var habits = Habits {}
+  for wait in [0h, 5h, 5h + jump] { habits.record(base, :base, day(0) + wait) }
+  habits.reach(day(0) + 5h)
+}
+
+// A jump is measured from the last meeting, even one that came too soon to count.
+test after_jump {
+  8760h       => 0
+  8760h + 1s  => 248_140
+  -8760h      => 0
+  -8760h - 1s => 248_140
+}
+
+test "the latest jump is the one that's remembered" {
+  expect visiting_base_on([0, 1000, 1002, 5000, 1004]).reach(day(1004))
+    == visiting_base_on([1000, 1002, 1004]).reach(day(1004))
+}
