@@ -42,6 +42,9 @@ None.
   more, half of another vehicle's score times its familiarity with that vehicle.
 - If the clock is set back, a meeting that's now dated in the future fades as if it were that far in
   the past.
+- After a jump, the clock has come back when the familiarity from before it, faded to now, is the higher
+  of the two. If the jump was backward, the clock also has to be over 365 days from the last meeting with
+  that station, or one that stayed at its new date would come back just by running.
 - Within an urgency, short reports are offered first, the oldest first by its author's clock. Each time
   that a short one's transfer breaks or is refused, it goes behind the short ones that the vehicle then
   holds, but stays ahead of any that's written afterward.

@@ -103,6 +103,15 @@ and fails with `UnknownBodies`, which lists those bodies in order of their ids. 
 5. In a vehicle, write again each moved report that has the old id as its author. The others are still
    with their own authors. Base may get some twice.
 
+## A wrong clock
+When a meeting is dated more than 365 days before or after the last one with that station, what had been
+learned of the station is set aside. Once the clock comes back, that counts again, faded as usual, and
+learning goes on from it. The meetings under the wrong clock add nothing to it.
+- Only the latest jump is remembered for each station, so two different wrong dates in a row lose it.
+- A clock that stays at its new date learns afresh.
+- **A jump of 365 days or less is taken as time that has passed,** whichever way it goes. So one meeting
+  under a clock that's months out still wipes nearly all that was learned of that station.
+
 ## Raising a report
 `raise(&id)` makes one of the vehicle's own reports urgent, at any time while it holds it, even if its
 body is damaged. Save the state afterward, as the sample's `raise` does. From then on the vehicle lists
@@ -234,8 +243,9 @@ station has always run this build, so they don't cover an update.
 - That no confirmed piece is sent again, over a whole series of meetings.
 - That a broken transfer's allowance does come back, and that reports do get through in the end, even
   past longer ones of their urgency when every meeting is brief.
-- The learning, the size of each share, the order of offers within an urgency, that the oldest is
-  dropped first, and that dropping stops as soon as there's room.
+- The learning, and what it does under a wrong clock.
+- The order of offers within an urgency, and so that a report that broke stays ahead of later ones.
+- The size of each share, that the oldest is dropped first, and that dropping stops once there's room.
 - That an earlier build's states and summaries are still read, and that a parcel keeps its bytes. That
   a build before pieces refuses a summary or a piece is tested with a copy of one such build's types.
 - How many bytes a summary takes, which is 3 more than before pieces, and about 10 for each part.

@@ -55,13 +55,23 @@ const fifth_saved_author: List<Text> = [
   "1765061a90d0030902640082df3bf2d6e0030282df3bf2d682d85d64db82766b2cf501010202de914a25",
 ]
 
-const saved_author: List<Text> = [
+// This is from before a contact was kept across a jump of the clock.
+const sixth_saved_author: List<Text> = [
   "8a00002112c238c13fa269ba78d79fe2bf3bd327ea0262028299d2f2d6000285fb60247091a5b3b918fc83aa",
   "0a4321355a181e00006282766b2cf5010185a508011f502d2d7a84c700e0850c04ff09d85dd7eafcfa091e00",
   "80982817650682766b2cf50101c04321181e070018640183006a118e83ff0000600300830000e69a09f70262",
   "016162020060812c766400834f35c95c135dc004a91e008098281765061a90d00302834f35c95c135dc1e2f9",
   "001e008098281765061a90d0030902640082df3bf2d6e0030282df3bf2d6832455d85d64db0082766b2cf501",
   "010202f56f4123",
+]
+
+const saved_author: List<Text> = [
+  "8a00002112c238c13fa269ba78d79fe2bf3bd327ea0262028299d2f2d6000285fb60247091a5b3b918fc83aa",
+  "0a4321355a181e00006282766b2cf5010185a508011f502d2d7a84c700e0850c04ff09d85dd7eafcfa091e00",
+  "80982817650682766b2cf50101c04321181e070018640183006a118e83ff0000600300830000e69a09f70262",
+  "016162020060827e5f2c76606400844f35c95c135d08f5c004a91e008098281765061a90d003e002844f35c9",
+  "5c135d08f5c1e2f9001e008098281765061a90d003e00902640082df3bf2d6e0030282df3bf2d6832455d85d",
+  "64db0082766b2cf50101020292f3305d",
 ]
 
 const sent_parcel: List<Text> = [
@@ -96,6 +106,7 @@ test "the state and a message are written as they're pinned, and every earlier l
     third_saved_author,
     fourth_saved_author,
     fifth_saved_author,
+    sixth_saved_author,
   ]
   for saved in earlier[..] + [saved_author] { expect Courier.restore(bytes_of(saved)) == author }
 
