@@ -201,9 +201,9 @@ The rest are proved of each call.
 - A summary or a reply that's a repeat, or is older than one that was already heard from its station,
   opens no meeting, and doesn't change what an open one knows. That holds after the meeting has ended, and
   after a restart. Such a summary's receipts count, but it changes no score, allowance or turn.
-- Ending a meeting sends the report of its open transfer behind every short one that's held, and changes
-  no allowance. Ending it again, or settling that transfer, doesn't move the report again, and none of
-  these moves any other report.
+- Ending a meeting gives the report of its open transfer a place in line behind every short one that's
+  held, and changes no allowance. Ending it again, or settling that transfer, doesn't move the report
+  again, and none of these moves any other. That offers follow those places is only tested.
 - A base answers a parcel with `delivered` exactly when it had no receipt for the report. A vehicle
   carries one exactly when the report is new to it and fits, unless it has already answered that parcel,
   or the parcel is from an earlier meeting.
@@ -255,6 +255,8 @@ station has always run this build, so they don't cover an update.
   a crash. They fail a raise's write in the same ways, and check that the daemon stops after a message
   or a greeting fails with `IdReused`. A crash before it has marked that on its disk forgets it. The
   simulated disk never fails a read, or loses a write that it has confirmed.
+- That a restart never deletes a report that was accepted. After each step and crash of those stories,
+  the disk is tried with the station's earlier states, and with a new base's and a new vehicle's.
 
 Arguments' ranges are checked on every call. A summary, a list of offers and a saved state each grow
 with the number of reports held. A summary and the state also grow by a few bytes for each gap in an
