@@ -1,16 +1,10 @@
 //! Damages a report's body, on the air and on a disk. Base must never give a receipt for it.
 
+mod common;
+
+use common::{base, photo, vehicle, NOW, PUMP, UNBROKEN};
 use patrol::{meet, Body, Daemon, Packet, Result};
-use std::time::{SystemTime, UNIX_EPOCH};
-use stet_courier::{decode, encode, Courier, Message, Settings, Summary, Urgency};
-
-const NOW: SystemTime = UNIX_EPOCH;
-const UNBROKEN: usize = usize::MAX;
-const PUMP: &[u8] = b"The pump at Okondeka is broken";
-
-fn vehicle(id: u32) -> Result<Daemon> {
-    Daemon::new(Courier::vehicle(id, &Settings::with_defaults(100))?)
-}
+use stet_courier::{decode, encode, Message, Summary, Urgency};
 
 /// Lists every way to cut a body short or flip a bit of a byte, and to lengthen it or lose it.
 fn damaged(body: &Body) -> Vec<Option<Body>> {
@@ -26,7 +20,7 @@ fn damaged(body: &Body) -> Vec<Option<Body>> {
 
 #[test]
 fn a_parcel_with_a_damaged_body_is_lost_and_the_whole_one_still_counts() -> Result<()> {
-    for mut peer in [Daemon::new(Courier::base(0)?)?, vehicle(2)?] {
+    for mut peer in [base(0)?, vehicle(2)?] {
         let mut ranger = vehicle(1)?;
         let id = ranger.write(Urgency::Urgent, PUMP, NOW)?;
         let other = ranger.write(Urgency::Routine, &[b'x'; PUMP.len()], NOW)?;
@@ -53,7 +47,7 @@ fn a_body_that_a_carriers_disk_damaged_gets_no_receipt_and_holds_nothing_up() ->
 
     for body in damaged(&ranger.disk.bodies()[&id]) {
         let (mut ranger, mut truck) = (vehicle(1)?, vehicle(2)?);
-        let mut base = Daemon::new(Courier::base(0)?)?;
+        let mut base = base(0)?;
         ranger.write(Urgency::Urgent, PUMP, NOW)?;
         let count = truck.write(Urgency::Routine, b"41 oryx", NOW)?;
         meet([&mut ranger, &mut truck], NOW, UNBROKEN)?;
@@ -87,9 +81,9 @@ fn earlier_greeting(daemon: &mut Daemon, peer: u32) -> Result<Packet> {
 fn a_long_body_gets_a_receipt_if_it_arrives_whole_and_only_then() -> Result<()> {
     // A photo, and the longest report that fits in the vehicle.
     for size in [60_000, 1_000_000] {
-        let mut ranger = Daemon::new(Courier::vehicle(1, &Settings::with_defaults(1_000_000))?)?;
-        let mut base = Daemon::new(Courier::base(0)?)?;
-        let photo: Vec<u8> = (0..size).map(|at| (at % 251) as u8).collect();
+        let mut ranger = vehicle(1)?;
+        let mut base = base(0)?;
+        let photo = photo(size);
         let id = ranger.write(Urgency::Routine, &photo, NOW)?;
         let parcel = ranger.hear(&earlier_greeting(&mut base, 1)?, NOW)?.expect("a parcel");
 

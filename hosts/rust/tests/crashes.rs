@@ -1,13 +1,13 @@
 //! Plays each story many times, and each time fails a different write to a disk. The daemon then
 //! either crashes or carries on. After each step, the rules have to hold of what's on the disks.
 
-use patrol::disk::{Fault, Progress};
-use patrol::{Daemon, Packet, Result, UnknownBodies};
+mod common;
+
+use common::{base, fail_writes, refusal, vehicle_with_storage, EACH_PROGRESS, NOW};
+use patrol::{Daemon, Packet, Result};
 use std::collections::{BTreeMap, BTreeSet, VecDeque};
-use std::time::{SystemTime, UNIX_EPOCH};
 use stet_courier::{Courier, ReportId, Settings, Standing, Urgency};
 
-const NOW: SystemTime = UNIX_EPOCH;
 const BASE: usize = 0;
 const RANGER: usize = 1;
 const COUNTER: usize = 2;
@@ -46,10 +46,9 @@ struct Park {
 
 impl Park {
     fn new(stretch: usize, mishap: Mishap) -> Result<Park> {
-        let settings = Settings::with_defaults(40 * stretch);
-        let mut stations = vec![Daemon::new(Courier::base(BASE as u32)?)?];
+        let mut stations = vec![base(BASE as u32)?];
         for id in [RANGER, COUNTER, TRUCK] {
-            stations.push(Daemon::new(Courier::vehicle(id as u32, &settings)?)?);
+            stations.push(vehicle_with_storage(id as u32, 40 * stretch)?);
         }
         Ok(Park {
             stretch,
@@ -149,10 +148,7 @@ impl Park {
             if ids.is_empty() {
                 assert!(Daemon::restart(disk)?.disk.bodies() == self.stations[at].disk.bodies());
             } else {
-                // A write before the refusal would give another error.
-                disk.fault = Some(Fault { writes: 0..usize::MAX, progress: Progress::Nothing });
-                let error = Daemon::restart(disk).err().expect("it should refuse to start");
-                assert_eq!(error.downcast_ref(), Some(&UnknownBodies { ids }));
+                assert_eq!(refusal(&disk), ids);
             }
         }
         Ok(())
@@ -331,18 +327,16 @@ fn fail_each_write(mishap: Mishap) -> Result<()> {
 }
 
 fn fail_each_write_of(Story { stretch, play }: Story, mishap: Mishap) -> Result<()> {
-    let mut calm = Park::new(stretch, mishap)?;
+    let (unplayed, mut calm) = (Park::new(stretch, mishap)?, Park::new(stretch, mishap)?);
     play(&mut calm)?;
     let length = if let Mishap::Failures(count) = mishap { count } else { 1 };
 
     for (at, daemon) in calm.stations.iter().enumerate() {
-        // The first write is made before the story starts.
-        for first in 1..daemon.disk.writes() {
-            for progress in [Progress::Nothing, Progress::Half, Progress::All] {
-                println!("station {at}, write {first}, {progress:?}");
+        for skipped in 0..daemon.disk.writes() - unplayed.stations[at].disk.writes() {
+            for progress in EACH_PROGRESS {
+                println!("station {at}, after {skipped} writes, {progress:?}");
                 let mut park = Park::new(stretch, mishap)?;
-                park.stations[at].disk.fault =
-                    Some(Fault { writes: first..first + length, progress });
+                fail_writes(&mut park.stations[at].disk, skipped, length, progress);
                 play(&mut park)?;
                 assert!(park.failed_steps > 0, "the failure went unnoticed");
                 park.finish()?;

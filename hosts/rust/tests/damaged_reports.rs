@@ -1,17 +1,11 @@
 //! Damages bodies on a disk, and checks which reports the daemon then shows to the ranger.
 
-use patrol::disk::{Fault, Progress};
+mod common;
+
+use common::{base, fail_writes, vehicle, EACH_PROGRESS, NOW, PUMP, UNBROKEN};
 use patrol::{meet, Daemon, Result};
-use std::time::{Duration, SystemTime, UNIX_EPOCH};
-use stet_courier::{Courier, ReportId, Settings, Urgency};
-
-const NOW: SystemTime = UNIX_EPOCH;
-const UNBROKEN: usize = usize::MAX;
-const PUMP: &[u8] = b"The pump at Okondeka is broken";
-
-fn vehicle(id: u32) -> Result<Daemon> {
-    Daemon::new(Courier::vehicle(id, &Settings::with_defaults(1_000_000))?)
-}
+use std::time::{Duration, SystemTime};
+use stet_courier::{ReportId, Urgency};
 
 #[derive(Clone, Copy, Debug)]
 enum Damage {
@@ -44,7 +38,7 @@ fn listed(daemon: &Daemon) -> Result<Vec<(ReportId, Urgency, SystemTime)>> {
 #[test]
 fn a_rangers_damaged_report_is_listed_and_stays_held() -> Result<()> {
     for how in DAMAGES {
-        let (mut ranger, mut base) = (vehicle(1)?, Daemon::new(Courier::base(0)?)?);
+        let (mut ranger, mut base) = (vehicle(1)?, base(0)?);
         let (earlier, later) = (NOW + Duration::from_secs(60), NOW + Duration::from_secs(120));
         let pump = ranger.write(Urgency::Urgent, PUMP, earlier)?;
         let count = ranger.write(Urgency::Routine, b"41 oryx", later)?;
@@ -86,7 +80,7 @@ fn a_carriers_damaged_copy_is_listed_by_nobody() -> Result<()> {
 fn a_damaged_report_is_listed_until_a_good_copys_receipt_arrives() -> Result<()> {
     for how in DAMAGES {
         let (mut ranger, mut truck, pump) = handed_over()?;
-        let mut base = Daemon::new(Courier::base(0)?)?;
+        let mut base = base(0)?;
         damage(&mut ranger, pump, how)?;
         assert_eq!(listed(&ranger)?, [(pump, Urgency::Urgent, NOW)]);
 
@@ -109,7 +103,7 @@ fn whatever_is_damaged_each_of_a_rangers_reports_reaches_base_or_is_listed() -> 
     let fates = DAMAGES.len() + 1;
     for choice in 0..fates.pow(4) {
         let (_, mut truck, carried) = handed_over()?;
-        let mut base = Daemon::new(Courier::base(0)?)?;
+        let mut base = base(0)?;
         let mut own = Vec::new();
         for (hours, urgency, contents) in [
             (3, Urgency::Routine, &b"41 oryx"[..]),
@@ -137,14 +131,13 @@ fn whatever_is_damaged_each_of_a_rangers_reports_reaches_base_or_is_listed() -> 
 
 #[test]
 fn after_a_failed_write_the_list_is_of_the_reports_that_were_saved() -> Result<()> {
-    for progress in [Progress::Nothing, Progress::Half, Progress::All] {
+    for progress in EACH_PROGRESS {
         // A report takes four writes: the list of strays, its body, the state, and the list again.
         for failing in 0..4 {
             let mut ranger = vehicle(1)?;
             let pump = ranger.write(Urgency::Urgent, PUMP, NOW)?;
             damage(&mut ranger, pump, Damage::Flipped)?;
-            let first = ranger.disk.writes() + failing;
-            ranger.disk.fault = Some(Fault { writes: first..first + 1, progress });
+            fail_writes(&mut ranger.disk, failing, 1, progress);
 
             assert!(ranger.write(Urgency::Routine, b"41 oryx", NOW).is_err());
             assert_eq!(listed(&ranger)?, [(pump, Urgency::Urgent, NOW)]);

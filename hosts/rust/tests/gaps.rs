@@ -1,21 +1,16 @@
 //! Leaves gaps in an author's delivered reports, and checks what the summaries then say and cost.
 
-use patrol::{meet, Daemon, Result};
-use std::time::{SystemTime, UNIX_EPOCH};
-use stet_courier::{Courier, ReportId, Settings, Urgency};
+mod common;
 
-const NOW: SystemTime = UNIX_EPOCH;
-const UNBROKEN: usize = usize::MAX;
-
-fn vehicle(id: u32) -> Result<Daemon> {
-    Daemon::new(Courier::vehicle(id, &Settings::with_defaults(1_000_000))?)
-}
+use common::{base, vehicle, NOW, PUMP, UNBROKEN};
+use patrol::{meet, Result};
+use stet_courier::{ReportId, Urgency};
 
 #[test]
 fn a_thousand_receipts_after_a_damaged_report_leave_room_for_an_urgent_one() -> Result<()> {
     let (mut ranger, mut truck, mut scout) = (vehicle(1)?, vehicle(2)?, vehicle(3)?);
-    let mut base = Daemon::new(Courier::base(0)?)?;
-    let pump = ranger.write(Urgency::Urgent, b"The pump at Okondeka is broken", NOW)?;
+    let mut base = base(0)?;
+    let pump = ranger.write(Urgency::Urgent, PUMP, NOW)?;
     let mut body = ranger.disk.bodies()[&pump].clone();
     body.contents[0] ^= 1;
     ranger.disk.store_body(pump, body)?;

@@ -1,17 +1,11 @@
 //! Wipes a ranger's vehicle, and starts it again under its old id, or gives two vehicles one id.
 
-use patrol::disk::{Fault, Progress};
+mod common;
+
+use common::{base, fail_writes, vehicle, NOW, PUMP, UNBROKEN};
+use patrol::disk::Progress;
 use patrol::{meet, Daemon, Packet, Result};
-use std::time::{SystemTime, UNIX_EPOCH};
-use stet_courier::{encode, stet, Courier, Message, Problem, ReportId, Settings, Summary, Urgency};
-
-const NOW: SystemTime = UNIX_EPOCH;
-const UNBROKEN: usize = usize::MAX;
-const PUMP: &[u8] = b"The pump at Okondeka is broken";
-
-fn vehicle(id: u32) -> Result<Daemon> {
-    Daemon::new(Courier::vehicle(id, &Settings::with_defaults(1000))?)
-}
+use stet_courier::{encode, stet, Message, Problem, ReportId, Summary, Urgency};
 
 fn is_id_reused<T>(result: Result<T>) -> bool {
     result.is_err_and(|error| {
@@ -21,7 +15,7 @@ fn is_id_reused<T>(result: Result<T>) -> bool {
 
 #[test]
 fn a_vehicle_that_was_told_its_id_is_reused_lets_no_old_receipt_clear_a_report() -> Result<()> {
-    let (mut ranger, mut base) = (vehicle(1)?, Daemon::new(Courier::base(0)?)?);
+    let (mut ranger, mut base) = (vehicle(1)?, base(0)?);
     ranger.write(Urgency::Routine, b"41 oryx", NOW)?;
     meet([&mut ranger, &mut base], NOW, UNBROKEN)?;
 
@@ -101,9 +95,7 @@ fn after_any_warning_a_daemon_sends_and_deletes_nothing_even_once_it_restarts() 
         for failures in [0, 1] {
             let mut wiped = vehicle(1)?;
             wiped.write(Urgency::Urgent, PUMP, NOW)?;
-            let next = wiped.disk.writes();
-            wiped.disk.fault =
-                Some(Fault { writes: next..next + failures, progress: Progress::Nothing });
+            fail_writes(&mut wiped.disk, 0, failures, Progress::Nothing);
 
             assert!(is_id_reused(step(&mut wiped)));
             if failures > 0 {

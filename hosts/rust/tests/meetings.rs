@@ -1,16 +1,11 @@
 //! Runs whole meetings between daemons.
 
-use patrol::disk::{Fault, Progress};
+mod common;
+
+use common::{base, fail_writes, vehicle, NOW, PUMP, UNBROKEN};
+use patrol::disk::Progress;
 use patrol::{meet, Daemon, Result};
-use std::time::{SystemTime, UNIX_EPOCH};
-use stet_courier::{Courier, Settings, Urgency};
-
-const NOW: SystemTime = UNIX_EPOCH;
-const UNBROKEN: usize = usize::MAX;
-
-fn vehicle(id: u32) -> Result<Daemon> {
-    Daemon::new(Courier::vehicle(id, &Settings::with_defaults(100))?)
-}
+use stet_courier::Urgency;
 
 /// Counts the copies that two vehicles hold, and the further ones that they may make.
 fn possible_copies(pair: [&Daemon; 2]) -> Result<u16> {
@@ -21,13 +16,13 @@ fn possible_copies(pair: [&Daemon; 2]) -> Result<u16> {
 #[test]
 fn a_report_is_carried_to_base_and_its_receipt_comes_back() -> Result<()> {
     let (mut ranger, mut truck) = (vehicle(1)?, vehicle(2)?);
-    let mut base = Daemon::new(Courier::base(0)?)?;
-    let id = ranger.write(Urgency::Urgent, b"The pump at Okondeka is broken", NOW)?;
+    let mut base = base(0)?;
+    let id = ranger.write(Urgency::Urgent, PUMP, NOW)?;
 
     meet([&mut ranger, &mut truck], NOW, UNBROKEN)?;
     meet([&mut truck, &mut base], NOW, UNBROKEN)?;
     let base = Daemon::restart(base.disk)?;
-    assert_eq!(base.disk.bodies()[&id].contents, b"The pump at Okondeka is broken");
+    assert_eq!(base.disk.bodies()[&id].contents, PUMP);
     assert!(truck.disk.bodies().is_empty() && ranger.disk.bodies().contains_key(&id));
 
     meet([&mut ranger, &mut truck], NOW, UNBROKEN)?;
@@ -65,8 +60,8 @@ fn a_meeting_cut_at_any_byte_and_then_a_restart_neither_makes_nor_loses_allowanc
 fn a_restart_deletes_a_body_whose_state_was_never_saved() -> Result<()> {
     let mut ranger = vehicle(1)?;
     let kept = ranger.write(Urgency::Routine, b"41 oryx", NOW)?;
-    let state = ranger.disk.writes() + 2; // It follows the list of strays and the body.
-    ranger.disk.fault = Some(Fault { writes: state..state + 1, progress: Progress::Nothing });
+    // The state follows the list of strays and the body.
+    fail_writes(&mut ranger.disk, 2, 1, Progress::Nothing);
     assert!(ranger.write(Urgency::Routine, b"3 zebra", NOW).is_err());
     assert_eq!(ranger.disk.bodies().len(), 2);
 
@@ -77,11 +72,11 @@ fn a_restart_deletes_a_body_whose_state_was_never_saved() -> Result<()> {
 
 #[test]
 fn a_base_that_failed_to_store_a_body_gives_no_receipt_until_it_has() -> Result<()> {
-    let (mut ranger, mut base) = (vehicle(1)?, Daemon::new(Courier::base(0)?)?);
+    let (mut ranger, mut base) = (vehicle(1)?, base(0)?);
     let id = ranger.write(Urgency::Routine, b"41 oryx", NOW)?;
     let parcel = ranger.hear(&base.greet(1, NOW)?, NOW)?.expect("a parcel");
-    let body = base.disk.writes() + 1; // It follows the list of strays.
-    base.disk.fault = Some(Fault { writes: body..body + 1, progress: Progress::Half });
+    // The body follows the list of strays.
+    fail_writes(&mut base.disk, 1, 1, Progress::Half);
     assert!(base.hear(&parcel, NOW).is_err());
 
     let reply = base.hear(&parcel, NOW)?.expect("a reply");

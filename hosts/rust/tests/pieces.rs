@@ -1,23 +1,11 @@
 //! Sends long reports between daemons, through meetings that break and disks that are damaged.
 
+mod common;
+
+use common::{base, photo, vehicle, vehicle_with_storage, NOW, UNBROKEN};
 use patrol::{meet, Daemon, Packet, Result};
-use std::time::{Duration, SystemTime, UNIX_EPOCH};
-use stet_courier::{decode, Courier, Message, Outcome, ReportId, Settings, Urgency};
-
-const NOW: SystemTime = UNIX_EPOCH;
-const UNBROKEN: usize = usize::MAX;
-
-fn vehicle(id: u32) -> Result<Daemon> {
-    Daemon::new(Courier::vehicle(id, &Settings::with_defaults(1_000_000))?)
-}
-
-fn base(id: u32) -> Result<Daemon> {
-    Daemon::new(Courier::base(id)?)
-}
-
-fn photo(size: usize) -> Vec<u8> {
-    (0..size).map(|at| (at % 251) as u8).collect()
-}
+use std::time::Duration;
+use stet_courier::{decode, Message, Outcome, ReportId, Urgency};
 
 /// What one side of a meeting sent.
 #[derive(Default)]
@@ -212,7 +200,7 @@ fn author_for(
 
 #[test]
 fn parts_take_their_full_size_and_give_way_before_the_copies_of_their_urgency() -> Result<()> {
-    let mut truck = Daemon::new(Courier::vehicle(2, &Settings::with_defaults(20_000))?)?;
+    let mut truck = vehicle_with_storage(2, 20_000)?;
     let (_, count) = author_for(&mut truck, 3, Urgency::Routine, 1000, 1)?;
     let (mut counter, _) = author_for(&mut truck, 4, Urgency::Routine, 8000, 1)?;
     let (mut mender, fence) = author_for(&mut truck, 5, Urgency::Urgent, 9000, 1)?;

@@ -1,15 +1,16 @@
 //! Raises reports through the daemon, whose disk may fail.
 
-use patrol::disk::{Fault, Progress};
-use patrol::{Daemon, Result};
-use std::time::{SystemTime, UNIX_EPOCH};
-use stet_courier::{decode, stet, Courier, Message, Problem, ReportId, Settings, Urgency};
+mod common;
 
-const NOW: SystemTime = UNIX_EPOCH;
+use common::{base, fail_writes, vehicle, EACH_PROGRESS, NOW};
+use patrol::disk::Progress;
+use patrol::{Daemon, Result};
+use stet_courier::{decode, stet, Message, Problem, ReportId, Urgency};
+
 const ELEPHANT: &[u8] = b"Dead elephant at the north pan";
 
 fn ranger_with_report() -> Result<(Daemon, ReportId)> {
-    let mut ranger = Daemon::new(Courier::vehicle(1, &Settings::with_defaults(1_000_000))?)?;
+    let mut ranger = vehicle(1)?;
     let id = ranger.write(Urgency::Routine, ELEPHANT, NOW)?;
     Ok((ranger, id))
 }
@@ -20,11 +21,10 @@ fn urgencies(daemon: &Daemon) -> Result<Vec<Urgency>> {
 
 #[test]
 fn a_raise_that_the_disk_fails_is_reported_and_can_be_made_again() -> Result<()> {
-    for progress in [Progress::Nothing, Progress::Half, Progress::All] {
+    for progress in EACH_PROGRESS {
         for has_crashed in [false, true] {
             let (mut ranger, id) = ranger_with_report()?;
-            let next = ranger.disk.writes();
-            ranger.disk.fault = Some(Fault { writes: next..next + 1, progress });
+            fail_writes(&mut ranger.disk, 0, 1, progress);
             assert!(ranger.raise(&id).is_err_and(|error| error.is::<std::io::Error>()));
 
             if has_crashed {
@@ -46,8 +46,7 @@ fn a_raise_that_the_disk_fails_is_reported_and_can_be_made_again() -> Result<()>
 #[test]
 fn a_raise_doesnt_save_a_report_whose_body_the_disk_has_just_failed_to_store() -> Result<()> {
     let (mut ranger, id) = ranger_with_report()?;
-    let next = ranger.disk.writes();
-    ranger.disk.fault = Some(Fault { writes: next..next + 1, progress: Progress::Half });
+    fail_writes(&mut ranger.disk, 0, 1, Progress::Half);
     assert!(ranger.write(Urgency::Routine, b"41 oryx", NOW).is_err());
 
     ranger.raise(&id)?;
@@ -67,7 +66,7 @@ fn a_refused_raise_says_why_and_writes_nothing() -> Result<()> {
 
 #[test]
 fn a_report_thats_raised_during_a_transfer_goes_next() -> Result<()> {
-    let ((mut ranger, _), mut base) = (ranger_with_report()?, Daemon::new(Courier::base(0)?)?);
+    let ((mut ranger, _), mut base) = (ranger_with_report()?, base(0)?);
     ranger.write(Urgency::Routine, b"41 oryx", NOW)?;
     let last = ranger.write(Urgency::Routine, b"Fence down", NOW)?;
     let first = ranger.hear(&base.greet(1, NOW)?, NOW)?.expect("a parcel");

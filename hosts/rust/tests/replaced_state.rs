@@ -1,32 +1,17 @@
 //! Replaces the state on a disk with a backup or a new station's, and restarts the daemon.
 
-use patrol::disk::{Disk, Fault, Progress};
+mod common;
+
+use common::{base, fail_writes, refusal, vehicle, EACH_PROGRESS, NOW, PUMP, UNBROKEN};
 use patrol::{meet, Daemon, Result, UnknownBodies};
-use std::time::{SystemTime, UNIX_EPOCH};
-use stet_courier::{Courier, ReportId, Settings, Urgency};
-
-const NOW: SystemTime = UNIX_EPOCH;
-const UNBROKEN: usize = usize::MAX;
-const PUMP: &[u8] = b"The pump is broken";
-
-fn vehicle(id: u32) -> Result<Courier> {
-    Ok(Courier::vehicle(id, &Settings::with_defaults(1_000_000))?)
-}
+use stet_courier::{Courier, ReportId, Urgency};
 
 /// Returns a ranger who has delivered one report, the base, and the report's id.
 fn after_one_delivery() -> Result<(Daemon, Daemon, ReportId)> {
-    let (mut ranger, mut base) = (Daemon::new(vehicle(1)?)?, Daemon::new(Courier::base(0)?)?);
+    let (mut ranger, mut base) = (vehicle(1)?, base(0)?);
     let count = ranger.write(Urgency::Routine, b"41 oryx", NOW)?;
     meet([&mut ranger, &mut base], NOW, UNBROKEN)?;
     Ok((ranger, base, count))
-}
-
-/// Returns the bodies that a refusal to start lists. Any write before it fails the test.
-fn refusal(disk: &Disk) -> Vec<ReportId> {
-    let mut read_only = disk.clone();
-    read_only.fault = Some(Fault { writes: 0..usize::MAX, progress: Progress::Nothing });
-    let error = Daemon::restart(read_only).err().expect("it should refuse to start");
-    error.downcast::<UnknownBodies>().expect("it should write nothing").ids
 }
 
 #[test]
@@ -55,7 +40,7 @@ fn a_vehicle_with_a_replaced_state_keeps_the_report_that_it_never_sent() -> Resu
     let backup = ranger.disk.state().to_vec();
     let pump = ranger.write(Urgency::Urgent, PUMP, NOW)?;
 
-    for state in [backup, vehicle(11)?.save()?] {
+    for state in [backup, vehicle(11)?.courier.save()?] {
         ranger.disk.store_state(state)?;
         assert_eq!(refusal(&ranger.disk), [pump]);
     }
@@ -64,11 +49,10 @@ fn a_vehicle_with_a_replaced_state_keeps_the_report_that_it_never_sent() -> Resu
 
 #[test]
 fn a_vehicle_that_crashes_at_any_point_in_writing_a_report_starts_and_clears_up() -> Result<()> {
-    for progress in [Progress::Nothing, Progress::Half, Progress::All] {
+    for progress in EACH_PROGRESS {
         for failing in 0.. {
             let (mut ranger, ..) = after_one_delivery()?;
-            let first = ranger.disk.writes() + failing;
-            ranger.disk.fault = Some(Fault { writes: first..first + 1, progress });
+            fail_writes(&mut ranger.disk, failing, 1, progress);
             if ranger.write(Urgency::Urgent, PUMP, NOW).is_ok() {
                 break;
             }

@@ -1,16 +1,10 @@
 //! Cuts off a short report's transfer, and checks when its next turn comes.
 
+mod common;
+
+use common::{base, hour, vehicle};
 use patrol::{meet, Daemon, Result};
-use std::time::{Duration, SystemTime, UNIX_EPOCH};
-use stet_courier::{Courier, Settings, Urgency};
-
-fn hour(number: u64) -> SystemTime {
-    UNIX_EPOCH + Duration::from_secs(1_800_000_000 + number * 3600)
-}
-
-fn vehicle(id: u32) -> Result<Daemon> {
-    Daemon::new(Courier::vehicle(id, &Settings::with_defaults(1_000_000))?)
-}
+use stet_courier::{Courier, Urgency};
 
 /// Lists the number and allowance of each report that a new summary would have offered, in order.
 /// It works on copies, so neither daemon changes.
@@ -36,7 +30,7 @@ fn after_a_break() -> Result<(Daemon, Daemon)> {
 #[test]
 fn a_report_that_broke_on_its_way_to_a_vehicle_doesnt_waste_a_meeting_with_base() -> Result<()> {
     for has_restarted in [false, true] {
-        let ((mut ranger, _), mut base) = (after_a_break()?, Daemon::new(Courier::base(0)?)?);
+        let ((mut ranger, _), mut base) = (after_a_break()?, base(0)?);
         if has_restarted {
             ranger = Daemon::restart(ranger.disk)?;
         }
@@ -58,7 +52,7 @@ fn it_isnt_moved_again_when_its_allowance_comes_back() -> Result<()> {
 
 #[test]
 fn a_report_that_broke_stays_ahead_of_one_thats_written_afterward() -> Result<()> {
-    let (mut ranger, mut base) = (vehicle(1)?, Daemon::new(Courier::base(0)?)?);
+    let (mut ranger, mut base) = (vehicle(1)?, base(0)?);
     ranger.write(Urgency::Urgent, &[1; 1800], hour(0))?;
     meet([&mut ranger, &mut base], hour(0), 1000)?;
     ranger.write(Urgency::Urgent, &[2; 600], hour(1))?;
