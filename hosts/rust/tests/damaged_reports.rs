@@ -2,7 +2,7 @@
 
 mod common;
 
-use common::{base, fail_writes, vehicle, EACH_PROGRESS, NOW, PUMP, UNBROKEN};
+use common::{after_each_failed_write, base, vehicle, NOW, PUMP, UNBROKEN};
 use patrol::{meet, Daemon, Result};
 use std::time::{Duration, SystemTime};
 use stet_courier::{ReportId, Urgency};
@@ -131,17 +131,17 @@ fn whatever_is_damaged_each_of_a_rangers_reports_reaches_base_or_is_listed() -> 
 
 #[test]
 fn after_a_failed_write_the_list_is_of_the_reports_that_were_saved() -> Result<()> {
-    for progress in EACH_PROGRESS {
-        // A report takes four writes: the list of strays, its body, the state, and the list again.
-        for failing in 0..4 {
-            let mut ranger = vehicle(1)?;
-            let pump = ranger.write(Urgency::Urgent, PUMP, NOW)?;
-            damage(&mut ranger, pump, Damage::Flipped)?;
-            fail_writes(&mut ranger.disk, failing, 1, progress);
+    let pump = ReportId { author: 1, number: 1 };
+    let start = || -> Result<Daemon> {
+        let mut ranger = vehicle(1)?;
+        ranger.write(Urgency::Urgent, PUMP, NOW)?;
+        damage(&mut ranger, pump, Damage::Flipped)?;
+        Ok(ranger)
+    };
+    let write = |ranger: &mut Daemon| ranger.write(Urgency::Routine, b"41 oryx", NOW);
 
-            assert!(ranger.write(Urgency::Routine, b"41 oryx", NOW).is_err());
-            assert_eq!(listed(&ranger)?, [(pump, Urgency::Urgent, NOW)]);
-        }
+    for ranger in after_each_failed_write(start, write)? {
+        assert_eq!(listed(&ranger)?, [(pump, Urgency::Urgent, NOW)]);
     }
     Ok(())
 }

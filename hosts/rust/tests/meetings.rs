@@ -2,10 +2,9 @@
 
 mod common;
 
-use common::{base, fail_writes, vehicle, NOW, PUMP, UNBROKEN};
-use patrol::disk::Progress;
-use patrol::{meet, Daemon, Result};
-use stet_courier::Urgency;
+use common::{after_each_failed_write, base, vehicle, NOW, PUMP, UNBROKEN};
+use patrol::{meet, Daemon, Packet, Result};
+use stet_courier::{ReportId, Urgency};
 
 /// Counts the copies that two vehicles hold, and the further ones that they may make.
 fn possible_copies(pair: [&Daemon; 2]) -> Result<u16> {
@@ -58,31 +57,40 @@ fn a_meeting_cut_at_any_byte_and_then_a_restart_neither_makes_nor_loses_allowanc
 
 #[test]
 fn a_restart_deletes_a_body_whose_state_was_never_saved() -> Result<()> {
-    let mut ranger = vehicle(1)?;
-    let kept = ranger.write(Urgency::Routine, b"41 oryx", NOW)?;
-    // The state follows the list of strays and the body.
-    fail_writes(&mut ranger.disk, 2, 1, Progress::Nothing);
-    assert!(ranger.write(Urgency::Routine, b"3 zebra", NOW).is_err());
-    assert_eq!(ranger.disk.bodies().len(), 2);
+    let start = || -> Result<Daemon> {
+        let mut ranger = vehicle(1)?;
+        ranger.write(Urgency::Routine, b"41 oryx", NOW)?;
+        Ok(ranger)
+    };
+    let before = start()?.disk;
+    let mut failed =
+        after_each_failed_write(start, |ranger| ranger.write(Urgency::Routine, b"3 zebra", NOW))?;
+    failed.retain(|ranger| ranger.disk.state() == before.state());
+    assert!(failed.iter().any(|ranger| ranger.disk.bodies().len() == 2));
 
-    let restarted = Daemon::restart(ranger.disk)?;
-    assert_eq!(restarted.disk.bodies().keys().collect::<Vec<_>>(), [&kept]);
+    for ranger in failed {
+        assert_eq!(Daemon::restart(ranger.disk)?.disk.bodies(), before.bodies());
+    }
     Ok(())
 }
 
 #[test]
 fn a_base_that_failed_to_store_a_body_gives_no_receipt_until_it_has() -> Result<()> {
-    let (mut ranger, mut base) = (vehicle(1)?, base(0)?);
-    let id = ranger.write(Urgency::Routine, b"41 oryx", NOW)?;
-    let parcel = ranger.hear(&base.greet(1, NOW)?, NOW)?.expect("a parcel");
-    // The body follows the list of strays.
-    fail_writes(&mut base.disk, 1, 1, Progress::Half);
-    assert!(base.hear(&parcel, NOW).is_err());
+    let start = || -> Result<(Daemon, Daemon, Packet)> {
+        let (mut ranger, mut base) = (vehicle(1)?, base(0)?);
+        ranger.write(Urgency::Routine, b"41 oryx", NOW)?;
+        let parcel = ranger.hear(&base.greet(1, NOW)?, NOW)?.expect("a parcel");
+        Ok((ranger, base, parcel))
+    };
+    let (id, (.., parcel)) = (ReportId { author: 1, number: 1 }, start()?);
 
-    let reply = base.hear(&parcel, NOW)?.expect("a reply");
-    ranger.hear(&reply, NOW)?;
-    assert!(ranger.courier.has_receipt(&id)?);
-    assert_eq!(base.disk.bodies()[&id].contents, b"41 oryx");
+    for mut base in after_each_failed_write(|| Ok(start()?.1), |base| base.hear(&parcel, NOW))? {
+        let (mut ranger, ..) = start()?;
+        let reply = base.hear(&parcel, NOW)?.expect("a reply");
+        ranger.hear(&reply, NOW)?;
+        assert!(ranger.courier.has_receipt(&id)?);
+        assert_eq!(base.disk.bodies()[&id].contents, b"41 oryx");
+    }
     Ok(())
 }
 

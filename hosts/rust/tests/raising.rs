@@ -2,7 +2,7 @@
 
 mod common;
 
-use common::{base, fail_writes, vehicle, EACH_PROGRESS, NOW};
+use common::{after_each_failed_write, base, fail_writes, vehicle, EACH_PROGRESS, NOW};
 use patrol::disk::Progress;
 use patrol::{Daemon, Result};
 use stet_courier::{decode, stet, Message, Problem, ReportId, Urgency};
@@ -45,12 +45,16 @@ fn a_raise_that_the_disk_fails_is_reported_and_can_be_made_again() -> Result<()>
 
 #[test]
 fn a_raise_doesnt_save_a_report_whose_body_the_disk_has_just_failed_to_store() -> Result<()> {
-    let (mut ranger, id) = ranger_with_report()?;
-    fail_writes(&mut ranger.disk, 0, 1, Progress::Half);
-    assert!(ranger.write(Urgency::Routine, b"41 oryx", NOW).is_err());
+    let (before, id) = ranger_with_report()?;
+    let write = |ranger: &mut Daemon| ranger.write(Urgency::Routine, b"41 oryx", NOW);
+    let mut failed = after_each_failed_write(|| Ok(ranger_with_report()?.0), write)?;
+    failed.retain(|ranger| ranger.disk.state() == before.disk.state());
+    assert!(!failed.is_empty());
 
-    ranger.raise(&id)?;
-    assert_eq!(urgencies(&Daemon::restart(ranger.disk)?)?, [Urgency::Urgent]);
+    for mut ranger in failed {
+        ranger.raise(&id)?;
+        assert_eq!(urgencies(&Daemon::restart(ranger.disk)?)?, [Urgency::Urgent]);
+    }
     Ok(())
 }
 

@@ -2,7 +2,7 @@
 
 mod common;
 
-use common::{base, fail_writes, refusal, vehicle, EACH_PROGRESS, NOW, PUMP, UNBROKEN};
+use common::{after_each_failed_write, base, refusal, vehicle, NOW, PUMP, UNBROKEN};
 use patrol::{meet, Daemon, Result, UnknownBodies};
 use stet_courier::{Courier, ReportId, Urgency};
 
@@ -49,17 +49,10 @@ fn a_vehicle_with_a_replaced_state_keeps_the_report_that_it_never_sent() -> Resu
 
 #[test]
 fn a_vehicle_that_crashes_at_any_point_in_writing_a_report_starts_and_clears_up() -> Result<()> {
-    for progress in EACH_PROGRESS {
-        for failing in 0.. {
-            let (mut ranger, ..) = after_one_delivery()?;
-            fail_writes(&mut ranger.disk, failing, 1, progress);
-            if ranger.write(Urgency::Urgent, PUMP, NOW).is_ok() {
-                break;
-            }
-
-            let Daemon { courier, disk, .. } = Daemon::restart(ranger.disk)?;
-            assert!(disk.bodies().keys().eq(courier.held()?.iter().map(|held| &held.report.id)));
-        }
+    let write = |ranger: &mut Daemon| ranger.write(Urgency::Urgent, PUMP, NOW);
+    for ranger in after_each_failed_write(|| Ok(after_one_delivery()?.0), write)? {
+        let Daemon { courier, disk, .. } = Daemon::restart(ranger.disk)?;
+        assert!(disk.bodies().keys().eq(courier.held()?.iter().map(|held| &held.report.id)));
     }
     Ok(())
 }

@@ -39,6 +39,29 @@ pub fn fail_writes(disk: &mut Disk, skipped: usize, count: usize, progress: Prog
     disk.fault = Some(Fault { writes: first..first.saturating_add(count), progress });
 }
 
+/// Takes a step on a new daemon for each write that the step makes, and each way that it can fail.
+/// Returns those daemons, so that a test needn't know how many writes there are, or their order.
+pub fn after_each_failed_write<T>(
+    start: impl Fn() -> Result<Daemon>,
+    step: impl Fn(&mut Daemon) -> Result<T>,
+) -> Result<Vec<Daemon>> {
+    let mut calm = start()?;
+    let before = calm.disk.writes();
+    step(&mut calm)?;
+
+    let mut failed = Vec::new();
+    for skipped in 0..calm.disk.writes() - before {
+        for progress in EACH_PROGRESS {
+            let mut daemon = start()?;
+            fail_writes(&mut daemon.disk, skipped, 1, progress);
+            assert!(step(&mut daemon).is_err_and(|error| error.is::<std::io::Error>()));
+            failed.push(daemon);
+        }
+    }
+    assert!(!failed.is_empty(), "the step wrote nothing");
+    Ok(failed)
+}
+
 /// Returns the bodies that a refusal to start lists. Any write before it fails the test.
 pub fn refusal(disk: &Disk) -> Vec<ReportId> {
     let mut read_only = disk.clone();
