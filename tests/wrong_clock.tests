@@ -1,4 +1,4 @@
-// Has the supply truck visit base once while its clock is years out.
+// Has a vehicle visit base while its clock is years out.
 
 import ../courier { Courier, Settings }
 
@@ -29,4 +29,27 @@ test "the truck's visits count again once its clock is right, even after a resta
 
   visit(edit truck, edit base, 64, day(64))
   expect truck.standing(day(64)) == :vehicle(779_405)
+}
+
+test "a clock that goes back and forth between two years learns under each" {
+  var ranger = Courier.vehicle(1, settings), base = Courier.base(0)
+
+  // Day 0 is 15 January 2027, and this is 2 January 1970 at the same hour.
+  wrong = Moment.epoch() + 32h
+  for number, own_clock in [day(0), wrong, day(2), wrong + 48h] {
+    visit(edit ranger, edit base, number, own_clock)
+  }
+
+  expect ranger.standing(each(day(2), wrong + 48h)) == :vehicle(424_107)
+}
+
+test "two different wrong dates in a row lose what was learned" {
+  var truck = Courier.vehicle(2, settings), base = Courier.base(0)
+  for number in 0..=60 by 2 { visit(edit truck, edit base, number, day(number)) }
+  visit(edit truck, edit base, 62, Moment.epoch())
+  visit(edit truck, edit base, 64, day(64 + 3653))
+  expect truck.standing(day(65)) == :vehicle(0)
+
+  visit(edit truck, edit base, 66, day(66))
+  expect truck.standing(day(66)) == :vehicle(250_000)
 }

@@ -2,9 +2,9 @@
 
 mod common;
 
-use common::{base, photo, vehicle, NOW, PUMP, UNBROKEN};
-use patrol::{meet, Body, Daemon, Packet, Result};
-use stet_courier::{decode, encode, Message, Summary, Urgency};
+use common::{base, earlier_greeting, photo, vehicle, NOW, PUMP, UNBROKEN};
+use patrol::{meet, Body, Packet, Result};
+use stet_courier::Urgency;
 
 /// Lists every way to cut a body short or flip a bit of a byte, and to lengthen it or lose it.
 fn damaged(body: &Body) -> Vec<Option<Body>> {
@@ -66,15 +66,6 @@ fn a_body_that_a_carriers_disk_damaged_gets_no_receipt_and_holds_nothing_up() ->
         assert!(truck.disk.bodies().is_empty());
     }
     Ok(())
-}
-
-/// Returns a greeting that reads as an earlier build's does, so that long reports are sent whole.
-fn earlier_greeting(daemon: &mut Daemon, peer: u32) -> Result<Packet> {
-    let Message::Summary(summary) = decode(&daemon.greet(peer, NOW)?.message)? else {
-        panic!("a summary was sent")
-    };
-    let message = encode(&Message::Summary(Summary { parts: None, ..summary }))?;
-    Ok(Packet { message, body: None })
 }
 
 #[test]

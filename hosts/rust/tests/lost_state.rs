@@ -45,6 +45,18 @@ fn two_vehicles_with_one_id_both_stop_once_they_have_greeted_each_other() -> Res
 }
 
 #[test]
+fn a_disk_that_was_marked_stays_marked_under_a_new_id() -> Result<()> {
+    let mut twin = vehicle(1)?;
+    assert!(is_id_reused(twin.greet(1, NOW)));
+
+    twin.disk.store_state(vehicle(11)?.courier.save()?)?;
+    let mut renamed = Daemon::restart(twin.disk)?;
+    assert!(is_id_reused(renamed.greet(2, NOW)));
+    assert!(is_id_reused(renamed.write(Urgency::Urgent, PUMP, NOW)));
+    Ok(())
+}
+
+#[test]
 fn a_daemon_that_has_stopped_still_lists_its_damaged_reports() -> Result<()> {
     let mut wiped = vehicle(1)?;
     let id = wiped.write(Urgency::Urgent, PUMP, NOW)?;

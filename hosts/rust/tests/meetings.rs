@@ -2,7 +2,7 @@
 
 mod common;
 
-use common::{after_each_failed_write, base, vehicle, NOW, PUMP, UNBROKEN};
+use common::{after_each_failed_write, base, vehicle, vehicle_with_storage, NOW, PUMP, UNBROKEN};
 use patrol::{meet, Daemon, Packet, Result};
 use stet_courier::{ReportId, Urgency};
 
@@ -52,6 +52,39 @@ fn a_meeting_cut_at_any_byte_and_then_a_restart_neither_makes_nor_loses_allowanc
         assert_eq!(first.disk.bodies().len(), 2);
         assert_eq!(first.disk.bodies(), second.disk.bodies());
     }
+    Ok(())
+}
+
+#[test]
+fn a_lost_parcel_is_sent_again_only_once_its_receiver_has_greeted_again() -> Result<()> {
+    let (mut ranger, mut base) = (vehicle(1)?, base(0)?);
+    let id = ranger.write(Urgency::Urgent, &[1; 300], NOW)?;
+    let (to_base, to_ranger) = (ranger.greet(0, NOW)?, base.greet(1, NOW)?);
+    assert!(base.hear(&to_base, NOW)?.is_none());
+    let _lost = ranger.hear(&to_ranger, NOW)?.expect("a parcel");
+
+    assert!(base.hear(&ranger.greet(0, NOW)?, NOW)?.is_none());
+    assert!(base.disk.bodies().is_empty());
+
+    let parcel = ranger.hear(&base.greet(1, NOW)?, NOW)?.expect("a parcel");
+    base.hear(&parcel, NOW)?;
+    assert_eq!(base.disk.bodies()[&id].contents, [1; 300]);
+    Ok(())
+}
+
+#[test]
+fn room_that_a_peers_receipt_frees_is_used_only_at_the_next_meeting() -> Result<()> {
+    let (mut ranger, mut truck) = (vehicle(1)?, vehicle_with_storage(2, 1000)?);
+    let delivered = ranger.write(Urgency::Urgent, &[1; 1000], NOW)?;
+    meet([&mut ranger, &mut truck], NOW, UNBROKEN)?;
+    meet([&mut ranger, &mut base(0)?], NOW, UNBROKEN)?;
+    let new = ranger.write(Urgency::Urgent, &[2; 300], NOW)?;
+    assert!(truck.disk.bodies().keys().eq([&delivered]));
+
+    meet([&mut ranger, &mut truck], NOW, UNBROKEN)?;
+    assert!(truck.courier.held()?.is_empty() && truck.disk.bodies().is_empty());
+    meet([&mut ranger, &mut truck], NOW, UNBROKEN)?;
+    assert!(truck.disk.bodies().keys().eq([&new]));
     Ok(())
 }
 

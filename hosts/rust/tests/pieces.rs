@@ -2,36 +2,10 @@
 
 mod common;
 
-use common::{base, photo, vehicle, vehicle_with_storage, NOW, UNBROKEN};
-use patrol::{meet, Daemon, Packet, Result};
+use common::{base, earlier_greeting, photo, send, vehicle, vehicle_with_storage, NOW, UNBROKEN};
+use patrol::{meet, Daemon, Result};
 use std::time::Duration;
 use stet_courier::{decode, Message, Outcome, ReportId, Urgency};
-
-/// What one side of a meeting sent.
-#[derive(Default)]
-struct Sent {
-    /// Where each piece began, and its length.
-    pieces: Vec<(usize, usize)>,
-    outcomes: Vec<Outcome>,
-    /// The packet that the end of the meeting cut off.
-    lost: Option<Packet>,
-}
-
-/// Has a meeting in which only one side sends, and that ends after `count` replies.
-fn send(sender: &mut Daemon, receiver: &mut Daemon, count: usize) -> Result<Sent> {
-    let mut sent = Sent::default();
-    let mut next = sender.hear(&receiver.greet(sender.courier.id()?, NOW)?, NOW)?;
-    while let Some(packet) = next.take_if(|_| sent.outcomes.len() < count) {
-        if let Message::Piece(piece) = decode(&packet.message)? {
-            sent.pieces.push((piece.start, piece.contents.len()));
-        }
-        let answer = receiver.hear(&packet, NOW)?.expect("a reply");
-        let Message::Reply(reply) = decode(&answer.message)? else { panic!("a reply was sent") };
-        sent.outcomes.push(reply.outcome);
-        next = sender.hear(&answer, NOW)?;
-    }
-    Ok(Sent { lost: next, ..sent })
-}
 
 /// Lists each part's id and the bytes that have arrived, and checks that the disk has just those.
 fn parts(daemon: &Daemon) -> Result<Vec<(ReportId, usize)>> {
@@ -128,6 +102,25 @@ fn a_carrier_finishes_the_part_that_the_author_began() -> Result<()> {
 
     assert_eq!(send(&mut ranger, &mut base, UNBROKEN)?.outcomes, []);
     assert!(ranger.courier.held()?.is_empty() && ranger.disk.bodies().is_empty());
+    Ok(())
+}
+
+#[test]
+fn a_report_that_arrives_whole_takes_the_place_of_its_part_on_the_disk() -> Result<()> {
+    for (mut peer, outcome) in [(base(0)?, Outcome::Delivered), (vehicle(2)?, Outcome::Carried)] {
+        let mut ranger = vehicle(1)?;
+        let id = ranger.write(Urgency::Urgent, &photo(10_000), NOW)?;
+        send(&mut ranger, &mut peer, 2)?;
+        assert_eq!(parts(&peer)?, [(id, 4000)]);
+
+        let parcel = ranger.hear(&earlier_greeting(&mut peer, 1)?, NOW)?.expect("a parcel");
+        assert!(matches!(decode(&parcel.message)?, Message::Parcel(_)));
+        let answer = peer.hear(&parcel, NOW)?.expect("a reply");
+        assert!(
+            matches!(decode(&answer.message)?, Message::Reply(reply) if reply.outcome == outcome)
+        );
+        assert!(peer.disk.bodies()[&id].contents == photo(10_000) && parts(&peer)?.is_empty());
+    }
     Ok(())
 }
 

@@ -2,7 +2,7 @@
 
 mod common;
 
-use common::{after_each_failed_write, base, refusal, vehicle, NOW, PUMP, UNBROKEN};
+use common::{after_each_failed_write, base, photo, refusal, send, vehicle, NOW, PUMP, UNBROKEN};
 use patrol::{meet, Daemon, Result, UnknownBodies};
 use stet_courier::{Courier, ReportId, Urgency};
 
@@ -31,6 +31,20 @@ fn a_base_with_a_replaced_state_starts_only_once_its_reports_are_moved_away() ->
     assert_eq!(refusal(&disk), [pump]);
     disk.delete_body(&pump)?;
     meet([&mut ranger, &mut Daemon::restart(disk)?], NOW, UNBROKEN)?;
+    Ok(())
+}
+
+#[test]
+fn a_base_with_a_replaced_state_and_only_a_part_starts_and_deletes_the_part() -> Result<()> {
+    let (mut ranger, mut base) = (vehicle(1)?, base(0)?);
+    let id = ranger.write(Urgency::Urgent, &photo(10_000), NOW)?;
+    send(&mut ranger, &mut base, 2)?;
+    assert!(base.disk.parts()[&id].len() == 4000 && base.disk.bodies().is_empty());
+
+    base.disk.store_state(Courier::base(100)?.save()?)?;
+    let mut base = Daemon::restart(base.disk)?;
+    assert!(base.disk.parts().is_empty());
+    assert_eq!(send(&mut ranger, &mut base, 1)?.pieces, [(0, 2000)]);
     Ok(())
 }
 

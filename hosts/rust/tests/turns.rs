@@ -62,3 +62,15 @@ fn a_report_that_broke_stays_ahead_of_one_thats_written_afterward() -> Result<()
     assert!(base.disk.bodies().keys().map(|id| id.number).eq([1]));
     Ok(())
 }
+
+#[test]
+fn one_dated_far_ahead_lets_a_later_report_go_before_the_one_that_broke() -> Result<()> {
+    let (mut ranger, mut base) = (vehicle(1)?, base(0)?);
+    ranger.write(Urgency::Urgent, &[1; 1800], hour(0))?;
+    ranger.write(Urgency::Urgent, &[2; 300], hour(1000))?;
+    meet([&mut ranger, &mut base], hour(1), 1000)?;
+    ranger.write(Urgency::Urgent, &[3; 300], hour(2))?;
+
+    assert_eq!(offered(&ranger, &base)?, [(3, 7), (2, 7), (1, 7)]);
+    Ok(())
+}

@@ -4,9 +4,9 @@
 #![allow(dead_code)]
 
 use patrol::disk::{Disk, Fault, Progress};
-use patrol::{Daemon, Result, UnknownBodies};
+use patrol::{Daemon, Packet, Result, UnknownBodies};
 use std::time::{Duration, SystemTime, UNIX_EPOCH};
-use stet_courier::{Courier, ReportId, Settings};
+use stet_courier::{decode, encode, Courier, Message, Outcome, ReportId, Settings, Summary};
 
 pub const NOW: SystemTime = UNIX_EPOCH;
 pub const UNBROKEN: usize = usize::MAX;
@@ -31,6 +31,41 @@ pub fn vehicle_with_storage(id: u32, capacity: usize) -> Result<Daemon> {
 
 pub fn base(id: u32) -> Result<Daemon> {
     Daemon::new(Courier::base(id)?)
+}
+
+/// What one side of a meeting sent.
+#[derive(Default)]
+pub struct Sent {
+    /// Where each piece began, and its length.
+    pub pieces: Vec<(usize, usize)>,
+    pub outcomes: Vec<Outcome>,
+    /// The packet that the end of the meeting cut off.
+    pub lost: Option<Packet>,
+}
+
+/// Has a meeting in which only one side sends, and that ends after `count` replies.
+pub fn send(sender: &mut Daemon, receiver: &mut Daemon, count: usize) -> Result<Sent> {
+    let mut sent = Sent::default();
+    let mut next = sender.hear(&receiver.greet(sender.courier.id()?, NOW)?, NOW)?;
+    while let Some(packet) = next.take_if(|_| sent.outcomes.len() < count) {
+        if let Message::Piece(piece) = decode(&packet.message)? {
+            sent.pieces.push((piece.start, piece.contents.len()));
+        }
+        let answer = receiver.hear(&packet, NOW)?.expect("a reply");
+        let Message::Reply(reply) = decode(&answer.message)? else { panic!("a reply was sent") };
+        sent.outcomes.push(reply.outcome);
+        next = sender.hear(&answer, NOW)?;
+    }
+    Ok(Sent { lost: next, ..sent })
+}
+
+/// Returns a greeting that reads as an earlier build's does, so that long reports are sent whole.
+pub fn earlier_greeting(daemon: &mut Daemon, peer: u32) -> Result<Packet> {
+    let Message::Summary(summary) = decode(&daemon.greet(peer, NOW)?.message)? else {
+        panic!("a summary was sent")
+    };
+    let message = encode(&Message::Summary(Summary { parts: None, ..summary }))?;
+    Ok(Packet { message, body: None })
 }
 
 /// Lets a disk make `skipped` more writes, and has it fail the `count` after those.
