@@ -1,9 +1,8 @@
 // Gives a vehicle nothing but brief meetings, each of which is cut off in the middle of a parcel.
 
-import ../courier { Courier, Settings }
+import ../courier { Courier }
 import ../core/reports { Urgency }
-
-const now = Moment.from_seconds(1_800_000_000)
+import ./helpers { hear_from, now, vehicle }
 
 type Length = Int where 1 <= it <= 20
 type Airtime = Int where 0 <= it <= 20
@@ -11,7 +10,7 @@ type Lengths = List<Length> where it.size <= 8
 
 // Sends the best offers, until the radio has carried `airtime` bytes of their bodies.
 fn meet(edit sender: Courier, edit receiver: Courier, airtime: Int) {
-  _ = sender.hear_summary(receiver.encounter(sender.id(), now), now)
+  hear_from(edit sender, edit receiver)
   var left = airtime
   while sender.offers(receiver.id()).first() is some(offer) {
     parcel = sender.start_transfer(receiver.id(), offer.report.id)
@@ -29,9 +28,8 @@ test "each report that fits in a meeting gets through, whatever broke before" (
   earlier: List<Airtime>,
   airtime: Airtime,
 ) {
-  settings = Settings { capacity: 1000 }
-  var author = Courier.vehicle(1, settings)
-  var peer = each(Courier.base(2), Courier.vehicle(2, settings))
+  var author = vehicle(1)
+  var peer = each(Courier.base(2), vehicle(2))
   ids = lengths.map(length => author.write(urgency, length, now).id)
   for each_airtime in earlier { meet(edit author, edit peer, each_airtime) }
 

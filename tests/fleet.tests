@@ -3,9 +3,10 @@
 // the bodies and parts that each daemon would be storing.
 
 import random
-import ../courier { Arrival, Courier, Settings, body_checksum, decode, encode }
+import ../courier { Arrival, Courier, Settings, decode, encode }
 import ../core/messages { Message, Parcel, Piece }
 import ../core/reports { Allowance, Report, ReportId, StationId, Urgency }
+import ./helpers { next_piece, now }
 
 const vehicle_count = 4
 
@@ -18,11 +19,6 @@ data StoredPart {
 
 fn body_of(report: Report) -> List<u8> {
   List.filled_by(report.size, at => u8((at + 31 * Int(report.id.author) + report.id.number) % 251))
-}
-
-fn next_piece(edit sender: Courier, peer: StationId, report: Report) -> Piece {
-  body = body_of(report)
-  sender.start_piece(peer, report.id, body, body_checksum(report.id, body))
 }
 
 data Station {
@@ -52,7 +48,7 @@ data Fleet {
   base_count: Int,
   // Each report's size is from 1 to 40 times this.
   unit: Int = 1,
-  now: Moment = Moment.from_seconds(1_800_000_000),
+  now: Moment = now,
   // Every message that was ever sent. Any of them can be heard at any time.
   air: List<Message> = [],
   written: List<Report> = [],
@@ -183,7 +179,10 @@ fn Fleet.send(edit self, at: StationId, peer: StationId) -> Bool {
 
 fn Fleet.start(edit self, at: StationId, peer: StationId, report: Report) -> Message {
   edit courier = @stations[at].courier
-  if report.size > 2000 { return :piece(next_piece(edit courier, peer, report)) }
+  if report.size > 2000 {
+    return :piece(next_piece(edit courier, peer, report.id, body_of(report)))
+  }
+
   :parcel(courier.start_transfer(peer, report.id))
 }
 
@@ -309,7 +308,8 @@ fn Fleet.check_resumes(self, at: StationId, peer: StationId) {
 
   if long.first() is some(report) {
     var sender = copy @stations[at].courier
-    expect next_piece(edit sender, peer, report).start == @stations[peer].confirmed(report.id)
+    piece = next_piece(edit sender, peer, report.id, body_of(report))
+    expect piece.start == @stations[peer].confirmed(report.id)
   }
 }
 

@@ -3,12 +3,12 @@
 // state's layout changes, pin the new bytes beside the old.
 
 import bytes
-import codec
 import ../courier { Courier, Settings, body_checksum, decode, encode }
 import ../core/frames { frame, unframe }
 import ../core/messages { Message, MessageV1, Parcel, Summary, SummaryV1 }
 import ../core/receipts { Receipts, ReceiptsV1 }
 import ../core/reports { ReportId, ReportNumber, StationId }
+import ./helpers { bytes_of, hear_from, now, photo_of, vehicle }
 
 // The first build wrote this, when a copy only had a flag for having stalled.
 const first_saved_author: List<Text> = [
@@ -79,20 +79,17 @@ const sent_parcel: List<Text> = [
   "4321181ec123a601029b7f650b",
 ]
 
-fn bytes_of(lines: [Text]) -> List<u8> { codec.from_hex(lines.join("")) else panic("it's hex") }
-
 // Returns an author that has been to base and has a transfer open, and that transfer's parcel.
 fn author_and_parcel() -> (Courier, Parcel) {
-  now = Moment.from_seconds(1_800_000_000)
   var author = Courier.vehicle(1, Settings { capacity: 100, urgent_allowance: 9 })
-  var peer = Courier.vehicle(2, Settings { capacity: 100 }), base = Courier.base(0)
+  var peer = vehicle(2, capacity: 100), base = Courier.base(0)
   waiting = author.write(:urgent, 30, now).id
   delivered = author.write(:routine, 7, now).id
 
-  _ = author.hear_summary(base.encounter(1, now), now)
+  hear_from(edit author, edit base)
   _ = author.finish_transfer(base.receive(author.start_transfer(0, delivered)).reply)
   _ = author.encounter(2, now)
-  _ = author.hear_summary(peer.encounter(1, now), now)
+  hear_from(edit author, edit peer)
   parcel = author.start_transfer(2, waiting)
   (Courier.restore(author.save()), parcel)
 }
@@ -128,12 +125,12 @@ const saved_with_stalls: List<Text> = [
 ]
 
 test "reports that stalled in an earlier build keep their order, ahead of those written since" {
-  now = Moment.from_seconds(1_800_000_000) + 5h
+  later = now + 5h
   var author = Courier.restore(bytes_of(saved_with_stalls)), other_base = Courier.base(9)
-  _ = author.write(:urgent, 10, now)
+  _ = author.write(:urgent, 10, later)
   if each(false, true) { author = Courier.restore(author.save()) }
 
-  _ = author.hear_summary(other_base.encounter(1, now), now)
+  hear_from(edit author, edit other_base, later)
   expect author.offers(9).map(offer => offer.report.id.number) == [3, 4, 2, 1, 5]
 }
 
@@ -252,24 +249,22 @@ fn with_listed_receipts(pinned: (List<Text>, List<Text>)) -> List<u8> {
 }
 
 test "a thousand receipts that an earlier build saved or sent are read, and passed on briefly" {
-  now = Moment.epoch()
-  var station = Courier.vehicle(4, Settings { capacity: 1_000_000 })
+  var station = vehicle(4)
   if each(true, false) {
     station = Courier.restore(with_listed_receipts(saved_base))
   } else {
     :summary(summary) = decode(with_listed_receipts(sent_by_base)) else panic("a summary was sent")
-    _ = station.hear_summary(summary, now)
+    _ = station.hear_summary(summary, Moment.epoch())
   }
 
   for number in 1..=1002 {
     expect station.has_receipt(ReportId { author: 1, number }) == (2 <= number <= 1001)
   }
 
-  expect encode(:summary(station.encounter(5, now))).size < 200
+  expect encode(:summary(station.encounter(5, Moment.epoch()))).size < 200
 }
 
 // zlib gives this for the author's 4 bytes and the number's 8, lowest first, and then the body.
 expect body_checksum(ReportId { author: 1, number: 2 }, "41 oryx") == 0x63b4_e231
 
-expect body_checksum(ReportId { author: 1, number: 2 }, List.filled_by(60_000, at => u8(at % 251)))
-  == 0x508a_6601
+expect body_checksum(ReportId { author: 1, number: 2 }, photo_of(60_000)) == 0x508a_6601

@@ -1,11 +1,11 @@
 // Takes one vehicle back to old backups, which the daemon is told never to do without a new id. The
 // library can't always notice, but it has to when a report would otherwise vanish unsent.
 
-import ../courier { Courier, Settings }
+import ../courier { Courier }
 import ../core/messages { Message }
 import ../core/reports { ReportId, StationId }
+import ./helpers { now, vehicle }
 
-const now = Moment.from_seconds(1_800_000_000)
 const author: StationId = 1
 
 type Peer = base | carrier
@@ -71,10 +71,7 @@ fn Park.take_step(edit self, step: Step) {
 test "a report that has never been sent is never given up, whatever state was lost" (
   steps: List<Step>,
 ) {
-  settings = Settings { capacity: 1_000_000 }
-  var park = Park {
-    stations: [Courier.base(0), Courier.vehicle(author, settings), Courier.vehicle(2, settings)],
-  }
+  var park = Park { stations: [Courier.base(0), vehicle(author), vehicle(2)] }
 
   for step in steps {
     park.take_step(step)

@@ -1,12 +1,10 @@
 // Has a vehicle hear summaries that are late or repeated.
 
-import ../courier { Courier, Settings, body_checksum }
-
-const now = Moment.from_seconds(1_800_000_000)
-const settings = Settings { capacity: 1_000_000 }
+import ../courier { Courier }
+import ./helpers { hear_from, next_piece, now, photo_of, vehicle }
 
 test "one summary from base counts as one visit, however often it's heard" {
-  var ranger = Courier.vehicle(1, settings), base = Courier.base(0)
+  var ranger = vehicle(1), base = Courier.base(0)
   summary = base.encounter(1, now)
   restarts = each(false, true)
   for hour in 0..=63 by 7 {
@@ -19,13 +17,13 @@ test "one summary from base counts as one visit, however often it's heard" {
 }
 
 test "a summary that's repeated after its meeting has no confirmed piece sent again" {
-  var ranger = Courier.vehicle(1, settings), base = Courier.base(0)
-  photo = List.filled_by(10_000, at => u8(at % 251))
+  var ranger = vehicle(1), base = Courier.base(0)
+  photo = photo_of(10_000)
   id = ranger.write(:routine, photo.size, now).id
   summary = base.encounter(1, now)
   _ = ranger.hear_summary(summary, now)
   for _ in 0..2 {
-    piece = ranger.start_piece(0, id, photo, body_checksum(id, photo))
+    piece = next_piece(edit ranger, 0, id, photo)
     _ = ranger.finish_transfer(base.receive_piece(piece, photo[..piece.start]).reply)
   }
 
@@ -33,21 +31,21 @@ test "a summary that's repeated after its meeting has no confirmed piece sent ag
   _ = ranger.hear_summary(summary, now)
   expect ranger.offers(0) == []
 
-  _ = ranger.hear_summary(base.encounter(1, now), now)
-  expect ranger.start_piece(0, id, photo, body_checksum(id, photo)).start == 4000
+  hear_from(edit ranger, edit base)
+  expect next_piece(edit ranger, 0, id, photo).start == 4000
 }
 
 test "a summary that a reply has overtaken opens no meeting, but its receipts count" {
-  var ranger = Courier.vehicle(1, settings), base = Courier.base(0)
-  var truck = Courier.vehicle(2, settings)
+  var ranger = vehicle(1), base = Courier.base(0)
+  var truck = vehicle(2)
   carried = ranger.write(:urgent, 10, now).id
   sent = ranger.write(:urgent, 10, now).id
   waiting = ranger.write(:urgent, 10, now).id
 
-  _ = ranger.hear_summary(truck.encounter(1, now), now)
+  hear_from(edit ranger, edit truck)
   _ = truck.receive(ranger.start_transfer(2, carried))
-  _ = ranger.hear_summary(base.encounter(1, now), now)
-  _ = truck.hear_summary(base.encounter(2, now), now)
+  hear_from(edit ranger, edit base)
+  hear_from(edit truck, edit base)
   _ = base.receive(truck.start_transfer(0, carried))
 
   late = base.encounter(1, now)

@@ -1,15 +1,16 @@
 // Hands pieces straight to a vehicle or a base, and checks what becomes of its part.
 
-import ../courier { Arrival, Courier, Settings, body_checksum, decode, encode }
-import ../core/messages { Outcome, Parcel, Piece, Reply }
+import ../courier { Arrival, Courier, body_checksum, decode, encode }
+import ../core/messages { Parcel, Piece, Reply }
 import ../core/reports { Report, ReportId, Urgency }
+import ./helpers { now, photo_of, vehicle }
 
-const now = Moment.from_seconds(1_800_000_000)
-const photo = List.filled_by(5000, at => u8(at % 251))
+const photo = photo_of(5000)
 const id = ReportId { author: 1, number: 1 }
 const pump = Report { id, urgency: :urgent, size: 5000, written: now, first_allowance: 7 }
 
-fn vehicle() -> Courier { Courier.vehicle(2, Settings { capacity: 5000 }) }
+// Tries a vehicle that has room for just the photo, and a base.
+fn each_station() -> Courier { each(vehicle(2, capacity: photo.size), Courier.base(2)) }
 
 // Returns a piece from vehicle 1, on the station's good ticket.
 fn piece_for(station: Courier, start: Int, report: Report = pump) -> Piece {
@@ -28,7 +29,7 @@ fn send(edit station: Courier, start: Int, report: Report = pump) -> Arrival {
 }
 
 test "a part outlasts a restart, and is no copy and has no receipt until its last piece" {
-  var station = each(vehicle(), Courier.base(2))
+  var station = each_station()
   for start in [0, 2000] {
     arrival = send(edit station, start)
     expect arrival.reply.outcome == :partial(start + 2000) and arrival.part == :extend
@@ -44,7 +45,7 @@ test "a part outlasts a restart, and is no copy and has no receipt until its las
 }
 
 test "a piece that doesn't begin where the part ends adds nothing, and is told where that is" {
-  var station = each(vehicle(), Courier.base(2))
+  var station = each_station()
   (arrived, start) = (each(0, 2000, 4000), each(0, 2000, 4000))
   if start == arrived { return }
   for earlier in 0..arrived by 2000 { _ = send(edit station, earlier) }
@@ -55,7 +56,7 @@ test "a piece that doesn't begin where the part ends adds nothing, and is told w
 }
 
 test "base takes a piece from an earlier meeting, and a vehicle doesn't" {
-  var station = each(vehicle(), Courier.base(2))
+  var station = each_station()
   late = piece_for(station, 0)
   _ = station.encounter(1, now)
   expect station.receive_piece(late, []).reply.outcome
@@ -63,7 +64,7 @@ test "base takes a piece from an earlier meeting, and a vehicle doesn't" {
 }
 
 test "a part takes its report's full size in a vehicle, and base has room for every part" {
-  var station = each(vehicle(), Courier.base(2))
+  var station = each_station()
   _ = send(edit station, 0, Report { ..pump, id: ReportId { author: 1, number: 2 } })
   expect send(edit station, 0).reply.outcome
     == if station.is_base { :partial(2000) } else { :no_room }
@@ -72,7 +73,7 @@ test "a part takes its report's full size in a vehicle, and base has room for ev
 }
 
 test "a part that's missing, cut short or altered is thrown away" {
-  var station = each(vehicle(), Courier.base(2)), altered = copy photo[..4000]
+  var station = each_station(), altered = copy photo[..4000]
   for start in [0, 2000] { _ = send(edit station, start) }
   altered[each(0, 3999)] ^= 1
 
@@ -83,14 +84,14 @@ test "a part that's missing, cut short or altered is thrown away" {
 }
 
 test "bytes that a crash left after the end of a part don't count" {
-  var station = vehicle()
+  var station = vehicle(2, capacity: photo.size)
   for start in [0, 2000] { _ = send(edit station, start) }
   arrival = station.receive_piece(piece_for(station, 4000), photo[..4000] + [1, 2, 3])
   expect arrival.reply.outcome == :carried
 }
 
 test "a part isn't continued by another report that has its id" {
-  var station = each(vehicle(), Courier.base(2))
+  var station = each_station()
   other = each(
     Report { ..pump, size: 3000 },
     Report { ..pump, written: now - 1h },
@@ -102,7 +103,7 @@ test "a part isn't continued by another report that has its id" {
 }
 
 test "routine and urgent pieces make one part, which is urgent from its first urgent piece" {
-  var station = each(vehicle(), Courier.base(2)), expected = Report { ..pump, urgency: :routine }
+  var station = each_station(), expected = Report { ..pump, urgency: :routine }
   for start in [0, 2000, 4000] {
     urgency = each(Urgency.all)
     if urgency == :urgent { expected = pump }
@@ -121,7 +122,7 @@ test "routine and urgent pieces make one part, which is urgent from its first ur
 }
 
 test "a whole routine report takes the urgency of its own part, and not of another's with its id" {
-  var station = vehicle()
+  var station = vehicle(2, capacity: photo.size)
   _ = send(edit station, 0)
   size = each(5000, 3000)
   _ = station.receive(piece_for(station, 0, Report { ..pump, urgency: :routine, size }).parcel)
@@ -130,7 +131,7 @@ test "a whole routine report takes the urgency of its own part, and not of anoth
 }
 
 test "the whole report clears a part, and needs no more room" {
-  var station = each(vehicle(), Courier.base(2))
+  var station = each_station()
   _ = send(edit station, 0)
   arrival = station.receive(piece_for(station, 0).parcel)
   expect arrival.reply.outcome == if station.is_base { :delivered } else { :carried }
@@ -138,7 +139,7 @@ test "the whole report clears a part, and needs no more room" {
 }
 
 test "a receipt in a summary or a reply clears a part, and no new one begins" {
-  var station = each(vehicle(), Courier.base(2)), base = Courier.base(0)
+  var station = each_station(), base = Courier.base(0)
   _ = send(edit station, 0)
   receipt = base.receive(piece_for(base, 0).parcel).reply
   if each(true, false) {
@@ -151,7 +152,7 @@ test "a receipt in a summary or a reply clears a part, and no new one begins" {
 }
 
 test "a piece with a flipped bit is refused, wherever that is" {
-  var sent = encode(:piece(piece_for(vehicle(), 0)))
+  var sent = encode(:piece(piece_for(vehicle(2, capacity: photo.size), 0)))
   expect decode(sent) succeeds
   for at in 0..sent.size {
     sent[at] ^= 1
@@ -173,7 +174,7 @@ test "a summary tells where each part ends, in a few bytes for each" {
 }
 
 test "a vehicle that lost its state doesn't go on with a part that it doesn't recall sending" {
-  var base = Courier.base(2), wiped = Courier.vehicle(1, Settings { capacity: 5000 })
+  var base = Courier.base(2), wiped = vehicle(1, capacity: 5000)
   _ = send(edit base, 0)
   _ = wiped.write(:urgent, 5000, now)
   expect wiped.hear_summary(base.encounter(1, now), now) fails :id_reused

@@ -1,24 +1,12 @@
 // Sends a long report between two stations, and checks which pieces go and who pays for them.
 
-import ../courier { Courier, Settings, body_checksum }
+import ../courier { Courier, body_checksum }
 import ../core/messages { Piece, Reply, Summary }
-import ../core/reports { Allowance, ReportId, StationId }
+import ../core/reports { ReportId }
+import ./helpers { allowances, hear_from, next_piece, now, photo_of, vehicle }
 
-const now = Moment.from_seconds(1_800_000_000)
-const photo = List.filled_by(10_000, at => u8(at % 251))
+const photo = photo_of(10_000)
 const id = ReportId { author: 1, number: 1 }
-
-fn vehicle(station: StationId) -> Courier {
-  Courier.vehicle(station, Settings { capacity: 1_000_000 })
-}
-
-fn greet(edit sender: Courier, edit receiver: Courier) {
-  _ = sender.hear_summary(receiver.encounter(sender.id(), now), now)
-}
-
-fn next_piece(edit sender: Courier) -> Piece {
-  sender.start_piece(2, id, photo, body_checksum(id, photo))
-}
 
 fn answer(edit receiver: Courier, piece: Piece) -> Reply {
   receiver.receive_piece(piece, photo[..receiver.arrived(id)]).reply
@@ -26,10 +14,10 @@ fn answer(edit receiver: Courier, piece: Piece) -> Reply {
 
 // Has a meeting of at most `count` pieces, and returns where each began.
 fn meet(edit sender: Courier, edit receiver: Courier, count: Int = 9) -> List<Int> {
-  greet(edit sender, edit receiver)
+  hear_from(edit sender, edit receiver)
   var starts = List<Int>()
   while starts.size < count and not sender.offers(2).is_empty() {
-    piece = next_piece(edit sender)
+    piece = next_piece(edit sender, 2, id, photo)
     starts.push(piece.start)
     _ = sender.finish_transfer(answer(edit receiver, piece))
   }
@@ -45,14 +33,10 @@ fn after_pieces(count: Int) -> (Courier, Courier) {
   (author, peer)
 }
 
-fn allowances(stations: [Courier]) -> List<Allowance> {
-  stations.flat_map(station => station.held().map(held => held.allowance))
-}
-
 test "a part costs nothing and is offered to nobody, and goes on from its end after a restart" {
   var (author, peer) = after_pieces(2)
   var third = vehicle(3)
-  greet(edit peer, edit third)
+  hear_from(edit peer, edit third)
   expect peer.parts().map(part => (part.arrived, part.report.size)) == [(4000, 10_000)]
   expect peer.offers(3) == [] and allowances([author, peer]) == [7]
 
@@ -64,7 +48,7 @@ test "a part costs nothing and is offered to nobody, and goes on from its end af
 
 test "a last piece that's lost is sent again, and one whose reply is lost isn't" {
   var (author, peer) = after_pieces(4)
-  last = next_piece(edit author)
+  last = next_piece(edit author, 2, id, photo)
   has_arrived = each(false, true)
   if has_arrived { _ = answer(edit peer, last) }
 
@@ -75,27 +59,27 @@ test "a last piece that's lost is sent again, and one whose reply is lost isn't"
 
 test "a last piece makes no copy once its cost has come back" {
   var (author, peer) = after_pieces(4)
-  late = next_piece(edit author)
-  greet(edit author, edit peer)
+  late = next_piece(edit author, 2, id, photo)
+  hear_from(edit author, edit peer)
   expect answer(edit peer, late).outcome == :partial(8000) and allowances([author, peer]) == [7]
 }
 
 test "a piece that's sent again because its reply was lost lets the next one go" {
   var (author, peer) = after_pieces(1)
-  piece = next_piece(edit author)
+  piece = next_piece(edit author, 2, id, photo)
   _ = answer(edit peer, piece)
-  expect next_piece(edit author) fails :transfer_open
+  expect next_piece(edit author, 2, id, photo) fails :transfer_open
 
   _ = author.finish_transfer(answer(edit peer, piece))
-  expect next_piece(edit author).start == 4000
+  expect next_piece(edit author, 2, id, photo).start == 4000
 }
 
 test "whoever sends the last piece pays, on that meeting's terms" {
   var (author, peer) = after_pieces(4)
   var carrier = vehicle(3)
-  greet(edit author, edit carrier)
+  hear_from(edit author, edit carrier)
   for _ in 0..5 {
-    piece = author.start_piece(3, id, photo, body_checksum(id, photo))
+    piece = next_piece(edit author, 3, id, photo)
     _ = author.finish_transfer(answer(edit carrier, piece))
   }
 
@@ -127,6 +111,6 @@ test "only a station that isn't updated is sent a long report whole" {
 
   _ = author.hear_summary(Summary { ..peer.encounter(1, now), parts: none }, now)
   expect author.offers(2).map(offer => offer.is_in_pieces) == [false]
-  expect next_piece(edit author) fails :wrong_form
+  expect next_piece(edit author, 2, id, photo) fails :wrong_form
   expect peer.receive(author.start_transfer(2, id)).reply.outcome == :carried
 }

@@ -1,20 +1,9 @@
 // Raises routine reports to urgent, and checks where they then go.
 
-import ../courier { Courier, Settings }
+import ../courier { Courier }
 import ../core/inventory { Held }
-import ../core/reports { Allowance, Report, ReportId, StationId, Urgency }
-
-const now = Moment.from_seconds(1_800_000_000)
-
-fn vehicle(id: StationId, capacity: Int = 1_000_000) -> Courier {
-  Courier.vehicle(id, Settings { capacity })
-}
-
-fn greet(edit first: Courier, edit second: Courier) {
-  for_second = first.encounter(second.id(), now)
-  _ = first.hear_summary(second.encounter(first.id(), now), now)
-  _ = second.hear_summary(for_second, now)
-}
+import ../core/reports { Allowance, Report, ReportId, Urgency }
+import ./helpers { greet, now, vehicle }
 
 fn hand_over(edit sender: Courier, edit receiver: Courier) -> List<ReportId> {
   var sent = List<ReportId>()
@@ -73,7 +62,7 @@ test "it goes to a vehicle with a worse score, out of the allowance that it had"
 }
 
 test "it displaces a carried routine report" {
-  var author = vehicle(1), full = vehicle(2, 1000), other = vehicle(3)
+  var author = vehicle(1), full = vehicle(2, capacity: 1000), other = vehicle(3)
   carried = other.write(:routine, 1000, now).id
   expect meet(edit other, edit full) == [carried]
 

@@ -1,15 +1,13 @@
 // Delivers stretches of reports to two bases, with any gaps between them, and checks what a summary
 // then tells and how many bytes it takes.
 
-import ../courier { Courier, Settings, decode, encode }
+import ../courier { Courier, decode, encode }
 import ../core/messages { Parcel }
 import ../core/reports { Report, ReportId, StationId }
+import ./helpers { now, vehicle }
 
-const now = Moment.from_seconds(1_800_000_000)
 const east: StationId = 10
 const west: StationId = 11
-
-fn vehicle(id: StationId) -> Courier { Courier.vehicle(id, Settings { capacity: 1_000_000 }) }
 
 // Gives a base a report, without the meeting that would have brought it.
 fn deliver(edit base: Courier, id: ReportId) {

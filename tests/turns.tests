@@ -2,23 +2,23 @@
 // and so does one whose transfer breaks or is refused.
 
 import random
-import ../courier { Courier, Settings }
+import ../courier { Courier }
 import ../core/messages { Parcel }
 import ../core/reports { ReportId, StationId, Urgency }
+import ./helpers { hear_from, now, vehicle }
 
-const settings = Settings { capacity: 1_000_000 }
 const ranger: StationId = 5
 
 // A parcel whose sender doesn't yet know what became of it.
 data Transfer { parcel: Parcel, is_taken: Bool = false, has_moved: Bool = false }
 
 data Patrol {
-  courier: Courier = Courier.vehicle(ranger, settings),
+  courier: Courier = vehicle(ranger),
   // Each is at its id.
   peers: List<Courier>,
   // Their ids are on either side of the ranger's.
   authors: List<Courier>,
-  now: Moment = Moment.from_seconds(1_800_000_000),
+  now: Moment = now,
   queue: List<ReportId> = [],
   transfers: Map<StationId, Transfer> = Map(),
 }
@@ -95,7 +95,7 @@ fn Patrol.take_random_step(edit self, edit rng: random.Rng) {
 
 fn Patrol.check_order(self) {
   var courier = copy @courier, base = Courier.base(100)
-  _ = courier.hear_summary(base.encounter(ranger, @now), @now)
+  hear_from(edit courier, edit base, @now)
 
   held = Map.of(courier.held(), each => (each.report.id, each.report))
   expect courier.offers(100).map(offer => offer.report.id)
@@ -105,8 +105,8 @@ fn Patrol.check_order(self) {
 test "short reports of one urgency take their turns as in a queue" (seed: u32) {
   var rng = random.new(seed)
   var patrol = Patrol {
-    peers: [Courier.base(0), Courier.vehicle(1, settings), Courier.vehicle(2, settings)],
-    authors: [Courier.vehicle(4, settings), Courier.vehicle(6, settings)],
+    peers: [Courier.base(0), vehicle(1), vehicle(2)],
+    authors: [vehicle(4), vehicle(6)],
   }
 
   for _ in 0..120 {

@@ -2,13 +2,13 @@
 // these bytes, so don't regenerate them.
 
 import bytes
-import codec
-import ../courier { Courier, body_checksum, decode, encode }
-import ../core/messages { Message, MessageV1, Piece, Reply }
-import ../core/reports { ReportId, StationId }
+import ../courier { Courier, decode, encode }
+import ../core/messages { Message, MessageV1, Reply }
+import ../core/reports { ReportId }
+import ./helpers { bytes_of, hear_from, next_piece, photo_of }
 
 const now = Moment.epoch()
-const photo = List.filled_by(50_000, at => u8(at % 251))
+const photo = photo_of(50_000)
 const id = ReportId { author: 1, number: 1 }
 
 // Vehicles 1 and 2 saved these once the transfer of the photo had broken.
@@ -41,16 +41,10 @@ const sent_reply: List<Text> = [
   "1044",
 ]
 
-fn bytes_of(lines: [Text]) -> List<u8> { codec.from_hex(lines.join("")) else panic("it's hex") }
-
-fn next_piece(edit author: Courier, peer: StationId) -> Piece {
-  author.start_piece(peer, id, photo, body_checksum(id, photo))
-}
-
 fn send_pieces(edit author: Courier, edit peer: Courier, count: Int) {
-  _ = author.hear_summary(peer.encounter(1, now), now)
+  hear_from(edit author, edit peer, now)
   for _ in 0..count {
-    piece = next_piece(edit author, peer.id())
+    piece = next_piece(edit author, peer.id(), id, photo)
     _ = author.finish_transfer(peer.receive_piece(piece, photo[..piece.start]).reply)
   }
 }
@@ -84,6 +78,6 @@ test "a base that isn't updated is sent the parcel that its own build would send
 test "an earlier build refuses a piece" {
   var author = Courier.restore(bytes_of(saved_author)), base = Courier.base(0)
   send_pieces(edit author, edit base, each(0, 24))
-  sent = bytes.encode(Message.piece(next_piece(edit author, 0)))
+  sent = bytes.encode(Message.piece(next_piece(edit author, 0, id, photo)))
   expect bytes.try_decode<MessageV1>(sent) is none
 }

@@ -1,18 +1,17 @@
 // Has a vehicle visit base while its clock is years out.
 
-import ../courier { Courier, Settings }
+import ../courier { Courier }
+import ./helpers { now, vehicle }
 
-const settings = Settings { capacity: 1_000_000 }
+fn day(number: Int) -> Moment { now + 24h * number }
 
-fn day(number: Int) -> Moment { Moment.from_seconds(1_800_000_000) + 24h * number }
-
-fn visit(edit vehicle: Courier, edit base: Courier, number: Int, own_clock: Moment) {
-  _ = vehicle.hear_summary(base.encounter(vehicle.id(), day(number)), own_clock)
-  vehicle.end_meeting(base.id())
+fn visit(edit visitor: Courier, edit base: Courier, number: Int, own_clock: Moment) {
+  _ = visitor.hear_summary(base.encounter(visitor.id(), day(number)), own_clock)
+  visitor.end_meeting(base.id())
 }
 
 test "the truck's visits count again once its clock is right, even after a restart" {
-  var truck = Courier.vehicle(2, settings), patrol = Courier.vehicle(1, settings)
+  var truck = vehicle(2), patrol = vehicle(1)
   var base = Courier.base(0)
   visit(edit patrol, edit base, 51, day(51))
   for number in 0..=60 by 2 { visit(edit truck, edit base, number, day(number)) }
@@ -32,7 +31,7 @@ test "the truck's visits count again once its clock is right, even after a resta
 }
 
 test "a clock that goes back and forth between two years learns under each" {
-  var ranger = Courier.vehicle(1, settings), base = Courier.base(0)
+  var ranger = vehicle(1), base = Courier.base(0)
 
   // Day 0 is 15 January 2027, and this is 2 January 1970 at the same hour.
   wrong = Moment.epoch() + 32h
@@ -44,7 +43,7 @@ test "a clock that goes back and forth between two years learns under each" {
 }
 
 test "two different wrong dates in a row lose what was learned" {
-  var truck = Courier.vehicle(2, settings), base = Courier.base(0)
+  var truck = vehicle(2), base = Courier.base(0)
   for number in 0..=60 by 2 { visit(edit truck, edit base, number, day(number)) }
   visit(edit truck, edit base, 62, Moment.epoch())
   visit(edit truck, edit base, 64, day(64 + 3653))
