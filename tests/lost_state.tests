@@ -1,22 +1,85 @@
-// Takes one vehicle back to old backups, which the daemon is told never to do without a new id. The
-// library can't always notice, but it has to when a report would otherwise vanish unsent.
+// Wipes a station or takes it back to a backup, which the daemon is told never to do without a new
+// id. The library can't always notice, but it has to when a report would otherwise vanish unsent.
 
 import ../courier { Courier }
-import ../core/messages { Message }
+import ../core/messages { Message, Parcel, Summary }
 import ../core/reports { ReportId, StationId }
-import ./helpers { now, vehicle }
+import ./helpers {
+  deliver, greet, hear_from, next_piece, now, photo_of, transfer_under_way, vehicle,
+}
 
-const author: StationId = 1
+test "a vehicle that lost its state doesn't let an old receipt clear a new report" {
+  var wiped = vehicle(1), base = Courier.base(0)
+  for number in [1, each(2, 3)] { deliver(edit base, ReportId { author: 1, number }) }
+
+  id = wiped.write(:urgent, 10, now).id
+  expect wiped.hear_summary(base.encounter(1, now), now) fails :id_reused
+  expect wiped.holds(id)
+}
+
+test "nor does one that went back to a backup, and has since written as many as it forgot" {
+  var author = vehicle(1), base = Courier.base(0)
+  backup = author.save()
+  forgotten = author.write(:routine, 10, now).id
+  greet(edit author, edit base)
+  _ = base.receive(author.start_transfer(0, forgotten))
+
+  var restored = Courier.restore(backup)
+  pump = restored.write(:urgent, 20, now + 24h).id
+  _ = restored.encounter(0, now)
+  expect restored.hear_summary(base.encounter(1, now), now) fails :id_reused
+  expect restored.holds(pump)
+}
+
+test "a base that lost its state is told so, since its old tickets would stall every transfer" {
+  var visitor = vehicle(1), base = Courier.base(0), wiped = Courier.base(0)
+  for _ in 0..2 { greet(edit visitor, edit base) }
+
+  _ = wiped.encounter(1, now)
+  expect wiped.hear_summary(visitor.encounter(0, now), now) fails :id_reused
+}
+
+test "a vehicle that lost its state refuses every message that names a report it forgot" {
+  var (_, peer, parcel) = transfer_under_way()
+  var wiped = vehicle(1)
+  reply = peer.receive(parcel).reply
+  summary = Summary { ..peer.encounter(1, now), ticket_seen: 0 }
+
+  expect wiped.finish_transfer(reply) fails :id_reused
+  expect wiped.receive(Parcel { ..parcel, from: 2, to: 1 }) fails :id_reused
+  expect wiped.hear_summary(summary, now) fails :id_reused
+}
+
+test "a station that lost its state refuses a parcel on a ticket that it doesn't recall issuing" {
+  (_, _, parcel) = transfer_under_way()
+  var wiped = each(vehicle(2), Courier.base(2))
+  expect wiped.receive(parcel) fails :id_reused
+}
+
+test "a vehicle that lost its state doesn't go on with a part that it doesn't recall sending" {
+  var author = vehicle(1), wiped = vehicle(1), base = Courier.base(0)
+  photo = photo_of(5000)
+  id = author.write(:urgent, photo.size, now).id
+  hear_from(edit author, edit base)
+  _ = base.receive_piece(next_piece(edit author, 0, id, photo), [])
+
+  _ = wiped.write(:urgent, photo.size, now)
+  expect wiped.hear_summary(base.encounter(1, now), now) fails :id_reused
+}
+
+// The rest takes one vehicle back to any of its backups, at any point in a run of meetings.
+
+const ranger: StationId = 1
 
 type Peer = base | carrier
 type Step = write | meet(Peer) | carry_home | hear_again(u8) | restart | go_back(u8)
 
 data Park {
-  // Base, the author and a carrier, each at its id.
+  // Base, the ranger and a carrier, each at its id.
   stations: List<Courier>,
   backups: List<List<u8>> = [],
   air: List<Message> = [],
-  // What the author has written since it last went back, and hasn't yet put in a parcel.
+  // What the ranger has written since it last went back, and hasn't yet put in a parcel.
   unsent: Set<ReportId> = Set(),
 }
 
@@ -44,7 +107,7 @@ fn Park.meet(edit self, sender: StationId, receiver: StationId) {
 
   for offer in @stations[sender].offers(receiver) {
     parcel = @stations[sender].start_transfer(receiver, offer.report.id) catch _ { break }
-    if sender == author { @unsent.swap_remove(offer.report.id) }
+    if sender == ranger { @unsent.swap_remove(offer.report.id) }
     @send(:parcel(parcel))
   }
 
@@ -53,16 +116,16 @@ fn Park.meet(edit self, sender: StationId, receiver: StationId) {
 }
 
 fn Park.take_step(edit self, step: Step) {
-  @backups.push(@stations[author].save())
+  @backups.push(@stations[ranger].save())
   match step {
-    :write => @unsent.add(@stations[author].write(:urgent, 1, now).id)
-    :meet(:base) => @meet(author, 0)
-    :meet(:carrier) => @meet(author, 2)
+    :write => @unsent.add(@stations[ranger].write(:urgent, 1, now).id)
+    :meet(:base) => @meet(ranger, 0)
+    :meet(:carrier) => @meet(ranger, 2)
     :carry_home => @meet(2, 0)
     :hear_again(pick) => if not @air.is_empty() { @send(@air[Int(pick) % @air.size]) }
-    :restart => @stations[author] = Courier.restore(@stations[author].save())
+    :restart => @stations[ranger] = Courier.restore(@stations[ranger].save())
     :go_back(pick) => {
-      @stations[author] = Courier.restore(@backups[Int(pick) % @backups.size])
+      @stations[ranger] = Courier.restore(@backups[Int(pick) % @backups.size])
       @unsent.clear()
     }
   }
@@ -71,10 +134,10 @@ fn Park.take_step(edit self, step: Step) {
 test "a report that has never been sent is never given up, whatever state was lost" (
   steps: List<Step>,
 ) {
-  var park = Park { stations: [Courier.base(0), vehicle(author), vehicle(2)] }
+  var park = Park { stations: [Courier.base(0), vehicle(ranger), vehicle(2)] }
 
   for step in steps {
     park.take_step(step)
-    for id in park.unsent { expect park.stations[author].holds(id) }
+    for id in park.unsent { expect park.stations[ranger].holds(id) }
   }
 }

@@ -1,7 +1,7 @@
-// Has a vehicle hear summaries that are late or repeated.
+// Has a vehicle hear summaries and replies that are late or repeated.
 
 import ../courier { Courier }
-import ./helpers { hear_from, next_piece, now, photo_of, vehicle }
+import ./helpers { greet, hear_from, next_piece, now, photo_of, vehicle }
 
 test "one summary from base counts as one visit, however often it's heard" {
   var ranger = vehicle(1), base = Courier.base(0)
@@ -14,6 +14,17 @@ test "one summary from base counts as one visit, however often it's heard" {
   }
 
   expect ranger.standing(now + 63h) == :vehicle(226_563)
+}
+
+test "a summary that's repeated doesn't get a report sent twice" {
+  var author = vehicle(1), peer = vehicle(2)
+  id = author.write(:urgent, 10, now).id
+  summary = peer.encounter(1, now)
+  _ = author.hear_summary(summary, now)
+  _ = author.finish_transfer(peer.receive(author.start_transfer(2, id)).reply)
+
+  _ = author.hear_summary(summary, now)
+  expect author.offers(2) == []
 }
 
 test "a summary that's repeated after its meeting has no confirmed piece sent again" {
@@ -54,4 +65,18 @@ test "a summary that a reply has overtaken opens no meeting, but its receipts co
   expect ranger.hear_summary(late, now + 63h) == [carried]
   expect ranger.holds(waiting) and ranger.offers(0) == []
   expect ranger.standing(now + 63h) == :vehicle(226_563)
+}
+
+test "a late reply from when the peer was full doesn't stop the offers to it" {
+  var author = vehicle(1, capacity: 100), peer = vehicle(2, capacity: 100), base = Courier.base(0)
+  first = author.write(:urgent, 100, now).id
+  greet(edit author, edit peer)
+  late = peer.receive(author.start_transfer(2, first)).reply
+
+  greet(edit peer, edit base)
+  _ = peer.finish_transfer(base.receive(peer.start_transfer(0, first)).reply)
+  greet(edit author, edit peer)
+  pump = author.write(:urgent, 10, now).id
+  _ = author.finish_transfer(late)
+  expect author.offers(2).map(offer => offer.report.id) == [pump]
 }

@@ -172,10 +172,3 @@ test "a summary tells where each part ends, in a few bytes for each" {
   expect ids.map(other => summary.parts?.get(other) else 0) == [4000] + List.filled(9, 2000)
   expect encode(:summary(summary)).size == without_parts + 10 * ids.size
 }
-
-test "a vehicle that lost its state doesn't go on with a part that it doesn't recall sending" {
-  var base = Courier.base(2), wiped = vehicle(1, capacity: 5000)
-  _ = send(edit base, 0)
-  _ = wiped.write(:urgent, 5000, now)
-  expect wiped.hear_summary(base.encounter(1, now), now) fails :id_reused
-}

@@ -147,16 +147,3 @@ test "a parcel that's on the air stays routine, and its cost comes back if it's 
   expect copies(author) == [(:urgent, if has_arrived { 1 } else { 3 })]
   expect copies(peer) == if has_arrived { [(:routine, 1)] } else { [] }
 }
-
-test "a report whose transfer broke before it was raised goes behind just the ones held then" {
-  var author = vehicle(1), base = Courier.base(0)
-  id = author.write(:routine, 300, now - 1h).id
-  _ = author.write(:urgent, 300, now - 1m)
-  greet(edit author, edit base)
-  _ = author.start_transfer(0, id)
-  greet(edit author, edit base)
-
-  for urgency in Urgency.all { _ = author.write(urgency, 300, now) }
-  author.raise(id)
-  expect offered_to_base(author) == [2, 1, 4, 3]
-}

@@ -2,18 +2,11 @@
 // then tells and how many bytes it takes.
 
 import ../courier { Courier, decode, encode }
-import ../core/messages { Parcel }
-import ../core/reports { Report, ReportId, StationId }
-import ./helpers { now, vehicle }
+import ../core/reports { ReportId, StationId }
+import ./helpers { deliver, now, vehicle }
 
 const east: StationId = 10
 const west: StationId = 11
-
-// Gives a base a report, without the meeting that would have brought it.
-fn deliver(edit base: Courier, id: ReportId) {
-  report = Report { id, urgency: :routine, size: 1, written: now, first_allowance: 0 }
-  _ = base.receive(Parcel { from: id.author, to: base.id(), ticket: 0, report, terms: :deliver })
-}
 
 // Sends a summary over the radio, and returns how many bytes it took.
 fn tell(edit speaker: Courier, edit listener: Courier) -> Int {

@@ -1,11 +1,63 @@
-// Checks the order of a vehicle's short reports against a plain queue. A new report joins the back,
-// and so does one whose transfer breaks or is refused.
+// Breaks the transfers of short reports, and checks the order in which they're then offered.
 
 import random
 import ../courier { Courier }
 import ../core/messages { Parcel }
 import ../core/reports { ReportId, StationId, Urgency }
-import ./helpers { hear_from, now, vehicle }
+import ./helpers { greet, hear_from, now, transfer_under_way, vehicle }
+
+test "a report whose transfer broke goes behind the others of its urgency" {
+  var (author, peer, _) = transfer_under_way()
+  _ = author.write(:routine, 10, now + 1h)
+  _ = author.write(:urgent, 10, now + 2h)
+
+  greet(edit author, edit peer)
+  expect author.offers(2).map(offer => offer.report.id.number) == [3, 1, 2]
+}
+
+test "a short report that fits in no meeting stays behind the others, each time that it breaks" {
+  var author = vehicle(1), peer = each(vehicle(2), Courier.base(2))
+  large = author.write(:urgent, 60, now).id
+  small = author.write(:urgent, 10, now + 1h).id
+  greet(edit author, edit peer)
+
+  for _ in 0..3 {
+    _ = author.start_transfer(2, large)
+    greet(edit author, edit peer)
+    expect author.offers(2).map(offer => offer.report.id) == [small, large]
+  }
+}
+
+test "a small report that broke once isn't stuck behind a larger one that always does" {
+  var author = vehicle(1), base = Courier.base(0)
+  large = author.write(:urgent, 60, now).id
+  small = author.write(:urgent, 10, now + 1h).id
+  greet(edit author, edit base)
+
+  for broken in [large, small, large] {
+    expect author.offers(0)[0].report.id == broken
+    _ = author.start_transfer(0, broken)
+    greet(edit author, edit base)
+  }
+
+  expect author.offers(0).map(offer => offer.report.id) == [small, large]
+}
+
+test "a report whose transfer broke before it was raised goes behind just the ones held then" {
+  var author = vehicle(1), base = Courier.base(0)
+  id = author.write(:routine, 300, now - 1h).id
+  _ = author.write(:urgent, 300, now - 1m)
+  greet(edit author, edit base)
+  _ = author.start_transfer(0, id)
+  greet(edit author, edit base)
+
+  for urgency in Urgency.all { _ = author.write(urgency, 300, now) }
+  author.raise(id)
+  expect author.offers(0).map(offer => offer.report.id.number) == [2, 1, 4, 3]
+}
+
+// The rest checks that order against a plain queue. A new report joins the back, and so does one
+// whose transfer breaks or is refused.
 
 const ranger: StationId = 5
 
