@@ -10,8 +10,10 @@ import ../core/receipts { Receipts, ReceiptsV1 }
 import ../core/reports { ReportId, ReportNumber, StationId }
 import ./helpers { bytes_of, hear_from, now, photo_of, vehicle }
 
-// The first build wrote this, when a copy only had a flag for having stalled.
-const first_saved_author: List<Text> = [
+// Each of these is the state from `author_and_parcel`, and is named for what its build lacked.
+
+// The first build wrote this, when a copy only had a flag for having lost its turn.
+const saved_before_stall_order: List<Text> = [
   "892112c238c13fa269ba78d79fe2bf3bd327ea62028299d2f2d6000284fb60247091a5b3b983aa0a4321355a",
   "181e00006282766b2cf5010183502d1c512d7a850c04ff09d85dd7eafcfa091e0080982817650682766b2cf5",
   "0101c04321181e0007186401030082e69a09f76182766b2cf5020160812c766400834f35c95c135dc004a91e",
@@ -20,7 +22,7 @@ const first_saved_author: List<Text> = [
 ]
 
 // This is from before a copy recorded whether it had been sent.
-const second_saved_author: List<Text> = [
+const saved_before_unsent_flag: List<Text> = [
   "892112c238c13fa269ba78d79fe2bf3bd327ea62028299d2f2d6000284fb60247091a5b3b983aa0a4321355a",
   "181e00006282766b2cf5010183502d2d7a84c7850c04ff09d85dd7eafcfa091e0080982817650682766b2cf5",
   "0101c04321181e0700186401030082e69a09f76182766b2cf5020160812c766400834f35c95c135dc004a91e",
@@ -29,7 +31,7 @@ const second_saved_author: List<Text> = [
 ]
 
 // This is from when each receipt after a gap was listed.
-const third_saved_author: List<Text> = [
+const saved_before_spans: List<Text> = [
   "892112c238c13fa269ba78d79fe2bf3bd327ea62028299d2f2d6000284fb60247091a5b3b983aa0a4321355a",
   "181e00006282766b2cf5010184a508502d2d7a84c700850c04ff09d85dd7eafcfa091e008098281765068276",
   "6b2cf50101c04321181e0700186401030082e69a09f76182766b2cf5020160812c766400834f35c95c135dc0",
@@ -37,8 +39,7 @@ const third_saved_author: List<Text> = [
   "3bf2d6e0030282df3bf2d682d85d64db82766b2cf501010202e6298228",
 ]
 
-// This is from before there were parts.
-const fourth_saved_author: List<Text> = [
+const saved_before_parts: List<Text> = [
   "892112c238c13fa269ba78d79fe2bf3bd327ea62028299d2f2d6000284fb60247091a5b3b983aa0a4321355a",
   "181e00006282766b2cf5010184a508502d2d7a84c700850c04ff09d85dd7eafcfa091e008098281765068276",
   "6b2cf50101c04321181e07001864010300830000e69a09f70262016162020060812c766400834f35c95c135d",
@@ -46,8 +47,8 @@ const fourth_saved_author: List<Text> = [
   "df3bf2d6e0030282df3bf2d682d85d64db82766b2cf5010102020a5d02e2",
 ]
 
-// This is from when a stalled copy waited behind even the reports that came later.
-const fifth_saved_author: List<Text> = [
+// This is from when a copy that lost its turn waited behind even the reports that came later.
+const saved_before_waits_behind: List<Text> = [
   "892112c238c13fa269ba78d79fe2bf3bd327ea62028299d2f2d6000285fb60247091a5b3b918fc83aa0a4321",
   "355a181e00006282766b2cf5010184a508502d2d7a84c700850c04ff09d85dd7eafcfa091e00809828176506",
   "82766b2cf50101c04321181e070018640183006a118e83ff0000600300830000e69a09f70262016162020060",
@@ -56,7 +57,7 @@ const fifth_saved_author: List<Text> = [
 ]
 
 // This is from before a contact was kept across a jump of the clock.
-const sixth_saved_author: List<Text> = [
+const saved_before_clock_jumps: List<Text> = [
   "8a00002112c238c13fa269ba78d79fe2bf3bd327ea0262028299d2f2d6000285fb60247091a5b3b918fc83aa",
   "0a4321355a181e00006282766b2cf5010185a508011f502d2d7a84c700e0850c04ff09d85dd7eafcfa091e00",
   "80982817650682766b2cf50101c04321181e070018640183006a118e83ff0000600300830000e69a09f70262",
@@ -98,12 +99,12 @@ test "the state and a message are written as they're pinned, and every earlier l
   (author, parcel) = author_and_parcel()
   expect author.save() == bytes_of(saved_author)
   earlier = [
-    first_saved_author,
-    second_saved_author,
-    third_saved_author,
-    fourth_saved_author,
-    fifth_saved_author,
-    sixth_saved_author,
+    saved_before_stall_order,
+    saved_before_unsent_flag,
+    saved_before_spans,
+    saved_before_parts,
+    saved_before_waits_behind,
+    saved_before_clock_jumps,
   ]
   for saved in earlier[..] + [saved_author] { expect Courier.restore(bytes_of(saved)) == author }
 
@@ -111,9 +112,9 @@ test "the state and a message are written as they're pinned, and every earlier l
   expect decode(bytes_of(sent_parcel)) == :parcel(parcel)
 }
 
-// The fifth layout's build wrote this for an author of four reports, an hour apart. Its meetings
-// with base had ended during report 2, then 1 and then 3, and it had yet to count that last break.
-const saved_with_stalls: List<Text> = [
+// The build before `waits_behind` wrote this for an author of four reports, an hour apart. Its
+// meetings with base had ended during report 2, then 1 and then 3, which had yet to lose its turn.
+const saved_with_lost_turns: List<Text> = [
   "892112c238c13fa269ba78d79fe2bf3bd327ea6085fb60247091a5b3b918fc83aa0a4321355a182800006882",
   "766b2cf5010184a508502d2d7a84c700850c04ff09d85dd7eafcfa071e0080982817650682766b2cf50101c0",
   "43210a070282766b2cf5020184a508502d2d7a84c700850c04ff09d85dd7eafcfa071e00242cff1765068276",
@@ -124,9 +125,9 @@ const saved_with_stalls: List<Text> = [
   "db82766b2cf503010004fb6ca13d",
 ]
 
-test "reports that stalled in an earlier build keep their order, ahead of those written since" {
+test "reports that lost their turns in an earlier build keep their order, ahead of newer ones" {
   later = now + 5h
-  var author = Courier.restore(bytes_of(saved_with_stalls)), other_base = Courier.base(9)
+  var author = Courier.restore(bytes_of(saved_with_lost_turns)), other_base = Courier.base(9)
   _ = author.write(:urgent, 10, later)
   if each(false, true) { author = Courier.restore(author.save()) }
 
@@ -141,13 +142,12 @@ const sent_without_gaps: List<Text> = [
 ]
 
 // An earlier build wrote this for one that has 1, 3, 4 and 30.
-const first_sent_with_gaps: List<Text> = [
+const sent_with_gaps_before_spans: List<Text> = [
   "c1b757888705610ab8154f35223db770ba7872fd824321355a00000200c004a9006082e69a09f76382766b2c",
   "f5030182766b2cf5040182766b2cf5181e016201018299d2f2d6000284b8c5c5",
 ]
 
-// This is from before there were parts.
-const second_sent_with_gaps: List<Text> = [
+const sent_with_gaps_before_parts: List<Text> = [
   "c1b757888705610ab8154f35223db770ba7872fd824321355a00000200c004a9006082e69a09f76201626203",
   "0162181e006201018299d2f2d60002d5fad806",
 ]
@@ -172,7 +172,7 @@ test "a summary is written as it's pinned, and every earlier layout is read" {
   with_gaps = summary_with([1, 3, 4, 30].map(number => ReportId { author: 1, number }))
   expect encode(:summary(with_gaps)) == bytes_of(sent_with_gaps)
   expect decode(bytes_of(sent_with_gaps)) == :summary(with_gaps)
-  for sent in [first_sent_with_gaps, second_sent_with_gaps] {
+  for sent in [sent_with_gaps_before_spans, sent_with_gaps_before_parts] {
     expect decode(bytes_of(sent)) == without_parts(with_gaps)
   }
 }

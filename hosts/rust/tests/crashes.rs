@@ -1,5 +1,6 @@
-//! Plays each story many times, and each time fails a different write to a disk. The daemon then
-//! either crashes or carries on. After each step, the rules have to hold of what's on the disks.
+//! Plays a story of bodies and a story of parts many times, and each time fails a different write
+//! to a disk. The daemon then either crashes or carries on. After each step, the rules have to hold
+//! of what's on the disks.
 
 mod common;
 
@@ -27,8 +28,8 @@ struct Story {
     play: fn(&mut Park) -> Result<Vec<String>>,
 }
 
-const SHORT_REPORTS: Story = Story { stretch: 1, play: Park::play_story };
-const LONG_REPORTS: Story = Story { stretch: 200, play: Park::play_story };
+const SHORT_BODIES: Story = Story { stretch: 1, play: Park::play_story_of_bodies };
+const LONG_BODIES: Story = Story { stretch: 200, play: Park::play_story_of_bodies };
 const PARTS: Story = Story { stretch: 200, play: Park::play_story_of_parts };
 
 struct Park {
@@ -227,7 +228,7 @@ impl Park {
 
     /// Has a body stored or deleted in each way that one can be. Returns what the truck had after
     /// each event.
-    fn play_story(&mut self) -> Result<Vec<String>> {
+    fn play_story_of_bodies(&mut self) -> Result<Vec<String>> {
         let events: [fn(&mut Park) -> Result<()>; 11] = [
             |park| park.write(COUNTER, Urgency::Routine, "41 oryx at the north pan"),
             |park| park.meet(COUNTER, TRUCK),
@@ -287,10 +288,10 @@ impl Park {
 }
 
 #[test]
-fn the_story_has_bodies_dropped_by_an_arrival_and_a_write_and_cleared_by_both_receipts(
+fn the_story_of_bodies_has_them_dropped_by_an_arrival_and_a_write_and_cleared_by_both_receipts(
 ) -> Result<()> {
-    let mut park = Park::new(1, Mishap::Crash)?;
-    let mut truck = park.play_story()?;
+    let mut park = Park::new(SHORT_BODIES.stretch, Mishap::Crash)?;
+    let mut truck = park.play_story_of_bodies()?;
     truck.dedup();
     assert_eq!(
         truck,
@@ -308,8 +309,8 @@ fn the_story_has_bodies_dropped_by_an_arrival_and_a_write_and_cleared_by_both_re
 }
 
 #[test]
-fn the_other_story_has_parts_dropped_by_a_piece_and_a_write_and_cleared_by_a_receipt() -> Result<()>
-{
+fn the_story_of_parts_has_them_dropped_by_a_piece_and_a_write_and_cleared_by_a_receipt(
+) -> Result<()> {
     let mut park = Park::new(PARTS.stretch, Mishap::Crash)?;
     let mut truck = park.play_story_of_parts()?;
     truck.dedup();
@@ -321,7 +322,7 @@ fn the_other_story_has_parts_dropped_by_a_piece_and_a_write_and_cleared_by_a_rec
 }
 
 fn fail_each_write(mishap: Mishap) -> Result<()> {
-    [SHORT_REPORTS, LONG_REPORTS, PARTS]
+    [SHORT_BODIES, LONG_BODIES, PARTS]
         .into_iter()
         .try_for_each(|story| fail_each_write_of(story, mishap))
 }
