@@ -3,6 +3,8 @@
 // A panic would cost the daemon its handle.
 must only panic explicitly
 
+part courier/bodies, courier/identity, courier/radio, courier/saving
+
 import bytes { Bytes }
 import crc
 import ./core/frames { frame, unframe }
@@ -135,71 +137,6 @@ pub type Courier {
       @holds(id) == (old self).holds(id) and @part(id) == (old self).part(id)
     }
   }
-
-// What outlasts a restart, which is all but the meetings. It's a type of its own because the prover
-// can't follow a format that skips a field.
-type Saved {
-  is_base: Bool,
-  inventory: Inventory,
-  routine_allowance: Allowance,
-  urgent_allowance: Allowance,
-  reports_written: Size = 0,
-  receipts: Receipts = Receipts {},
-  habits: Habits = Habits {},
-  gates: Map<StationId, Gate> = Map(),
-  outboxes: Map<StationId, Outbox> = Map(),
-}
-  claim every id, _ in @inventory.copies {
-    id.author != @inventory.owner or id.number <= @reports_written
-  }
-  claim not @is_base or @inventory.capacity == 0
-  claim every _, part in @inventory.parts.by_id {
-    part.reserved == if @is_base { 0 } else { part.report.size }
-  }
-
-// This records its version and that of the receipts, so that earlier ones are upgraded. A message
-// leaves the version out, since it would make every summary longer.
-Saved is Bytes {
-  is_saved = true
-  version = 2
-  fn upgrade(take old: SavedV1) -> Saved {
-    var inventory = take old.inventory
-    inventory.place_earlier_stalls()
-    Saved {
-      is_base: old.is_base,
-      inventory,
-      routine_allowance: old.routine_allowance,
-      urgent_allowance: old.urgent_allowance,
-      reports_written: old.reports_written,
-      receipts: old.receipts,
-      habits: old.habits,
-      gates: old.gates,
-      outboxes: old.outboxes,
-    }
-  }
-}
-
-// The state from the builds in which a stalled copy had no `waits_behind`.
-type SavedV1 {
-  is_base: Bool,
-  inventory: Inventory,
-  routine_allowance: Allowance,
-  urgent_allowance: Allowance,
-  reports_written: Size = 0,
-  receipts: Receipts = Receipts {},
-  habits: Habits = Habits {},
-  gates: Map<StationId, Gate> = Map(),
-  outboxes: Map<StationId, Outbox> = Map(),
-}
-  claim every id, _ in @inventory.copies {
-    id.author != @inventory.owner or id.number <= @reports_written
-  }
-  claim not @is_base or @inventory.capacity == 0
-  claim every _, part in @inventory.parts.by_id {
-    part.reserved == if @is_base { 0 } else { part.report.size }
-  }
-
-SavedV1 is Bytes
 
 // An author keeps its report until it has a receipt, and no receipt is ever forgotten.
 spec fn keeps_promises(before: Courier, after: Courier) -> Bool {
@@ -337,24 +274,6 @@ spec fn has_noted_sender(before: Courier, after: Courier, parcel: Parcel) -> Boo
     }
 }
 
-// Says that a message is to this station from another.
-spec fn Courier.is_addressee(self, from: StationId, to: StationId) -> Bool {
-  to == @id() and from != @id()
-}
-
-// Says that a parcel is meant for this station, and names nothing that it doesn't recall.
-spec fn Courier.will_answer(self, parcel: Parcel) -> Bool {
-  @is_addressee(parcel.from, parcel.to)
-    and @can_place(parcel.report.id)
-    and parcel.ticket <= @gate(parcel.from).ticket
-    and (@is_base or parcel.terms != :deliver)
-}
-
-// Says that a report is someone else's, or one that this station recalls writing and sending.
-pub spec fn Courier.can_place(self, id: ReportId) -> Bool {
-  id.author != @id() or (id.number <= @reports_written and not @holds_unsent(id))
-}
-
 // Says that all that a sender knows about a peer in range is still true.
 pub spec fn Courier.is_up_to_date_on(self, peer: Courier) -> Bool {
   @outbox(peer.id()) == Outbox { ticket: peer.gate(@id()).ticket }
@@ -390,62 +309,6 @@ export fn Courier.base(id: StationId) -> Courier {
     routine_allowance: 0,
     urgent_allowance: 0,
   }
-}
-
-// Returns the bytes to restart from, whose last four are a checksum of the rest. No meeting
-// outlasts a restart, but open transfers do.
-export fn Courier.save(self) -> List<u8> {
-  claim is_saved_as(result, @to_saved())
-
-  frame(bytes.encode(@to_saved()))
-}
-
-// Restarts a station from the last bytes that it saved.
-export fn Courier.restore(saved: [u8]) -> Courier fails Problem {
-  claim every state: Saved {
-    if is_saved_as(saved, state) { succeeds and bytes.is_copy(result.to_saved(), state) }
-  }
-
-  claim if succeeds { result.meetings.is_empty() }
-
-  contents = unframe(saved) else fail Problem.damaged
-  state = bytes.try_decode<Saved>(contents) else fail Problem.damaged
-  Courier {
-    is_base: state.is_base,
-    inventory: state.inventory,
-    routine_allowance: state.routine_allowance,
-    urgent_allowance: state.urgent_allowance,
-    reports_written: state.reports_written,
-    receipts: state.receipts,
-    habits: state.habits,
-    gates: state.gates,
-    outboxes: state.outboxes,
-  }
-}
-
-fn Courier.to_saved(self) -> Saved {
-  Saved {
-    is_base: @is_base,
-    inventory: @inventory,
-    routine_allowance: @routine_allowance,
-    urgent_allowance: @urgent_allowance,
-    reports_written: @reports_written,
-    receipts: @receipts,
-    habits: @habits,
-    gates: @gates,
-    outboxes: @outboxes,
-  }
-}
-
-spec fn is_saved_as(saved: [u8], state: Saved) -> Bool {
-  unframe(saved) is some(contents) and bytes.spells(contents, state)
-}
-
-// Saves a station and restores it, to prove that this always works, and loses only the meetings.
-pub fn restarted(station: Courier) -> Courier fails Problem {
-  claim succeeds and result == Courier { ..station, meetings: Map() }
-
-  Courier.restore(station.save())
 }
 
 export fn Courier.id(self) -> StationId { @inventory.owner }
@@ -1106,37 +969,6 @@ export fn Courier.end_meeting(edit self, peer: StationId) {
   @inventory.send_to_back(escrow.id)
 }
 
-// Turns a message into bytes for the radio.
-export fn encode(message: Message) -> List<u8> { frame(bytes.encode(message)) }
-
-// Reads what `encode` wrote, in this build or an earlier one. Treat a damaged message as one that
-// was lost.
-export fn decode(framed: [u8]) -> Message fails Problem {
-  contents = unframe(framed) else fail Problem.damaged
-  if bytes.try_decode<Message>(contents) is some(message) { return message }
-
-  earlier = bytes.try_decode<MessageV1>(contents) else fail Problem.damaged
-  earlier.upgraded()
-}
-
-pub proof fn a_message_reads_back(message: Message) { claim decode(encode(message)) == message }
-
-// Returns the checksum that goes wherever a report's body goes. Only its author makes one, since a
-// carrier's would vouch for a body that had been damaged on the carrier's disk.
-export fn body_checksum(id: ReportId, body: [u8]) -> u32 {
-  // The id counts too, so that one report's body can't pass for another's.
-  id_checksum = crc.crc32(crc.crc32(0, id.author.le_bytes()), u64(id.number).le_bytes())
-  crc.crc32(id_checksum, body)
-}
-
-// Says whether a body is the one that the report's author wrote. Treat a parcel with any other as
-// one that was lost, or its receipt would clear the good copies.
-export fn is_whole_body(report: Report, body: [u8], checksum: u32) -> Bool {
-  claim if result { body.size == report.size }
-
-  body.size == report.size and checksum == body_checksum(report.id, body)
-}
-
 fn Courier.first_allowance(self, urgency: Urgency) -> Allowance {
   match urgency {
     :routine => @routine_allowance
@@ -1160,41 +992,4 @@ fn Courier.settle(edit self, peer: StationId, gate: Gate) {
   if not escrow.is_broken { @inventory.send_to_back(escrow.id) }
 }
 
-fn Courier.check_address(self, from: StationId, to: StationId) fails Problem {
-  if to != @id() { fail Problem.misaddressed }
-  if from == @id() { fail Problem.id_reused }
-}
-
-fn Courier.check_parcel(self, parcel: Parcel) fails Problem {
-  @check_address(parcel.from, parcel.to)
-  if parcel.terms == :deliver and not @is_base { fail Problem.misaddressed }
-  if @is_forgotten(parcel.report.id) or @is_forgotten_ticket(parcel.from, parcel.ticket) {
-    fail Problem.id_reused
-  }
-}
-
 fn Courier.has_bytes_of(self, id: ReportId) -> Bool { @holds(id) or @inventory.parts.has(id) }
-
-fn Courier.holds_unsent(self, id: ReportId) -> Bool {
-  @inventory.copies.get(id) is some(held) and held.is_unsent
-}
-
-// Says whether a report that a peer has named is this station's, though it doesn't recall sending
-// it. The peer's report is then an older one, whose number is being used again.
-fn Courier.is_forgotten(self, id: ReportId) -> Bool {
-  id.author == @id() and (id.number > @reports_written or @holds_unsent(id))
-}
-
-// Says whether a peer has a newer ticket than this station recalls giving it.
-fn Courier.is_forgotten_ticket(self, peer: StationId, ticket: Size) -> Bool {
-  ticket > @gate(peer).ticket
-}
-
-// Says whether a peer knows of a ticket or a report from this station that it doesn't recall.
-fn Courier.has_forgotten_any(self, summary: Summary) -> Bool {
-  @is_forgotten_ticket(summary.from, summary.ticket_seen)
-    or summary.receipts.highest_of(@id()) > @reports_written
-    or @inventory.copies.any((id, _) => summary.receipts.has(id) and @is_forgotten(id))
-    or summary.holds.any(id => @is_forgotten(id))
-    or summary.parts is some(parts) and parts.any((id, _) => @is_forgotten(id))
-}
