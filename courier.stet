@@ -3,7 +3,12 @@
 // A panic would cost the daemon its handle.
 must only panic explicitly
 
-part courier/bodies, courier/identity, courier/radio, courier/saving
+part courier/bodies
+part courier/identity
+part courier/meetings
+part courier/radio
+part courier/saving
+part courier/writing
 
 import bytes { Bytes }
 import crc
@@ -192,18 +197,6 @@ spec fn has_settled(before: Courier, after: Courier, peer: StationId, gate: Gate
     }
 }
 
-// A transfer that came to nothing sends its report to the back, unless it has already done so. No
-// other report moves.
-spec fn has_counted_break(before: Courier, after: Courier, lost: Escrow?) -> Bool {
-  every id, held in after.inventory.copies {
-    if lost is some(escrow) and escrow.id == id and not escrow.is_broken {
-      has_gone_to_back(id, before.inventory, after.inventory)
-    } else {
-      before.inventory.copies.get(id) is some(was) and held.place() == was.place()
-    }
-  }
-}
-
 // Says that a report is on offer to a peer, and that no transfer to that peer is open.
 spec fn Courier.may_send(self, peer: StationId, id: ReportId) -> Bool {
   @outbox(peer).escrow is none
@@ -251,13 +244,6 @@ spec fn has_answered(before: Courier, after: Courier, parcel: Parcel, reply: Rep
     }
 }
 
-// Meetings can overlap, and what happens in one tells a station nothing about the others.
-spec fn has_same_meetings_but(peer: StationId, before: Courier, after: Courier) -> Bool {
-  every other: StationId {
-    other == peer or identical(after.meetings.get(other), before.meetings.get(other))
-  }
-}
-
 // All that a meeting learns from a parcel on a good ticket is that its sender has the report.
 spec fn has_noted_sender(before: Courier, after: Courier, parcel: Parcel) -> Bool {
   has_good_ticket = parcel.ticket == before.gate(parcel.from).ticket
@@ -271,19 +257,6 @@ spec fn has_noted_sender(before: Courier, after: Courier, parcel: Parcel) -> Boo
           meeting.peer_holds.has(id)
             == (was.peer_holds.has(id) or (has_good_ticket and id == parcel.report.id))
         }
-    }
-}
-
-// Says that all that a sender knows about a peer in range is still true.
-pub spec fn Courier.is_up_to_date_on(self, peer: Courier) -> Bool {
-  @outbox(peer.id()) == Outbox { ticket: peer.gate(@id()).ticket }
-    and @meetings.get(peer.id()) is some(meeting)
-    and (meeting.peer == :base) == peer.is_base
-    and meeting.peer_room == peer.inventory.room()
-    and meeting.peer_takes_pieces
-    and every id: ReportId {
-      (if peer.holds(id) { meeting.peer_holds.has(id) })
-        and not (peer.has_receipt(id) and @holds(id))
     }
 }
 
@@ -343,213 +316,6 @@ pub fn Courier.part(self, id: ReportId) -> Part? { @inventory.parts.get(id) }
 
 // Returns where this station's part of a report ends, or 0 if it has none.
 pub fn Courier.arrived(self, id: ReportId) -> PieceStart { @part(id)?.arrived else 0 }
-
-pub data Written {
-  // The id to store the new body under.
-  id: ReportId,
-  // The carried reports and parts that made way for it. Delete each one's body or part.
-  dropped: List<ReportId>,
-}
-
-// Records a report that a ranger has written in this vehicle.
-export fn Courier.write(edit self, urgency: Urgency, size: ReportSize, now: Moment) -> Written
-    fails Problem {
-  claim if fails { identical(self, old self) }
-  claim succeeds == (not @is_base and size <= @inventory.capacity - (old @inventory).own_bytes())
-  claim if succeeds {
-    result.id.author == @id() and result.id.number == old @reports_written + 1
-  }
-
-  claim if succeeds {
-    allowed = if urgency == :urgent { @urgent_allowance } else { @routine_allowance }
-    @inventory.copies.get(result.id) is some(held)
-      and held.allowance == allowed
-      and held.is_unsent
-      and held.report
-        == Report { id: result.id, urgency, size, written: now, first_allowance: allowed }
-      and dropped_fairly(old @inventory, held.report, result.dropped)
-      and has_made_way(old @inventory, @inventory, result.id, result.dropped)
-      and every id: ReportId {
-        id == result.id or @holds(id) == ((old self).holds(id) and not result.dropped.has(id))
-      }
-  }
-
-  if @is_base { fail Problem.written_at_base }
-
-  number = ReportNumber.of(@reports_written + 1) else panic("no vehicle writes 2^56 reports")
-  id = ReportId { author: @id(), number }
-  allowance = @first_allowance(urgency)
-  report = Report { id, urgency, size, written: now, first_allowance: allowance }
-  if not @inventory.has_room_for(report) { fail Problem.storage_full }
-
-  @reports_written = number
-  Written { id, dropped: @inventory.add(Held { report, allowance, is_unsent: true }) }
-}
-
-// Makes one of this vehicle's own reports urgent, for good. The copies that it has already handed
-// over stay as they are.
-export fn Courier.raise(edit self, id: ReportId) fails Problem {
-  claim if fails { identical(self, old self) }
-  claim if id.author == @id() and (old self).holds(id) {
-    succeeds
-  } else {
-    fails Problem.not_raisable
-  }
-
-  claim if @is_base { fails }
-
-  // Nothing changes but that one report's urgency.
-  claim if succeeds {
-    was = (old @inventory).copies[id]
-    @inventory.copies.get(id) == Held { ..was, report: Report { ..was.report, urgency: :urgent } }
-      and if was.report.urgency == :urgent { self == old self }
-  }
-
-  claim has_made_way(old @inventory, @inventory, id, [])
-  claim identical(self, Courier { ..old self, inventory: @inventory })
-
-  if id.author != @id() or not @holds(id) { fail Problem.not_raisable }
-  @inventory.raise(id)
-}
-
-// Reports that another station has come into range. Returns the summary to send to it.
-export fn Courier.encounter(edit self, peer: StationId, now: Moment) -> Summary fails Problem {
-  claim if fails { identical(self, old self) }
-  claim fails == (peer == @id())
-  claim if succeeds {
-    result.from == @id()
-      and result.to == peer
-      and result.gate == @gate(peer)
-      and result.gate.ticket > (old self).gate(peer).ticket
-      and result.ticket_seen == @outbox(peer).ticket
-      and result.standing == @standing(now)
-      and (result.standing == :base) == @is_base
-      and result.room == @inventory.room()
-  }
-
-  claim if succeeds {
-    every id: ReportId {
-      result.holds.has(id) == @holds(id) and result.receipts.has(id) == @has_receipt(id)
-    }
-  }
-
-  claim if succeeds {
-    result.parts is some(parts) and every id: ReportId { parts.get(id) == @part(id)?.arrived }
-  }
-
-  if peer == @id() { fail Problem.id_reused }
-
-  // A parcel from an earlier meeting can't arrive after this, so the peer may take its cost back.
-  @gates.get_or_insert(peer, Gate {}).renew()
-
-  Summary {
-    from: @id(),
-    to: peer,
-    gate: @gate(peer),
-    ticket_seen: @outbox(peer).ticket,
-    standing: @standing(now),
-    room: @inventory.room(),
-    holds: Set.of(@inventory.copies.keys()),
-    receipts: @receipts,
-    parts: @inventory.parts.progress(),
-  }
-}
-
-// Takes in a peer's summary. Returns the reports that its receipts cleared. Delete each one's body
-// or part. It only opens a meeting if it's newer than each summary and reply heard from that peer.
-export fn Courier.hear_summary(edit self, summary: Summary, now: Moment) -> List<ReportId>
-    fails Problem {
-  claim if fails { identical(self, old self) }
-  claim succeeds
-    == (@is_addressee(summary.from, summary.to)
-      and summary.ticket_seen <= @gate(summary.from).ticket
-      and (every id: ReportId {
-        if summary.receipts.has(id) { (old self).can_place(id) }
-      })
-      and (if summary.parts is some(parts) {
-        every id, _ in parts { (old self).can_place(id) }
-      })
-      and every id in summary.holds { (old self).can_place(id) })
-
-  claim if succeeds { has_settled(old self, self, summary.from, summary.gate) }
-  claim if succeeds {
-    is_news = summary.gate.ticket > (old self).outbox(summary.from).ticket
-    if is_news {
-      @meetings.get(summary.from) is some(meeting)
-        and meeting.peer == summary.standing
-        and (@is_base or (old self).standing(now) == :vehicle(meeting.own_reach))
-        and meeting.peer_room == summary.room
-        and identical(meeting.peer_holds, summary.holds)
-        and identical(meeting.peer_parts, summary.parts else Map())
-        and meeting.peer_takes_pieces == (summary.parts is not none)
-    } else {
-      // Old news changes neither the score nor what's to be sent, but for what its receipts clear.
-      identical(@meetings, old @meetings)
-        and identical(@habits, old @habits)
-        and every id, held in @inventory.copies { (old @inventory).copies.get(id) == held }
-    }
-  }
-
-  claim has_same_meetings_but(summary.from, old self, self)
-  claim if succeeds {
-    every id: ReportId {
-      is_delivered = summary.receipts.has(id)
-      @has_receipt(id) == ((old self).has_receipt(id) or is_delivered)
-        and @holds(id) == ((old self).holds(id) and not is_delivered)
-        and @part(id) == (if is_delivered { none } else { (old self).part(id) })
-        and result.has(id) == ((old self).has_bytes_of(id) and is_delivered)
-    }
-  }
-
-  @check_address(summary.from, summary.to)
-  if @has_forgotten_any(summary) { fail Problem.id_reused }
-
-  // A late or repeated summary isn't another visit, and mustn't undo what's been learned since.
-  if @outbox(summary.from).is_news(summary.gate) {
-    @meetings[summary.from] = Meeting {
-      own_reach: @habits.reach(now),
-      peer: summary.standing,
-      peer_room: summary.room,
-      peer_holds: summary.holds,
-      peer_parts: summary.parts else Map(),
-      peer_takes_pieces: summary.parts is not none,
-    }
-
-    @habits.record(summary.from, summary.standing, now)
-  }
-
-  @settle(summary.from, summary.gate)
-  @receipts.add_all(summary.receipts)
-  @inventory.clear_delivered(summary.receipts)
-}
-
-// Lists the reports to hand to a peer, with the most important first. It's empty until a new
-// summary has been heard from the peer.
-export fn Courier.offers(self, peer: StationId) -> List<Offer> {
-  claim is_urgent_first(result)
-  claim every offer in result {
-    @meetings.get(peer) is some(meeting) and meeting.could_take(offer.report)
-  }
-
-  claim every offer in result {
-    @inventory.copies.get(offer.report.id) is some(held)
-      and held.report == offer.report
-      and @meetings[peer].terms_for(held) == offer.terms
-  }
-
-  claim if @meetings.get(peer) is some(meeting) {
-    every _, held in @inventory.copies {
-      if meeting.terms_for(held) is some(terms) { result.has(meeting.offer_of(held.report, terms)) }
-    }
-  }
-
-  claim if @meetings.get(peer) is some(meeting) and meeting.peer == :base {
-    every _, held in @inventory.copies { result.has(meeting.offer_of(held.report, :deliver)) }
-  }
-
-  meeting = @meetings.get(peer) else return []
-  meeting.offers(@inventory.copies.values())
-}
 
 // Starts to hand over an offer that goes whole. Returns the parcel to send with the report's body.
 // The cost leaves the allowance now, and comes back only once the peer is known not to have taken
@@ -948,32 +714,6 @@ export fn Courier.finish_transfer(edit self, reply: Reply) -> ReportId? fails Pr
   @inventory.remove(reply.report)
   @inventory.remove_part(reply.report)
   if had_bytes { reply.report } else { none }
-}
-
-// Reports that a peer has gone out of range. An open transfer now counts as broken, so its report
-// loses its turn. Its cost is settled at the next meeting.
-export fn Courier.end_meeting(edit self, peer: StationId) {
-  spec was = (old self).outbox(peer)
-
-  claim not @meetings.has(peer) and has_same_meetings_but(peer, old self, self)
-  claim has_counted_break(old self, self, was.escrow)
-  claim @outbox(peer)
-    == Outbox { ..was, escrow: was.escrow.map(open => Escrow { ..open, is_broken: true }) }
-  claim every id: ReportId { @possible_copies(id) == (old self).possible_copies(id) }
-
-  @meetings.swap_remove(peer)
-  escrow = @outbox(peer).escrow else return
-  if escrow.is_broken { return }
-
-  @outboxes[peer].escrow = Escrow { ..escrow, is_broken: true }
-  @inventory.send_to_back(escrow.id)
-}
-
-fn Courier.first_allowance(self, urgency: Urgency) -> Allowance {
-  match urgency {
-    :routine => @routine_allowance
-    :urgent => @urgent_allowance
-  }
 }
 
 pub fn Courier.gate(self, peer: StationId) -> Gate { @gates.get(peer) else Gate {} }
