@@ -73,22 +73,17 @@ Problem is Shown {
   }
 }
 
-// All that one station knows.
-//
-// After a call that changes it, store what `save` returns before you send a message or delete a
-// body. A station that went back to before something it had sent could spend an allowance twice.
-pub type Courier {
-  pub readonly is_base: Bool,
+// What outlasts a restart, which is all but the meetings. courier/saving.stet has its format.
+type State {
+  is_base: Bool,
   inventory: Inventory,
   routine_allowance: Allowance,
   urgent_allowance: Allowance,
-  pub readonly reports_written: Size = 0,
+  reports_written: Size = 0,
   receipts: Receipts = Receipts {},
   habits: Habits = Habits {},
   gates: Map<StationId, Gate> = Map(),
   outboxes: Map<StationId, Outbox> = Map(),
-  // The peers that are in range, and whose summaries have been heard.
-  meetings: Map<StationId, Meeting> = Map(),
 }
   claim every id, _ in @inventory.copies {
     id.author != @inventory.owner or id.number <= @reports_written
@@ -97,11 +92,21 @@ pub type Courier {
   claim every _, part in @inventory.parts.by_id {
     part.reserved == if @is_base { 0 } else { part.report.size }
   }
+
+// All that one station knows.
+//
+// After a call that changes it, store what `save` returns before you send a message or delete a
+// body. A station that went back to before something it had sent could spend an allowance twice.
+pub type Courier {
+  state: State,
+  // The peers that are in range, and whose summaries have been heard.
+  meetings: Map<StationId, Meeting> = Map(),
+}
   claim every method { keeps_promises(old self, self) }
   // Only `raise` changes a report while it's held.
   claim every method except [raise] {
-    every id, held in @inventory.copies {
-      if (old @inventory).copies.get(id) is some(was) { held.report == was.report }
+    every id, held in @state.inventory.copies {
+      if (old @state.inventory).copies.get(id) is some(was) { held.report == was.report }
     }
   }
   // Nothing lowers a report, whether it's a copy or a part, or goes from one to the other. `write`
@@ -130,7 +135,7 @@ pub type Courier {
   }
   claim every method { @settings() == (old self).settings() }
   claim every method except [hear_summary, receive, receive_piece, finish_transfer] {
-    identical(@receipts, old @receipts)
+    identical(@state.receipts, old @state.receipts)
   }
   claim every method except [
     hear_summary,
@@ -147,8 +152,8 @@ pub type Courier {
   }
 
 // An author keeps its report until it has a receipt, and no receipt is ever forgotten.
-spec fn keeps_promises(before: Courier, after: Courier) -> Bool {
-  after.id() == before.id() and after.is_base == before.is_base and every id: ReportId {
+pub spec fn keeps_promises(before: Courier, after: Courier) -> Bool {
+  after.id() == before.id() and after.is_base() == before.is_base() and every id: ReportId {
     (if before.has_receipt(id) { after.has_receipt(id) })
       and if id.author == before.id() and before.holds(id) {
         after.holds(id) or after.has_receipt(id)
@@ -159,87 +164,95 @@ spec fn keeps_promises(before: Courier, after: Courier) -> Bool {
 // The settings that a station runs with.
 pub spec fn Courier.settings(self) -> Settings {
   Settings {
-    capacity: @inventory.capacity,
-    routine_allowance: @routine_allowance,
-    urgent_allowance: @urgent_allowance,
+    capacity: @state.inventory.capacity,
+    routine_allowance: @state.routine_allowance,
+    urgent_allowance: @state.urgent_allowance,
   }
 }
 
 // Adds up the full sizes of the reports that a station holds or has a part of.
 pub spec fn Courier.bytes_held(self) -> Int {
-  claim @is_base or result <= @inventory.capacity
+  claim @is_base() or result <= @state.inventory.capacity
 
-  @inventory.copies.values().sum(held => held.report.size)
-    + @inventory.parts.by_id.values().sum(part => part.report.size)
+  @state.inventory.copies.values().sum(held => held.report.size)
+    + @state.inventory.parts.by_id.values().sum(part => part.report.size)
 }
 
 // A report as this station lists it, among its copies or its parts.
 pub spec fn Courier.report(self, id: ReportId) -> Report? {
-  @inventory.copies.get(id)?.report else @part(id)?.report
+  @state.inventory.copies.get(id)?.report else @part(id)?.report
 }
 
 // Counts this station's copy of a report, and the further ones that it may make.
 pub spec fn Courier.possible_copies(self, id: ReportId) -> Int {
   claim result >= 0
 
-  if @inventory.copies.get(id) is some(held) { 1 + held.allowance } else { 0 }
+  if @state.inventory.copies.get(id) is some(held) { 1 + held.allowance } else { 0 }
 }
 
 // Starts a vehicle that has never run before.
 export fn Courier.vehicle(id: StationId, settings: Settings) -> Courier {
-  claim result.id() == id and not result.is_base and result.settings() == settings
+  claim result.id() == id and not result.is_base() and result.settings() == settings
 
-  Courier {
+  state = State {
     is_base: false,
     inventory: Inventory.new(id, settings.capacity),
     routine_allowance: settings.routine_allowance,
     urgent_allowance: settings.urgent_allowance,
   }
+
+  Courier { state }
 }
 
 // Starts a base that has never run before. It takes every report, and hands out only receipts.
 export fn Courier.base(id: StationId) -> Courier {
-  claim result.id() == id and result.is_base
+  claim result.id() == id and result.is_base()
 
-  Courier {
+  state = State {
     is_base: true,
     inventory: Inventory.new(id, 0),
     routine_allowance: 0,
     urgent_allowance: 0,
   }
+
+  Courier { state }
 }
 
-export fn Courier.id(self) -> StationId { @inventory.owner }
+export fn Courier.id(self) -> StationId { @state.inventory.owner }
 
-export fn Courier.holds(self, id: ReportId) -> Bool { @inventory.copies.has(id) }
+pub fn Courier.is_base(self) -> Bool { @state.is_base }
+
+pub fn Courier.reports_written(self) -> Size { @state.reports_written }
+
+export fn Courier.holds(self, id: ReportId) -> Bool { @state.inventory.copies.has(id) }
 
 // Says whether this station knows that the report has reached base.
-export fn Courier.has_receipt(self, id: ReportId) -> Bool { @receipts.has(id) }
+export fn Courier.has_receipt(self, id: ReportId) -> Bool { @state.receipts.has(id) }
 
 // Returns what this station has learned about its way to base.
 export fn Courier.standing(self, now: Moment) -> Standing {
-  if @is_base { :base } else { :vehicle(@habits.reach(now)) }
+  if @is_base() { :base } else { :vehicle(@state.habits.reach(now)) }
 }
 
 // Lists the reports whose bodies the daemon has to keep, in order of their ids.
 export fn Courier.held(self) -> List<Held> {
-  claim every _, held in @inventory.copies { result.has(held) }
-  claim every held in result { @inventory.copies.get(held.report.id) == held }
+  claim every _, held in @state.inventory.copies { result.has(held) }
+  claim every held in result { @state.inventory.copies.get(held.report.id) == held }
 
-  @inventory.copies.values().sorted_by(held => held.report.id)
+  @state.inventory.copies.values().sorted_by(held => held.report.id)
 }
 
 // Lists the parts whose bytes the daemon has to keep, in order of their reports' ids.
 export fn Courier.parts(self) -> List<Part> {
-  claim every _, part in @inventory.parts.by_id { result.has(part) }
+  claim every _, part in @state.inventory.parts.by_id { result.has(part) }
   claim every part in result { @part(part.report.id) == part }
 
-  @inventory.parts.by_id.values().sorted_by(part => part.report.id)
+  @state.inventory.parts.by_id.values().sorted_by(part => part.report.id)
 }
 
-pub fn Courier.part(self, id: ReportId) -> Part? { @inventory.parts.get(id) }
+pub fn Courier.part(self, id: ReportId) -> Part? { @state.inventory.parts.get(id) }
 
 // Returns where this station's part of a report ends, or 0 if it has none.
 pub fn Courier.arrived(self, id: ReportId) -> PieceStart { @part(id)?.arrived else 0 }
 
-fn Courier.has_bytes_of(self, id: ReportId) -> Bool { @holds(id) or @inventory.parts.has(id) }
+fn Courier.has_bytes_of(self, id: ReportId) -> Bool { @holds(id) or @state.inventory.parts.has(id) }

@@ -98,7 +98,7 @@ pub type Fleet {
     @stations.get(id) is some(base) and base.has_receipt(@followed)
   }
   claim every id, station in @stations {
-    station.is_base == not @settings.has(id)
+    station.is_base() == not @settings.has(id)
       and if @settings.get(id) is some(given) { station.settings() == given }
   }
   claim not @delivered_at.is_empty()
@@ -108,7 +108,7 @@ pub type Fleet {
   claim every id, station in @stations { station.id() == id }
   claim @budget == 0
     or @stations.get(@followed.author) is some(author)
-      and @followed.number <= author.reports_written
+      and @followed.number <= author.reports_written()
   claim every sender: StationId {
     every receiver: StationId {
       is_sound_link(

@@ -13,8 +13,8 @@ export fn Courier.encounter(edit self, peer: StationId, now: Moment) -> Summary 
       and result.gate.ticket > (old self).gate(peer).ticket
       and result.ticket_seen == @outbox(peer).ticket
       and result.standing == @standing(now)
-      and (result.standing == :base) == @is_base
-      and result.room == @inventory.room()
+      and (result.standing == :base) == @is_base()
+      and result.room == @state.inventory.room()
   }
 
   claim if succeeds {
@@ -30,7 +30,7 @@ export fn Courier.encounter(edit self, peer: StationId, now: Moment) -> Summary 
   if peer == @id() { fail Problem.id_reused }
 
   // A parcel from an earlier meeting can't arrive after this, so the peer may take its cost back.
-  @gates.get_or_insert(peer, Gate {}).renew()
+  @state.gates.get_or_insert(peer, Gate {}).renew()
 
   Summary {
     from: @id(),
@@ -38,10 +38,10 @@ export fn Courier.encounter(edit self, peer: StationId, now: Moment) -> Summary 
     gate: @gate(peer),
     ticket_seen: @outbox(peer).ticket,
     standing: @standing(now),
-    room: @inventory.room(),
-    holds: Set.of(@inventory.copies.keys()),
-    receipts: @receipts,
-    parts: @inventory.parts.progress(),
+    room: @state.inventory.room(),
+    holds: Set.of(@state.inventory.copies.keys()),
+    receipts: @state.receipts,
+    parts: @state.inventory.parts.progress(),
   }
 }
 
@@ -67,7 +67,7 @@ export fn Courier.hear_summary(edit self, summary: Summary, now: Moment) -> List
     if is_news {
       @meetings.get(summary.from) is some(meeting)
         and meeting.peer == summary.standing
-        and (@is_base or (old self).standing(now) == :vehicle(meeting.own_reach))
+        and (@is_base() or (old self).standing(now) == :vehicle(meeting.own_reach))
         and meeting.peer_room == summary.room
         and identical(meeting.peer_holds, summary.holds)
         and identical(meeting.peer_parts, summary.parts else Map())
@@ -75,8 +75,10 @@ export fn Courier.hear_summary(edit self, summary: Summary, now: Moment) -> List
     } else {
       // Old news changes neither the score nor what's to be sent, but for what its receipts clear.
       identical(@meetings, old @meetings)
-        and identical(@habits, old @habits)
-        and every id, held in @inventory.copies { (old @inventory).copies.get(id) == held }
+        and identical(@state.habits, old @state.habits)
+        and every id, held in @state.inventory.copies {
+          (old @state.inventory).copies.get(id) == held
+        }
     }
   }
 
@@ -97,7 +99,7 @@ export fn Courier.hear_summary(edit self, summary: Summary, now: Moment) -> List
   // A late or repeated summary isn't another visit, and mustn't undo what's been learned since.
   if @outbox(summary.from).is_news(summary.gate) {
     @meetings[summary.from] = Meeting {
-      own_reach: @habits.reach(now),
+      own_reach: @state.habits.reach(now),
       peer: summary.standing,
       peer_room: summary.room,
       peer_holds: summary.holds,
@@ -105,12 +107,12 @@ export fn Courier.hear_summary(edit self, summary: Summary, now: Moment) -> List
       peer_takes_pieces: summary.parts is not none,
     }
 
-    @habits.record(summary.from, summary.standing, now)
+    @state.habits.record(summary.from, summary.standing, now)
   }
 
   @settle(summary.from, summary.gate)
-  @receipts.add_all(summary.receipts)
-  @inventory.clear_delivered(summary.receipts)
+  @state.receipts.add_all(summary.receipts)
+  @state.inventory.clear_delivered(summary.receipts)
 }
 
 // Lists the reports to hand to a peer, with the most important first. It's empty until a new
@@ -122,23 +124,23 @@ export fn Courier.offers(self, peer: StationId) -> List<Offer> {
   }
 
   claim every offer in result {
-    @inventory.copies.get(offer.report.id) is some(held)
+    @state.inventory.copies.get(offer.report.id) is some(held)
       and held.report == offer.report
       and @meetings[peer].terms_for(held) == offer.terms
   }
 
   claim if @meetings.get(peer) is some(meeting) {
-    every _, held in @inventory.copies {
+    every _, held in @state.inventory.copies {
       if meeting.terms_for(held) is some(terms) { result.has(meeting.offer_of(held.report, terms)) }
     }
   }
 
   claim if @meetings.get(peer) is some(meeting) and meeting.peer == :base {
-    every _, held in @inventory.copies { result.has(meeting.offer_of(held.report, :deliver)) }
+    every _, held in @state.inventory.copies { result.has(meeting.offer_of(held.report, :deliver)) }
   }
 
   meeting = @meetings.get(peer) else return []
-  meeting.offers(@inventory.copies.values())
+  meeting.offers(@state.inventory.copies.values())
 }
 
 // Reports that a peer has gone out of range. An open transfer now counts as broken, so its report
@@ -156,18 +158,18 @@ export fn Courier.end_meeting(edit self, peer: StationId) {
   escrow = @outbox(peer).escrow else return
   if escrow.is_broken { return }
 
-  @outboxes[peer].escrow = Escrow { ..escrow, is_broken: true }
-  @inventory.send_to_back(escrow.id)
+  @state.outboxes[peer].escrow = Escrow { ..escrow, is_broken: true }
+  @state.inventory.send_to_back(escrow.id)
 }
 
 // A transfer that came to nothing sends its report to the back, unless it has already done so. No
 // other report moves.
 spec fn has_counted_break(before: Courier, after: Courier, lost: Escrow?) -> Bool {
-  every id, held in after.inventory.copies {
+  every id, held in after.state.inventory.copies {
     if lost is some(escrow) and escrow.id == id and not escrow.is_broken {
-      has_gone_to_back(id, before.inventory, after.inventory)
+      has_gone_to_back(id, before.state.inventory, after.state.inventory)
     } else {
-      before.inventory.copies.get(id) is some(was) and held.place() == was.place()
+      before.state.inventory.copies.get(id) is some(was) and held.place() == was.place()
     }
   }
 }
@@ -183,8 +185,8 @@ spec fn has_same_meetings_but(peer: StationId, before: Courier, after: Courier) 
 pub spec fn Courier.is_up_to_date_on(self, peer: Courier) -> Bool {
   @outbox(peer.id()) == Outbox { ticket: peer.gate(@id()).ticket }
     and @meetings.get(peer.id()) is some(meeting)
-    and (meeting.peer == :base) == peer.is_base
-    and meeting.peer_room == peer.inventory.room()
+    and (meeting.peer == :base) == peer.is_base()
+    and meeting.peer_room == peer.state.inventory.room()
     and meeting.peer_takes_pieces
     and every id: ReportId {
       (if peer.holds(id) { meeting.peer_holds.has(id) })

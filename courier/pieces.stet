@@ -15,8 +15,8 @@ export fn Courier.start_piece(
   claim if fails { identical(self, old self) }
   claim succeeds
     == ((old self).may_send(peer, id)
-      and @meetings[peer].goes_in_pieces((old @inventory).copies[id].report)
-      and is_whole_body((old @inventory).copies[id].report, body, checksum))
+      and @meetings[peer].goes_in_pieces((old @state.inventory).copies[id].report)
+      and is_whole_body((old @state.inventory).copies[id].report, body, checksum))
 
   claim if succeeds {
     result.parcel.to == peer
@@ -66,7 +66,7 @@ export fn Courier.receive_piece(edit self, piece: Piece, stored: [u8]) -> Arriva
       result.part == :delete and @part(id) is none and result.reply.outcome == :partial(0)
     } else if not is_taken {
       result.part == :leave
-        and identical(@inventory, old @inventory)
+        and identical(@state.inventory, old @state.inventory)
         and result.reply.outcome is not :carried | :delivered
     } else if piece.is_last() {
       result.part == :delete and @part(id) is none and result.reply.outcome == as_whole
@@ -95,9 +95,9 @@ export fn Courier.receive_piece(edit self, piece: Piece, stored: [u8]) -> Arriva
   claim if succeeds {
     if result.reply.outcome == :carried {
       piece.parcel.terms is :carry(allowance)
-        and @inventory.copies.get(id) == Held { report: kept, allowance }
+        and @state.inventory.copies.get(id) == Held { report: kept, allowance }
     } else {
-      @inventory.copies.get(id) == (old @inventory).copies.get(id)
+      @state.inventory.copies.get(id) == (old @state.inventory).copies.get(id)
     }
   }
 
@@ -110,15 +110,15 @@ export fn Courier.receive_piece(edit self, piece: Piece, stored: [u8]) -> Arriva
 
   // Only a first piece that's taken displaces anything.
   claim if succeeds {
-    dropped_fairly(old @inventory, piece.parcel.report, result.dropped)
-      and has_made_way(old @inventory, @inventory, id, result.dropped)
+    dropped_fairly(old @state.inventory, piece.parcel.report, result.dropped)
+      and has_made_way(old @state.inventory, @state.inventory, id, result.dropped)
       and (result.dropped.is_empty()
-        or (result.part == :extend and piece.start == 0 and not @is_base))
+        or (result.part == :extend and piece.start == 0 and not @is_base()))
   }
 
   claim if succeeds {
     result.reply.report == id
-      and result.reply.room == @inventory.room()
+      and result.reply.room == @state.inventory.room()
       and (if result.reply.is_receipt() { @has_receipt(id) })
       and if result.reply.outcome is :partial(arrived) { arrived == @arrived(id) }
   }
@@ -128,7 +128,7 @@ export fn Courier.receive_piece(edit self, piece: Piece, stored: [u8]) -> Arriva
   @check_parcel(parcel)
 
   if @has_damaged_part(piece, stored) {
-    @inventory.remove_part(report.id)
+    @state.inventory.remove_part(report.id)
     return Arrival { reply: @reply_to(parcel, :partial(0)), dropped: [], part: :delete }
   }
 
@@ -139,8 +139,8 @@ export fn Courier.receive_piece(edit self, piece: Piece, stored: [u8]) -> Arriva
   if piece.is_last() { return @receive(parcel) }
 
   end = piece.start + piece_size
-  reserved = if @is_base { 0 } else { report.size }
-  dropped = @inventory.add_part(Part { report, arrived: end, reserved })
+  reserved = if @is_base() { 0 } else { report.size }
+  dropped = @state.inventory.add_part(Part { report, arrived: end, reserved })
   Arrival { reply: @reply_to(parcel, :partial(end)), dropped, part: :extend }
 }
 

@@ -29,27 +29,27 @@ export fn Courier.receive(edit self, parcel: Parcel) -> Arrival fails Problem {
     is_new = not (old self).has_receipt(parcel.report.id)
     is_wanted = is_new and not (old self).holds(parcel.report.id)
     has_good_ticket = parcel.ticket == (old self).gate(parcel.from).ticket
-    has_room = (old @inventory).has_room_for(parcel.report)
-    (result.reply.outcome == :delivered) == (@is_base and is_new)
+    has_room = (old @state.inventory).has_room_for(parcel.report)
+    (result.reply.outcome == :delivered) == (@is_base() and is_new)
       and (result.reply.outcome == :carried)
-        == (not @is_base and is_wanted and has_good_ticket and has_room)
+        == (not @is_base() and is_wanted and has_good_ticket and has_room)
   }
 
   claim if succeeds and result.reply.outcome == :carried {
     parcel.terms is :carry(allowance)
-      and @inventory.copies.get(parcel.report.id)
+      and @state.inventory.copies.get(parcel.report.id)
         == Held { report: (old self).report_to_keep(parcel.report), allowance }
   }
 
   claim if succeeds {
-    dropped_fairly(old @inventory, parcel.report, result.dropped)
+    dropped_fairly(old @state.inventory, parcel.report, result.dropped)
       and (result.reply.outcome == :carried or result.dropped.is_empty())
   }
 
   claim if succeeds {
     every id: ReportId {
       is_this = id == parcel.report.id
-      @has_receipt(id) == ((old self).has_receipt(id) or (is_this and @is_base))
+      @has_receipt(id) == ((old self).has_receipt(id) or (is_this and @is_base()))
         and @holds(id)
           == ((is_this and result.reply.outcome == :carried)
             or ((old self).holds(id) and not result.dropped.has(id)))
@@ -58,7 +58,7 @@ export fn Courier.receive(edit self, parcel: Parcel) -> Arrival fails Problem {
 
   claim if succeeds {
     result.reply.report == parcel.report.id
-      and result.reply.room == @inventory.room()
+      and result.reply.room == @state.inventory.room()
       and result.reply.is_receipt() == @has_receipt(parcel.report.id)
   }
 
@@ -68,7 +68,7 @@ export fn Courier.receive(edit self, parcel: Parcel) -> Arrival fails Problem {
     had = (old self).part(parcel.report.id)
     @part(parcel.report.id) == (if is_kept { none } else { had })
       and result.part == (if is_kept and had is not none { :delete } else { :leave })
-      and has_made_way(old @inventory, @inventory, parcel.report.id, result.dropped)
+      and has_made_way(old @state.inventory, @state.inventory, parcel.report.id, result.dropped)
   }
 
   claim if succeeds { has_noted_sender(old self, self, parcel) }
@@ -77,13 +77,13 @@ export fn Courier.receive(edit self, parcel: Parcel) -> Arrival fails Problem {
 
   report = @report_to_keep(parcel.report)
   outcome = @outcome_for(parcel)
-  ends_part = outcome is :carried | :delivered and @inventory.parts.has(report.id)
+  ends_part = outcome is :carried | :delivered and @state.inventory.parts.has(report.id)
   var dropped = List<ReportId>()
   if outcome == :carried and parcel.terms is :carry(allowance) {
-    dropped = @inventory.add(Held { report, allowance })
+    dropped = @state.inventory.add(Held { report, allowance })
   } else if outcome == :delivered {
-    @inventory.remove_part(report.id)
-    @receipts.add(report.id)
+    @state.inventory.remove_part(report.id)
+    @state.receipts.add(report.id)
   }
 
   Arrival {
@@ -110,10 +110,10 @@ fn Courier.outcome_for(self, parcel: Parcel) -> Outcome {
   if @has_receipt(parcel.report.id) { return :already_delivered }
 
   // Base takes no allowance, so it has no reason to turn a late parcel away.
-  if @is_base { return :delivered }
+  if @is_base() { return :delivered }
   if @holds(parcel.report.id) { return :already_held }
   if parcel.ticket != @gate(parcel.from).ticket { return :expired }
-  if @inventory.has_room_for(parcel.report) { :carried } else { :no_room }
+  if @state.inventory.has_room_for(parcel.report) { :carried } else { :no_room }
 }
 
 // Uses up a parcel's ticket if it's still good, and returns the reply.
@@ -124,12 +124,12 @@ fn Courier.reply_to(edit self, parcel: Parcel, outcome: Outcome) -> Reply {
     if outcome == :carried { gate.admit() } else { gate.renew() }
   }
 
-  @gates[parcel.from] = gate
-  room = @inventory.room()
+  @state.gates[parcel.from] = gate
+  room = @state.inventory.room()
   Reply { from: @id(), to: parcel.from, gate, report: parcel.report.id, outcome, room }
 }
 
-pub fn Courier.gate(self, peer: StationId) -> Gate { @gates.get(peer) else Gate {} }
+pub fn Courier.gate(self, peer: StationId) -> Gate { @state.gates.get(peer) else Gate {} }
 
 // A parcel adds no more than was paid for it, and only by using up a ticket that was still good.
 spec fn has_answered(before: Courier, after: Courier, parcel: Parcel, reply: Reply) -> Bool {
@@ -140,7 +140,7 @@ spec fn has_answered(before: Courier, after: Courier, parcel: Parcel, reply: Rep
     and reply.to == parcel.from
     and parcel.from != parcel.to
     and reply.gate == now
-    and identical(after.outboxes, before.outboxes)
+    and identical(after.state.outboxes, before.state.outboxes)
     and now.ticket == was.ticket + (if parcel.ticket == was.ticket { 1 } else { 0 })
     and now.last_taken == (if is_taken { parcel.ticket } else { was.last_taken })
     and (not is_taken or parcel.ticket == was.ticket)

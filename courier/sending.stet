@@ -10,7 +10,7 @@ export fn Courier.start_transfer(edit self, peer: StationId, id: ReportId) -> Pa
   claim if fails { identical(self, old self) }
   claim succeeds
     == ((old self).may_send(peer, id)
-      and not @meetings[peer].goes_in_pieces((old @inventory).copies[id].report))
+      and not @meetings[peer].goes_in_pieces((old @state.inventory).copies[id].report))
 
   claim if succeeds {
     result.to == peer
@@ -30,24 +30,24 @@ fn Courier.parcel_for(self, peer: StationId, id: ReportId) -> Parcel fails Probl
   if outbox.escrow is not none { fail Problem.transfer_open }
 
   meeting = @meetings.get(peer) else fail Problem.not_offered
-  held = @inventory.copies.get(id) else fail Problem.not_offered
+  held = @state.inventory.copies.get(id) else fail Problem.not_offered
   terms = meeting.terms_for(held) else fail Problem.not_offered
   Parcel { from: @id(), to: peer, ticket: outbox.ticket, report: held.report, terms }
 }
 
 fn Courier.open_transfer(edit self, parcel: Parcel, cost: Size) {
-  require @inventory.copies.get(parcel.report.id) is some(held) and cost <= held.allowance
+  require @state.inventory.copies.get(parcel.report.id) is some(held) and cost <= held.allowance
 
   id = parcel.report.id
-  @inventory.spend(id, cost)
-  @outboxes[parcel.to] = Outbox { ..@outbox(parcel.to), escrow: Escrow { id, cost } }
+  @state.inventory.spend(id, cost)
+  @state.outboxes[parcel.to] = Outbox { ..@outbox(parcel.to), escrow: Escrow { id, cost } }
 }
 
 // Says that a report is on offer to a peer, and that no transfer to that peer is open.
 spec fn Courier.may_send(self, peer: StationId, id: ReportId) -> Bool {
   @outbox(peer).escrow is none
     and @meetings.get(peer) is some(meeting)
-    and @inventory.copies.get(id) is some(held)
+    and @state.inventory.copies.get(id) is some(held)
     and meeting.terms_for(held) is not none
 }
 
@@ -58,13 +58,14 @@ spec fn has_sent(before: Courier, after: Courier, parcel: Parcel, cost: Int) -> 
   parcel.from == before.id()
     and after.can_place(id)
     and parcel.ticket == before.outbox(parcel.to).ticket
-    and before.inventory.copies.get(id) is some(held)
+    and before.state.inventory.copies.get(id) is some(held)
     and parcel.report == held.report
     and before.meetings.get(parcel.to) is some(meeting)
     and parcel.terms == meeting.terms_for(held)
     and after.possible_copies(id) == before.possible_copies(id) - cost
     and every other: ReportId {
-      other == id or after.inventory.copies.get(other) == before.inventory.copies.get(other)
+      other == id
+        or after.state.inventory.copies.get(other) == before.state.inventory.copies.get(other)
     }
 }
 
@@ -124,13 +125,13 @@ export fn Courier.finish_transfer(edit self, reply: Reply) -> ReportId? fails Pr
   if not reply.is_receipt() { return none }
 
   had_bytes = @has_bytes_of(reply.report)
-  @receipts.add(reply.report)
-  @inventory.remove(reply.report)
-  @inventory.remove_part(reply.report)
+  @state.receipts.add(reply.report)
+  @state.inventory.remove(reply.report)
+  @state.inventory.remove_part(reply.report)
   if had_bytes { reply.report } else { none }
 }
 
-pub fn Courier.outbox(self, peer: StationId) -> Outbox { @outboxes.get(peer) else Outbox {} }
+pub fn Courier.outbox(self, peer: StationId) -> Outbox { @state.outboxes.get(peer) else Outbox {} }
 
 // Closes the open transfer to a peer, if the peer's gate shows how it ended.
 fn Courier.settle(edit self, peer: StationId, gate: Gate) {
@@ -139,9 +140,9 @@ fn Courier.settle(edit self, peer: StationId, gate: Gate) {
 
   claim has_counted_break(old self, self, if is_lost { was.escrow } else { none })
 
-  escrow = @outboxes.get_or_insert(peer, Outbox {}).settle(gate) else return
-  @inventory.refund(escrow.id, escrow.cost)
-  if not escrow.is_broken { @inventory.send_to_back(escrow.id) }
+  escrow = @state.outboxes.get_or_insert(peer, Outbox {}).settle(gate) else return
+  @state.inventory.refund(escrow.id, escrow.cost)
+  if not escrow.is_broken { @state.inventory.send_to_back(escrow.id) }
 }
 
 // A peer's gate adds to an allowance only if it cancels the ticket of a parcel that wasn't taken.
@@ -150,7 +151,7 @@ spec fn has_settled(before: Courier, after: Courier, peer: StationId, gate: Gate
   is_news = gate.ticket > was.ticket
   refund = if is_news and gate.last_taken < was.ticket { was.escrow } else { none }
 
-  identical(after.gates, before.gates)
+  identical(after.state.gates, before.state.gates)
     and after.outbox(peer) == (if is_news { Outbox { ticket: gate.ticket } } else { was })
     and (every other: StationId { other == peer or after.outbox(other) == before.outbox(other) })
     and every id: ReportId {

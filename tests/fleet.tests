@@ -363,7 +363,7 @@ fn Fleet.check_rules(edit self) {
     expect Map.of(station.courier.held(), held => (held.report.id, held.report)) == station.bodies
     expect station.courier.held().map(held => held.report.id).is_sorted()
     expect station.bodies.values().sum(body => body.size) <= station.capacity()
-    expect station.courier.is_base or station.bytes_taken() <= station.capacity()
+    expect station.courier.is_base() or station.bytes_taken() <= station.capacity()
     expect station.courier.parts().map(part => (part.report, Int(part.arrived)))
       == station.parts
         .map((_, part) => (part.report, part.confirmed))

@@ -40,7 +40,7 @@ test "a part outlasts a restart, and is no copy and has no receipt until its las
   }
 
   last = send(edit station, 4000)
-  expect last.reply.outcome == if station.is_base { :delivered } else { :carried }
+  expect last.reply.outcome == if station.is_base() { :delivered } else { :carried }
   expect last.part == :delete and station.parts() == []
 }
 
@@ -60,16 +60,16 @@ test "base takes a piece from an earlier meeting, and a vehicle doesn't" {
   late = piece_for(station, 0)
   _ = station.encounter(1, now)
   expect station.receive_piece(late, []).reply.outcome
-    == :partial(if station.is_base { 2000 } else { 0 })
+    == :partial(if station.is_base() { 2000 } else { 0 })
 }
 
 test "a part takes its report's full size in a vehicle, and base has room for every part" {
   var station = each_station()
   _ = send(edit station, 0, Report { ..pump, id: ReportId { author: 1, number: 2 } })
   expect send(edit station, 0).reply.outcome
-    == if station.is_base { :partial(2000) } else { :no_room }
+    == if station.is_base() { :partial(2000) } else { :no_room }
   expect station.parts().map(part => part.report.id.number)
-    == if station.is_base { [1, 2] } else { [2] }
+    == if station.is_base() { [1, 2] } else { [2] }
 }
 
 test "a part that's missing, cut short or altered is thrown away" {
@@ -112,8 +112,9 @@ test "routine and urgent pieces make one part, which is urgent from its first ur
     expect arrival.dropped == []
     if start < 4000 {
       expect station.parts().map(part => (part.report, part.arrived)) == [(expected, start + 2000)]
-      expect arrival.reply.room.urgent == if station.is_base or expected == pump { 0 } else { 5000 }
-    } else if station.is_base {
+      expect arrival.reply.room.urgent
+        == if station.is_base() or expected == pump { 0 } else { 5000 }
+    } else if station.is_base() {
       expect arrival.reply.outcome == :delivered
     } else {
       expect station.held().map(held => held.report) == [expected]
@@ -134,7 +135,7 @@ test "the whole report clears a part, and needs no more room" {
   var station = each_station()
   _ = send(edit station, 0)
   arrival = station.receive(piece_for(station, 0).parcel)
-  expect arrival.reply.outcome == if station.is_base { :delivered } else { :carried }
+  expect arrival.reply.outcome == if station.is_base() { :delivered } else { :carried }
   expect arrival.part == :delete and arrival.dropped == [] and station.parts() == []
 }
 
