@@ -126,7 +126,7 @@ pub type Courier {
   }
   claim every method {
     every id: ReportId {
-      if (old self).can_place(id) { @can_place(id) }
+      if (old self).may_hear_of(id) { @may_hear_of(id) }
     }
   }
   // A summary or a reply that has been heard is never news again, and nor is an older one.

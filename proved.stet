@@ -143,7 +143,7 @@ pub type Fleet {
   }
 
 spec fn is_sent(stations: Stations, id: ReportId) -> Bool {
-  stations.get(id.author) is some(author) and author.can_place(id)
+  stations.get(id.author) is some(author) and author.may_hear_of(id)
 }
 
 spec fn gate_at(stations: Stations, receiver: StationId, sender: StationId) -> Gate {
@@ -299,7 +299,7 @@ pub fn Fleet.restart(edit self, at: StationId) fails Problem {
   prove restored.has_receipt(@followed) == station.has_receipt(@followed)
   prove restored.holds(@followed) == station.holds(@followed)
   prove restored.part(@followed) == station.part(@followed)
-  prove restored.can_place(@followed) == station.can_place(@followed)
+  prove restored.may_hear_of(@followed) == station.may_hear_of(@followed)
   @stations[at] = restored
   prove every first: StationId {
     every second: StationId {

@@ -50,12 +50,13 @@ spec fn Courier.is_addressee(self, from: StationId, to: StationId) -> Bool {
 // Says that a parcel is meant for this station, and names nothing that it doesn't recall.
 spec fn Courier.will_answer(self, parcel: Parcel) -> Bool {
   @is_addressee(parcel.from, parcel.to)
-    and @can_place(parcel.report.id)
+    and @may_hear_of(parcel.report.id)
     and parcel.ticket <= @gate(parcel.from).ticket
     and (@is_base() or parcel.terms != :deliver)
 }
 
-// Says that a report is someone else's, or one that this station recalls writing and sending.
-pub spec fn Courier.can_place(self, id: ReportId) -> Bool {
+// Says that a peer could rightly name a report to this station: it's someone else's, or one that
+// this station recalls writing and sending.
+pub spec fn Courier.may_hear_of(self, id: ReportId) -> Bool {
   id.author != @id() or (id.number <= @state.reports_written and not @holds_unsent(id))
 }

@@ -54,12 +54,12 @@ export fn Courier.hear_summary(edit self, summary: Summary, now: Moment) -> List
     == (@is_addressee(summary.from, summary.to)
       and summary.ticket_seen <= @gate(summary.from).ticket
       and (every id: ReportId {
-        if summary.receipts.has(id) { (old self).can_place(id) }
+        if summary.receipts.has(id) { (old self).may_hear_of(id) }
       })
       and (if summary.parts is some(parts) {
-        every id, _ in parts { (old self).can_place(id) }
+        every id, _ in parts { (old self).may_hear_of(id) }
       })
-      and every id in summary.holds { (old self).can_place(id) })
+      and every id in summary.holds { (old self).may_hear_of(id) })
 
   claim if succeeds { has_settled(old self, self, summary.from, summary.gate) }
   claim if succeeds {

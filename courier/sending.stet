@@ -56,7 +56,7 @@ spec fn has_sent(before: Courier, after: Courier, parcel: Parcel, cost: Int) -> 
   id = parcel.report.id
 
   parcel.from == before.id()
-    and after.can_place(id)
+    and after.may_hear_of(id)
     and parcel.ticket == before.outbox(parcel.to).ticket
     and before.state.inventory.copies.get(id) is some(held)
     and parcel.report == held.report
@@ -73,7 +73,7 @@ spec fn has_sent(before: Courier, after: Courier, parcel: Parcel, cost: Int) -> 
 // cleared it. Delete its body or part.
 export fn Courier.finish_transfer(edit self, reply: Reply) -> ReportId? fails Problem {
   claim if fails { identical(self, old self) }
-  claim succeeds == (@is_addressee(reply.from, reply.to) and (old self).can_place(reply.report))
+  claim succeeds == (@is_addressee(reply.from, reply.to) and (old self).may_hear_of(reply.report))
   claim if succeeds { has_settled(old self, self, reply.from, reply.gate) }
 
   spec is_news = reply.gate.ticket > (old self).outbox(reply.from).ticket
