@@ -17,13 +17,14 @@ import bytes { Bytes }
 import crc
 import ./core/frames { frame, unframe }
 import ./core/habits { Habits, Standing }
-import ./core/inventory { Held, Inventory, dropped_fairly, has_gone_to_back, has_made_way }
+import ./core/inventory { Held, Inventory, dropped_fairly, has_made_way }
 import ./core/messages { Message, MessageV1, Outcome, Parcel, Piece, Reply, Summary }
 import ./core/parts { Part, PieceStart, piece_size }
 import ./core/receipts { Receipts }
 import ./core/reports { Allowance, Report, ReportId, ReportNumber, ReportSize, StationId, Urgency }
 import ./core/routing { Meeting, Offer, is_urgent_first }
 import ./core/tickets { Escrow, Gate, Outbox }
+import ./core/turns { has_lost_one_turn, lose_turn, upgrade_turns }
 
 pub data Settings {
   // How many bytes of reports the vehicle can store.

@@ -1,7 +1,7 @@
 // The copies and parts at one station, and which of them give way when space runs out.
 
 import bytes { Bytes }
-import ./parts { Part, Parts, has_lost_just, is_long }
+import ./parts { Part, Parts, has_lost_just }
 import ./receipts { Receipts }
 import ./reports { Allowance, Report, ReportId, Stamp, StationId, Urgency }
 
@@ -9,19 +9,15 @@ import ./reports { Allowance, Report, ReportId, Stamp, StationId, Urgency }
 pub data Held {
   report: Report,
   allowance: Allowance,
-  // This is 0 until a transfer of the copy comes to nothing. After that it orders the copies that
-  // wait behind the same stamp. It only counts for a short report.
+  // This and the next field record a lost turn, and are 0 and none until there is one. Rust callers
+  // know them by these names. Inside the library, read them through `turns.turn_of`.
   stall_order: Size = 0,
-  // Where the line of short reports ended when the copy last stalled. Newer ones go behind it.
   waits_behind: Stamp? = none,
   // Whether this is the author's copy, and has never been put in a parcel.
   is_unsent: Bool = false,
 } where allowance <= report.first_allowance
 
 pub Held is Bytes { removed = ["has_stalled"] }
-
-// Returns a short report's place in line. The lowest goes first.
-pub fn Held.place(self) -> (Stamp, Size) { (@waits_behind else @report.stamp(), @stall_order) }
 
 // The largest report of each urgency that a vehicle could take on, in bytes.
 pub data Room { routine: Size, urgent: Size }
@@ -339,7 +335,8 @@ pub fn Inventory.spend(edit self, id: ReportId, cost: Size) {
   require @copies.get(id) is some(held) and cost <= held.allowance
 
   claim @copies.get(id) is some(held) and held.allowance == (old @copies)[id].allowance - cost
-  claim @copies[id].place() == (old @copies)[id].place() and not @copies[id].is_unsent
+  claim @copies[id]
+    == Held { ..(old @copies)[id], allowance: @copies[id].allowance, is_unsent: false }
   claim has_same_copies_but(id, old self, self)
 
   @copies[id].allowance = Allowance(Int(@copies[id].allowance) - cost)
@@ -351,8 +348,7 @@ pub fn Inventory.spend(edit self, id: ReportId, cost: Size) {
 pub fn Inventory.refund(edit self, id: ReportId, cost: Size) {
   claim if (old @copies).get(id) is some(held) {
     @copies[id].allowance == min(Int(held.allowance) + cost, Int(held.report.first_allowance))
-      and @copies[id].is_unsent == held.is_unsent
-      and @copies[id].place() == held.place()
+      and @copies[id] == Held { ..held, allowance: @copies[id].allowance }
   }
 
   claim has_same_copies_but(id, old self, self)
@@ -363,42 +359,16 @@ pub fn Inventory.refund(edit self, id: ReportId, cost: Size) {
   held.allowance = Allowance(min(Int(held.allowance) + cost, Int(held.report.first_allowance)))
 }
 
-// Moves a copy whose transfer came to nothing behind all the short ones, if it's still here.
-pub fn Inventory.send_to_back(edit self, id: ReportId) {
-  claim has_gone_to_back(id, old self, self) and has_same_copies_but(id, old self, self)
-  claim if (old @copies).get(id) is some(was) {
-    @copies[id].allowance == was.allowance and @copies[id].is_unsent == was.is_unsent
-  }
+// Records a copy's turn, which core/turns.stet decides.
+pub fn Inventory.set_turn(edit self, id: ReportId, waits_behind: Stamp, stall_order: Size) {
+  require @copies.has(id)
 
-  (stamp, stall_order) = @last_place() else return
-  edit held = @copies.get(id) else return
-  held.waits_behind = stamp
-  held.stall_order = Size.of(stall_order + 1) else panic("no vehicle has 2^56 transfers break")
-}
+  claim @copies.get(id) == Held { ..(old @copies)[id], waits_behind, stall_order }
+  claim has_same_copies_but(id, old self, self)
 
-// Says that a copy, if it's held, is behind every place that a short one had.
-pub spec fn has_gone_to_back(id: ReportId, before: Inventory, after: Inventory) -> Bool {
-  if after.copies.get(id) is some(moved) {
-    every _, held in before.copies { held.report.size > 2000 or held.place() < moved.place() }
-  }
-}
-
-// Returns where the line of short reports ends. It has both urgencies, since any may be raised.
-fn Inventory.last_place(self) -> (Stamp, Size)? {
-  claim every _, held in @copies {
-    is_long(held.report) or result is some(last) and held.place() <= last
-  }
-
-  @copies.filter_map((_, held) => if is_long(held.report) { none } else { held.place() }).max()
-}
-
-// Earlier builds kept a stalled copy behind even the reports that came later. This leaves the order
-// as it is, and has new ones go behind.
-pub fn Inventory.place_earlier_stalls(edit self) {
-  (stamp, _) = @last_place() else return
-  for id in @copies.keys() {
-    if edit @copies.get(id) is some(held) and held.stall_order > 0 { held.waits_behind = stamp }
-  }
+  edit held = @copies[id]
+  held.waits_behind = waits_behind
+  held.stall_order = stall_order
 }
 
 // Says that the two hold the same reports, and that only what's recorded about one copy may differ.

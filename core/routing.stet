@@ -4,7 +4,8 @@
 import ./habits { Score, Standing }
 import ./inventory { Held, Room }
 import ./parts { PieceStart, is_long }
-import ./reports { Allowance, Report, ReportId, Stamp }
+import ./reports { Allowance, Report, ReportId }
+import ./turns { Turn, turn_of }
 
 // How a report is handed over.
 pub type Terms =
@@ -114,15 +115,23 @@ fn peer_share(spare: Allowance, own_reach: Score, peer_reach: Score) -> Allowanc
   Allowance((2 * Int(spare) * weight + total - 1) / (2 * total))
 }
 
-// Orders the reports of one urgency. Short ones go first, and each that stalls goes behind the
-// other short ones, so that it can't use up every brief meeting. A long one loses nothing by a
-// break, so the one that's nearest to its end goes first, and then the oldest.
-fn Meeting.turn_of(self, held: Held) -> (Int, (Stamp, Size)) {
-  if is_long(held.report) {
-    (held.report.size - @arrived(held.report), (held.report.stamp(), 0))
-  } else {
-    (0, held.place())
-  }
+// Orders the offers of one urgency, with the lowest first.
+data Precedence {
+  // What's still to send of a long report, which is never nothing. So a short report, for which
+  // this isn't counted, goes ahead of every long one.
+  bytes_left: Int = 0,
+  turn: Turn,
+}
+
+Precedence is Ordered
+
+// Short reports take turns (core/turns.stet). A long one loses nothing by a break, so the one
+// that's nearest to its end goes first, and then the oldest.
+fn Meeting.precedence_of(self, held: Held) -> Precedence {
+  if not is_long(held.report) { return Precedence { turn: turn_of(held) } }
+
+  bytes_left = held.report.size - @arrived(held.report)
+  Precedence { bytes_left, turn: Turn { stamp: held.report.stamp() } }
 }
 
 // Lists what the peer should get, with urgent reports first.
@@ -142,7 +151,7 @@ pub fn Meeting.offers(self, copies: [Held]) -> List<Offer> {
   }
 
   copies
-    .sorted_by(held => (held.report.urgency != :urgent, @turn_of(held)))
+    .sorted_by(held => (held.report.urgency != :urgent, @precedence_of(held)))
     .filter_map(held => @terms_for(held).map(terms => @offer_of(held.report, terms)))
 }
 

@@ -4,6 +4,7 @@
 // next ticket cancels it, and comes with the number of the last one that brought a copy in. So a
 // sender that sees a newer ticket knows either that its parcel was taken, or that it never can be.
 
+import bytes { Bytes }
 import ./reports { ReportId }
 
 // A receiver's record of one sender. It's sent to that sender in every summary and reply.
@@ -27,9 +28,11 @@ pub fn Gate.admit(edit self) {
 pub data Escrow {
   id: ReportId,
   cost: Size,
-  // Whether its meeting has ended with no reply, so that the report has already lost its turn.
-  is_broken: Bool = false,
+  // Whether this transfer has already cost the report its turn (core/turns.stet).
+  has_lost_turn: Bool = false,
 }
+
+pub Escrow is Bytes { has_lost_turn as "is_broken" }
 
 // A sender's record of one receiver.
 pub data Outbox {

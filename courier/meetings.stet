@@ -149,29 +149,14 @@ export fn Courier.end_meeting(edit self, peer: StationId) {
   spec was = (old self).outbox(peer)
 
   claim not @meetings.has(peer) and has_same_meetings_but(peer, old self, self)
-  claim has_counted_break(old self, self, was.escrow)
+  claim has_lost_one_turn(old @state.inventory, @state.inventory, was.escrow)
   claim @outbox(peer)
-    == Outbox { ..was, escrow: was.escrow.map(open => Escrow { ..open, is_broken: true }) }
+    == Outbox { ..was, escrow: was.escrow.map(open => Escrow { ..open, has_lost_turn: true }) }
   claim every id: ReportId { @possible_copies(id) == (old self).possible_copies(id) }
 
   @meetings.swap_remove(peer)
-  escrow = @outbox(peer).escrow else return
-  if escrow.is_broken { return }
-
-  @state.outboxes[peer].escrow = Escrow { ..escrow, is_broken: true }
-  @state.inventory.send_to_back(escrow.id)
-}
-
-// A transfer that came to nothing sends its report to the back, unless it has already done so. No
-// other report moves.
-spec fn has_counted_break(before: Courier, after: Courier, lost: Escrow?) -> Bool {
-  every id, held in after.state.inventory.copies {
-    if lost is some(escrow) and escrow.id == id and not escrow.is_broken {
-      has_gone_to_back(id, before.state.inventory, after.state.inventory)
-    } else {
-      before.state.inventory.copies.get(id) is some(was) and held.place() == was.place()
-    }
-  }
+  edit outbox = @state.outboxes.get(peer) else return
+  if edit outbox.escrow is some(escrow) { lose_turn(edit @state.inventory, edit escrow) }
 }
 
 // Meetings can overlap, and what happens in one tells a station nothing about the others.

@@ -41,7 +41,7 @@ State is Bytes {
   version = 2
   fn upgrade(take old: StateV1) -> State {
     var inventory = take old.inventory
-    inventory.place_earlier_stalls()
+    upgrade_turns(edit inventory)
     State {
       is_base: old.is_base,
       inventory,

@@ -133,16 +133,21 @@ export fn Courier.finish_transfer(edit self, reply: Reply) -> ReportId? fails Pr
 
 pub fn Courier.outbox(self, peer: StationId) -> Outbox { @state.outboxes.get(peer) else Outbox {} }
 
-// Closes the open transfer to a peer, if the peer's gate shows how it ended.
+// Closes the open transfer to a peer, if the peer's gate shows how it ended. If the copy wasn't
+// taken, the report gets its cost back, and loses its turn.
 fn Courier.settle(edit self, peer: StationId, gate: Gate) {
   spec was = (old self).outbox(peer)
   spec is_lost = gate.last_taken < was.ticket < gate.ticket
 
-  claim has_counted_break(old self, self, if is_lost { was.escrow } else { none })
+  claim has_lost_one_turn(
+    old @state.inventory,
+    @state.inventory,
+    if is_lost { was.escrow } else { none },
+  )
 
-  escrow = @state.outboxes.get_or_insert(peer, Outbox {}).settle(gate) else return
+  var escrow = @state.outboxes.get_or_insert(peer, Outbox {}).settle(gate) else return
   @state.inventory.refund(escrow.id, escrow.cost)
-  if not escrow.is_broken { @state.inventory.send_to_back(escrow.id) }
+  lose_turn(edit @state.inventory, edit escrow)
 }
 
 // A peer's gate adds to an allowance only if it cancels the ticket of a parcel that wasn't taken.
