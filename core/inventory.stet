@@ -240,7 +240,7 @@ fn Inventory.drop_oldest(edit self, rank: Rank, needed: Size) -> List<ReportId> 
   var dropped = List<ReportId>()
   if @free() >= needed { return dropped }
 
-  oldest_first = @copies.values().sorted_by(held => (held.report.written, held.report.id))
+  oldest_first = @copies.values().sorted_by(held => held.report.stamp())
   for at, held in oldest_first {
     invariant @owner == old @owner and @capacity == old @capacity
     invariant has_lost_only(old self, self, rank, dropped)

@@ -86,7 +86,7 @@ pub fn Parts.drop_oldest(edit self, urgency: Urgency, space: Int) -> List<Report
   var dropped = List<ReportId>()
   if @fit_in(space) { return dropped }
 
-  oldest_first = @by_id.values().sorted_by(part => (part.report.written, part.report.id))
+  oldest_first = @by_id.values().sorted_by(part => part.report.stamp())
   for at, part in oldest_first {
     invariant has_lost_just(old self, self, dropped) and has_freed_only(urgency, old self, self)
     invariant every id in dropped { (old self).get(id)?.report.urgency == urgency }
