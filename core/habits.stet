@@ -21,21 +21,65 @@ const longest_gap = 24h * 365
 // How close a station is to base: it is one, or it is a vehicle with this score for reaching one.
 pub type Standing = base | vehicle(Score)
 
+// What has been learned about one station, which has been met at least once.
 pub data Contact {
   // How regularly this station was met, as of `counted`.
   familiarity: Score,
+  // When the latest meeting that added to `familiarity` was.
   counted: Moment,
   // What it was at the latest meeting.
   standing: Standing,
-  // When that meeting was, if it came too soon to count.
+  // When that meeting was, if it came too soon to count. Saved states have the date in this form,
+  // so ask `last_met` for it.
   uncounted: Moment? = none,
+}
+
+fn Contact.new(standing: Standing, now: Moment) -> Contact {
+  Contact { familiarity: after_meeting(0), counted: now, standing }
 }
 
 fn Contact.last_met(self) -> Moment { @uncounted else @counted }
 
-fn Contact.is_jump(self, now: Moment) -> Bool { (now - @last_met()).abs() > longest_gap }
-
 fn Contact.familiarity_at(self, now: Moment) -> Score { faded(@familiarity, now - @counted) }
+
+fn Contact.meet_again(edit self, standing: Standing, now: Moment) {
+  self = if (now - @counted).abs() < same_meeting {
+    Contact { ..self, standing, uncounted: now }
+  } else {
+    Contact { familiarity: after_meeting(@familiarity_at(now)), counted: now, standing }
+  }
+}
+
+// Each meeting takes familiarity a quarter of the way to the full score.
+fn after_meeting(familiarity: Score) -> Score { familiarity + (full_score - familiarity) / 4 }
+
+// What the clock has done since the last meeting with a station, as far as the dates show.
+type ClockChange =
+  | steady
+  // It has moved by more than `longest_gap`, either way. What was learned is set aside, in case the
+  // new date is wrong.
+  | jumped
+  // It has come back from a jump, so this contact from before the jump counts again.
+  | came_back(Contact)
+  // It was set back for good, and has now run up to the date of what was set aside, which can go.
+  | caught_up
+
+// This is the whole rule for wrong clocks.
+fn clock_change(latest: Contact, before_jump: Contact?, now: Moment) -> ClockChange {
+  has_jumped = (now - latest.last_met()).abs() > longest_gap
+  if before_jump is some(earlier) {
+    // A clock that was set back nears the old date just by running, so only a jump brings it back.
+    was_set_back = latest.last_met() < earlier.last_met()
+    if was_set_back and not has_jumped {
+      return if now < earlier.last_met() { :steady } else { :caught_up }
+    }
+
+    // Familiarity fades on both sides of its date, so the higher is the better fit for this clock.
+    if earlier.familiarity_at(now) > latest.familiarity_at(now) { return :came_back(earlier) }
+  }
+
+  if has_jumped { :jumped } else { :steady }
+}
 
 pub data Habits {
   contacts: Map<StationId, Contact> = Map(),
@@ -43,46 +87,22 @@ pub data Habits {
   before_jump: Map<StationId, Contact> = Map(),
 }
 
-// Each meeting takes familiarity a quarter of the way to the full score.
+// Learns from a meeting.
 pub fn Habits.record(edit self, peer: StationId, standing: Standing, now: Moment) {
-  @follow_clock(peer, now)
-
-  edit contact = @contacts.get_or_insert(peer, Contact { familiarity: 0, counted: now, standing })
-  contact.standing = standing
-  if contact.familiarity > 0 and (now - contact.counted).abs() < same_meeting {
-    contact.uncounted = now
+  edit contact = @contacts.get(peer) else {
+    @contacts[peer] = Contact.new(standing, now)
     return
   }
 
-  familiarity = contact.familiarity_at(now)
-  contact.familiarity = familiarity + (full_score - familiarity) / 4
-  contact.counted = now
-  contact.uncounted = none
-}
-
-// Sets a contact aside if the clock has jumped, and takes it up again once the clock is back.
-fn Habits.follow_clock(edit self, peer: StationId, now: Moment) {
-  latest = @contacts.get(peer) else return
-  if @resumed(peer, now) is some(earlier) {
-    @contacts[peer] = earlier
-    @before_jump[peer] = latest
-  } else if latest.is_jump(now) {
-    @before_jump[peer] = latest
-  } else if @before_jump.get(peer) is some(earlier)
-      and latest.last_met() < earlier.last_met() <= now {
-    // The clock was set back for good, and has now run up to the old date.
-    @before_jump.swap_remove(peer)
+  match clock_change(contact, @before_jump.get(peer), now) {
+    :steady => {}
+    :jumped => @before_jump[peer] = contact
+    // That's a jump too, so the two change places.
+    :came_back(earlier) => @before_jump[peer] = replace(edit contact, earlier)
+    :caught_up => @before_jump.swap_remove(peer)
   }
-}
 
-// Returns the contact from before a jump, if the clock has come back to it.
-fn Habits.resumed(self, peer: StationId, now: Moment) -> Contact? {
-  earlier = try @before_jump.get(peer)
-  latest = try @contacts.get(peer)
-
-  // A clock that was set back nears the old date just by running, so it has to jump again.
-  if latest.last_met() < earlier.last_met() and not latest.is_jump(now) { return none }
-  if earlier.familiarity_at(now) > latest.familiarity_at(now) { earlier } else { none }
+  contact.meet_again(standing, now)
 }
 
 // Rates the vehicle by its best way to base. A way through another vehicle counts half, so two that
@@ -90,7 +110,8 @@ fn Habits.resumed(self, peer: StationId, now: Moment) -> Contact? {
 pub fn Habits.reach(self, now: Moment) -> Score {
   var best: Score = 0
   for peer, latest in @contacts {
-    contact = @resumed(peer, now) else latest
+    change = clock_change(latest, @before_jump.get(peer), now)
+    contact = if change is :came_back(earlier) { earlier } else { latest }
     familiarity = contact.familiarity_at(now)
     way = match contact.standing {
       :base => familiarity
