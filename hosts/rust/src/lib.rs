@@ -1,10 +1,13 @@
 //! A small daemon around the courier, with a disk and a radio that are simulated in memory.
 
 pub mod disk;
+mod radio;
 pub mod season;
 
+pub use radio::meet;
+
 use disk::{Disk, Stray};
-use std::collections::{BTreeSet, VecDeque};
+use std::collections::BTreeSet;
 use std::fmt;
 use std::time::{SystemTime, UNIX_EPOCH};
 use stet_courier::{body_checksum, decode, encode, is_whole_body, stet};
@@ -57,11 +60,6 @@ pub struct Packet {
 impl Packet {
     fn new(message: Message, body: Option<Body>) -> Result<Packet> {
         Ok(Packet { message: encode(&message)?, body })
-    }
-
-    fn size(&self) -> usize {
-        let body_size = |body: &Body| body.contents.len() + size_of_val(&body.checksum);
-        self.message.len() + self.body.as_ref().map_or(0, body_size)
     }
 }
 
@@ -363,31 +361,6 @@ impl Daemon {
             _ => Ok(None),
         }
     }
-}
-
-/// Runs a meeting, in which the two take turns until the radio has carried `airtime` bytes and cuts
-/// out. Returns how many bytes arrived.
-pub fn meet(pair: [&mut Daemon; 2], now: SystemTime, airtime: usize) -> Result<usize> {
-    let ids = [pair[0].courier.id()?, pair[1].courier.id()?];
-
-    // Each greets even if the other can't, since that's how two with one id both find out.
-    let (first, second) = (pair[0].greet(ids[1], now), pair[1].greet(ids[0], now));
-    let mut air = VecDeque::from([(1, first?), (0, second?)]);
-
-    let mut carried = 0;
-    while let Some((listener, packet)) = air.pop_front() {
-        let size = packet.size();
-        if size > airtime - carried {
-            break;
-        }
-        carried += size;
-        if let Some(answer) = pair[listener].hear(&packet, now)? {
-            air.push_back((1 - listener, answer));
-        }
-    }
-
-    pair[0].end_meeting(ids[1]).and(pair[1].end_meeting(ids[0]))?;
-    Ok(carried)
 }
 
 /// Runs the README's example as a test.
