@@ -221,7 +221,7 @@ export fn Courier.base(id: StationId) -> Courier {
 
 export fn Courier.id(self) -> StationId { @state.inventory.owner }
 
-pub fn Courier.is_base(self) -> Bool { @state.is_base }
+export fn Courier.is_base(self) -> Bool { @state.is_base }
 
 pub fn Courier.reports_written(self) -> Size { @state.reports_written }
 

@@ -2,6 +2,8 @@
 //! files. It has to sync each write before it returns, and replace the state and the list of
 //! strays atomically.
 
+pub use crate::storage::Stray;
+
 use crate::Body;
 use std::collections::{BTreeMap, BTreeSet};
 use std::io;
@@ -22,19 +24,6 @@ pub struct Fault {
     /// Which writes fail, counting from the disk's first.
     pub writes: Range<usize>,
     pub progress: Progress,
-}
-
-/// A body that's left over if a commit stops with a certain state on the disk.
-#[derive(Clone, Copy, PartialEq, Eq, PartialOrd, Ord)]
-pub struct Stray {
-    pub id: ReportId,
-    pub state_checksum: [u8; 4],
-}
-
-impl Stray {
-    pub fn new(id: ReportId, state: &[u8]) -> Stray {
-        Stray { id, state_checksum: *state.last_chunk().expect("a state ends with its checksum") }
-    }
 }
 
 /// What outlasts a restart.

@@ -3,38 +3,19 @@
 pub mod disk;
 mod radio;
 pub mod season;
+mod storage;
 
 pub use radio::meet;
+pub use storage::UnknownBodies;
 
-use disk::{Disk, Stray};
-use std::collections::BTreeSet;
-use std::fmt;
-use std::time::{SystemTime, UNIX_EPOCH};
+use disk::Disk;
+use std::time::SystemTime;
 use stet_courier::{body_checksum, decode, encode, is_whole_body, stet};
 use stet_courier::{Arrival, Courier, Message, Offer, Outcome, PartChange, Piece, Problem};
-use stet_courier::{Report, ReportId, Standing, Urgency};
+use stet_courier::{Report, ReportId, Urgency};
+use storage::Changes;
 
 pub type Result<T> = std::result::Result<T, Box<dyn std::error::Error>>;
-
-/// Why a daemon won't start: its state has been replaced, and doesn't account for some bodies on the
-/// disk. They may be the only copies.
-#[derive(Debug, PartialEq)]
-pub struct UnknownBodies {
-    /// In order, by author and then by number.
-    pub ids: Vec<ReportId>,
-}
-
-impl fmt::Display for UnknownBodies {
-    fn fmt(&self, out: &mut fmt::Formatter) -> fmt::Result {
-        write!(out, "the state doesn't account for these bodies, so move them off the disk:")?;
-        for id in &self.ids {
-            write!(out, "\nvehicle {}'s report {}", id.author, id.number)?;
-        }
-        Ok(())
-    }
-}
-
-impl std::error::Error for UnknownBodies {}
 
 /// What a ranger wrote, and the checksum that the author made of it. The two stay together all the
 /// way to base.
@@ -63,17 +44,6 @@ impl Packet {
     }
 }
 
-/// What a step changes on the disk, besides the state.
-#[derive(Default)]
-struct Changes<'a> {
-    body: Option<(ReportId, Body)>,
-    piece: Option<&'a Piece>,
-    /// A part that was finished or damaged.
-    ended_part: Option<ReportId>,
-    /// The reports whose bodies or parts were dropped or cleared.
-    unwanted: &'a [ReportId],
-}
-
 pub struct Daemon {
     pub courier: Courier,
     pub disk: Disk,
@@ -93,11 +63,10 @@ impl Daemon {
 
     /// Starts again from the disk, after a crash at any point. If the state has been replaced, and
     /// doesn't account for every body, this fails with `UnknownBodies` and writes nothing.
-    pub fn restart(disk: Disk) -> Result<Daemon> {
+    pub fn restart(mut disk: Disk) -> Result<Daemon> {
         let (courier, is_retired) = (Courier::restore(disk.state())?, disk.is_retired());
-        let mut daemon = Daemon { courier, disk, is_in_doubt: false, is_retired };
-        daemon.delete_strays()?;
-        Ok(daemon)
+        storage::recover(&mut disk, &courier)?;
+        Ok(Daemon { courier, disk, is_in_doubt: false, is_retired })
     }
 
     /// Stops the station for good, with its bodies still on the disk to be written again under a new
@@ -120,7 +89,7 @@ impl Daemon {
         }
         if self.is_in_doubt {
             self.courier = Courier::restore(self.disk.state())?;
-            self.delete_strays()?;
+            storage::recover(&mut self.disk, &self.courier)?;
             self.is_in_doubt = false;
         }
         step(self).or_else(|error| match error.downcast_ref() {
@@ -129,77 +98,10 @@ impl Daemon {
         })
     }
 
-    /// Deletes the bodies and parts that an unfinished commit left behind. Any other body that the
-    /// state doesn't account for shows that the state was replaced, and then nothing is deleted.
-    fn delete_strays(&mut self) -> Result<()> {
-        let is_base = self.courier.standing(UNIX_EPOCH)? == Standing::Base;
-        let mut unknown = Vec::new();
-        for id in self.disk.bodies().keys() {
-            let is_wanted =
-                if is_base { self.courier.has_receipt(id)? } else { self.courier.holds(id)? };
-            if !is_wanted {
-                unknown.push(*id);
-            }
-        }
-
-        let is_stray = |&id| self.disk.strays().contains(&Stray::new(id, self.disk.state()));
-        if !unknown.iter().all(is_stray) {
-            return Err(UnknownBodies { ids: unknown }.into());
-        }
-        for id in &unknown {
-            self.disk.delete_body(id)?;
-        }
-
-        let parts = self.courier.parts()?;
-        for id in self.disk.parts().keys().copied().collect::<Vec<_>>() {
-            if parts.binary_search_by_key(&id, |part| part.report.id).is_err() {
-                self.disk.delete_part(&id)?;
-            }
-        }
-        self.forget_strays()
-    }
-
-    /// This has to come before a report is confirmed to anyone, or a backup from just before that
-    /// report would look like a crash.
-    fn forget_strays(&mut self) -> Result<()> {
-        if !self.disk.strays().is_empty() {
-            self.disk.store_strays(BTreeSet::new())?;
-        }
-        Ok(())
-    }
-
-    /// The order matters. With these writes in this order, and a packet sent only after them, a crash
-    /// at any point neither loses a report nor takes back something that a peer has heard.
+    /// Saves what a step has changed. A packet may be sent only after this.
     fn commit(&mut self, changes: Changes) -> Result<()> {
         self.is_in_doubt = true;
-        let state = self.courier.save()?;
-
-        // A new body is a stray until the new state is stored, and an unwanted one from then on.
-        let mut strays = BTreeSet::new();
-        strays.extend(changes.body.iter().map(|&(id, _)| Stray::new(id, self.disk.state())));
-        strays.extend(changes.unwanted.iter().map(|&id| Stray::new(id, &state)));
-        if !strays.is_empty() {
-            self.disk.store_strays(strays)?;
-        }
-
-        if let Some((id, body)) = changes.body {
-            self.disk.store_body(id, body)?;
-        }
-        if let Some(piece) = changes.piece {
-            self.disk.store_piece(piece.parcel.report.id, piece.start, &piece.contents)?;
-        }
-        self.disk.store_state(state)?;
-        if let Some(id) = changes.ended_part {
-            self.disk.delete_part(&id)?;
-        }
-        for id in changes.unwanted {
-            if self.disk.parts().contains_key(id) {
-                self.disk.delete_part(id)?;
-            } else {
-                self.disk.delete_body(id)?;
-            }
-        }
-        self.forget_strays()?;
+        storage::commit(&mut self.disk, &self.courier, changes)?;
         self.is_in_doubt = false;
         Ok(())
     }
