@@ -1,4 +1,8 @@
-//! A small daemon around the courier, with a disk and a radio that are simulated in memory.
+//! A small daemon around the courier, to start a real one from.
+//!
+//! Each of its steps calls the courier, commits what that changed, and only then returns a packet to
+//! send. Copy this file and storage.rs, which does the committing. Replace disk.rs and radio.rs, which
+//! are simulated in memory. season.rs is only the demo.
 
 pub mod disk;
 mod radio;
@@ -11,8 +15,8 @@ pub use storage::UnknownBodies;
 use disk::Disk;
 use std::time::SystemTime;
 use stet_courier::{body_checksum, decode, encode, is_whole_body, stet};
-use stet_courier::{Arrival, Courier, Message, Offer, Outcome, PartChange, Piece, Problem};
-use stet_courier::{Report, ReportId, Urgency};
+use stet_courier::{Arrival, Courier, Message, Offer, Outcome, Parcel, PartChange, Piece};
+use stet_courier::{Problem, Report, ReportId, Urgency};
 use storage::Changes;
 
 pub type Result<T> = std::result::Result<T, Box<dyn std::error::Error>>;
@@ -177,23 +181,13 @@ impl Daemon {
                 self.commit(Changes { unwanted: &cleared, ..Changes::default() })?;
                 self.send_next(summary.from)
             }
-            Ok(Message::Parcel(parcel)) => {
-                let body = match &packet.body {
-                    Some(body) if body.is_whole(&parcel.report)? => body,
-                    _ => return Ok(None),
-                };
-                let arrival = self.courier.receive(&parcel)?;
-                self.reply(arrival, None, |_| body.clone())
-            }
-            Ok(Message::Piece(piece)) => {
-                let id = piece.parcel.report.id;
-                let stored = self.disk.parts().get(&id).map_or(&[][..], Vec::as_slice);
-                let arrival = self.courier.receive_piece(&piece, stored)?;
-                self.reply(arrival, Some(&piece), |disk| Body {
-                    contents: [&disk.parts()[&id][..piece.start], &piece.contents].concat(),
-                    checksum: piece.checksum,
-                })
-            }
+            Ok(Message::Parcel(parcel)) => match &packet.body {
+                Some(body) if body.is_whole(&parcel.report)? => {
+                    self.receive(&parcel, body).map(Some)
+                }
+                _ => Ok(None),
+            },
+            Ok(Message::Piece(piece)) => self.receive_piece(&piece).map(Some),
             Ok(Message::Reply(reply)) => {
                 let cleared = self.courier.finish_transfer(&reply)?;
                 self.commit(Changes { unwanted: cleared.as_slice(), ..Changes::default() })?;
@@ -204,22 +198,32 @@ impl Daemon {
         }
     }
 
-    /// Commits what a parcel or a piece has brought, and returns the reply to it.
-    fn reply(
-        &mut self,
-        arrival: Arrival,
-        piece: Option<&Piece>,
-        whole_body: impl FnOnce(&Disk) -> Body,
-    ) -> Result<Option<Packet>> {
-        let id = arrival.reply.report;
-        let is_kept = matches!(arrival.reply.outcome, Outcome::Carried | Outcome::Delivered);
-        self.commit(Changes {
-            body: is_kept.then(|| (id, whole_body(&self.disk))),
-            piece: piece.filter(|_| arrival.part == PartChange::Extend),
-            ended_part: (arrival.part == PartChange::Delete).then_some(id),
-            unwanted: &arrival.dropped,
-        })?;
-        Packet::new(Message::Reply(arrival.reply), None).map(Some)
+    /// Takes in a parcel whose body is whole, and returns the reply.
+    fn receive(&mut self, parcel: &Parcel, body: &Body) -> Result<Packet> {
+        let arrival = self.courier.receive(parcel)?;
+        let mut changes = Changes::deletions_for(&arrival);
+        if is_kept(&arrival) {
+            changes.body = Some((parcel.report.id, body.clone()));
+        }
+        self.commit(changes)?;
+        Packet::new(Message::Reply(arrival.reply), None)
+    }
+
+    /// Takes in a piece, and returns the reply.
+    fn receive_piece(&mut self, piece: &Piece) -> Result<Packet> {
+        let id = piece.parcel.report.id;
+        let stored = self.disk.parts().get(&id).map_or(&[][..], Vec::as_slice);
+        let arrival = self.courier.receive_piece(piece, stored)?;
+        let mut changes = Changes::deletions_for(&arrival);
+        if is_kept(&arrival) {
+            let contents = [&stored[..piece.start], &piece.contents].concat();
+            changes.body = Some((id, Body { contents, checksum: piece.checksum }));
+        }
+        if arrival.part == PartChange::Extend {
+            changes.piece = Some(piece);
+        }
+        self.commit(changes)?;
+        Packet::new(Message::Reply(arrival.reply), None)
     }
 
     /// Starts on the best offer. It passes over a body that the disk has lost or damaged, which would
@@ -263,6 +267,11 @@ impl Daemon {
             _ => Ok(None),
         }
     }
+}
+
+/// Says whether a parcel or a piece has brought a whole report, whose body is to be stored.
+fn is_kept(arrival: &Arrival) -> bool {
+    matches!(arrival.reply.outcome, Outcome::Carried | Outcome::Delivered)
 }
 
 /// Runs the README's example as a test.

@@ -16,7 +16,7 @@ use crate::disk::Disk;
 use crate::{Body, Result};
 use std::collections::BTreeSet;
 use std::fmt;
-use stet_courier::{Courier, Piece, ReportId};
+use stet_courier::{Arrival, Courier, PartChange, Piece, ReportId};
 
 /// What a step changes on the disk, besides the state.
 #[derive(Default)]
@@ -27,6 +27,14 @@ pub struct Changes<'a> {
     pub ended_part: Option<ReportId>,
     /// The reports whose bodies or parts were dropped or cleared.
     pub unwanted: &'a [ReportId],
+}
+
+impl Changes<'_> {
+    /// Returns what a parcel or a piece has ended or displaced. Its caller adds what it has brought.
+    pub fn deletions_for(arrival: &Arrival) -> Changes<'_> {
+        let ended_part = (arrival.part == PartChange::Delete).then_some(arrival.reply.report);
+        Changes { ended_part, unwanted: &arrival.dropped, ..Changes::default() }
+    }
 }
 
 /// Stores the courier's state and what goes with it. The order matters. With these writes in this
