@@ -28,9 +28,7 @@ None.
 
 ## Other rules
 **Who gets a copy**
-- An allowance counts further copies. Handing a report to a vehicle costs one, plus the allowance that
-  goes with it. Routine reports begin with 3 and urgent ones with 7, unless the settings say otherwise.
-  Delivering to base costs nothing, so a copy with no allowance left waits for base.
+- Delivering to base costs nothing, so a copy with no allowance left waits for base.
 - A routine report goes only to a vehicle whose score is at least as good, and an urgent one to any.
   The last of an allowance is saved for a vehicle whose score is better. What's left of an allowance
   is split roughly in proportion to the two scores.
